@@ -1,0 +1,59 @@
+// How far a hanging weight slides. Forces are in grams and lengths in centimeters, all whole, so
+// that the rule is exact.
+import ./limb { Bend }
+import ./weight { Weight }
+
+pub type Centimeters = Int where 0 <= it <= 10_000
+
+// The crew can catch a weight that's this far above the ground.
+pub const reach = 220
+
+// Even a limb that barely turns the cord rubs as much as a bend of this many degrees.
+const rubbing_degrees = 25
+
+// A running cord saws into the bark, and its friction has doubled once this much has run.
+const doubling_run = 2000
+
+pub fn friction_of(bend: Bend) -> Int {
+  claim result > 0
+
+  bend.limb.bark.grip * (Int(bend.degrees) + rubbing_degrees) / 10
+}
+
+// The friction of all the bends, once `run` centimeters of cord have slid over them.
+pub fn friction(bends: [Bend], run: Centimeters) -> Int {
+  resting = bends.sum(friction_of)
+  resting + resting * run / doubling_run
+}
+
+// How far a weight that hangs at `height` slides, before it stalls or the crew catches it.
+pub fn slide(weight: Weight, bends: [Bend], height: Centimeters) -> Centimeters {
+  // It moves each centimeter only if its pull exceeds the friction there.
+  claim every run in 0..result { weight.grams > friction(bends, run) }
+
+  // It stops short of the crew only where its pull no longer does.
+  claim height - result <= reach or weight.grams <= friction(bends, result)
+
+  // It never slides past the crew's hands.
+  claim result == 0 or height - result >= reach
+
+  var run: Centimeters = 0
+  while height - run > reach and weight.grams > friction(bends, run) { run += 1 }
+  run
+}
+
+pub proof fn every_limb_adds_friction(bends: [Bend], more: [Bend], run: Centimeters) {
+  require more.size == bends.size + 1 and identical(more[..bends.size], bends)
+  claim friction(more, run) > friction(bends, run)
+}
+
+// A player who brings a heavier weight to the same cord is never worse off for it.
+pub proof fn heavier_slides_as_far(
+  light: Weight,
+  heavy: Weight,
+  bends: [Bend],
+  height: Centimeters,
+) {
+  require light.grams <= heavy.grams
+  claim slide(heavy, bends, height) >= slide(light, bends, height)
+}
