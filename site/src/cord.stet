@@ -1,0 +1,126 @@
+// The path of a taut cord from the thrower's hand to the weight. As the weight moves, the cord
+// catches on the limbs that it sweeps into, and lifts off those that it straightens away from.
+import ./limb { Bend, Limb, Turn }
+import ./point { Point, short_turn, toward }
+
+// The cord has to dip this far into a limb to catch, so that rounding can't catch one that it has
+// just left.
+const graze = 1e-6
+
+// A limb that the cord touches. It arrives with this heading, and turns through `swept` radians.
+pub data Wrap { limb: Limb, turn: Turn, arrival: F64, swept: F64 = 0.0 }
+
+pub type Cord { pub readonly start: Point, pub readonly end: Point, pub readonly wraps: List<Wrap> }
+
+pub fn Cord.new(start: Point) -> Cord { Cord { start, end: start, wraps: [] } }
+
+// Moves the cord's end to a point outside every limb. A step has to be shorter than a limb's
+// radius, or the cord could jump through the limb.
+pub fn Cord.follow(edit self, end: Point, limbs: [Limb]) {
+  @end = end
+  @unwind()
+  while @first_in_the_way(limbs) is some(wrap) {
+    @leave_last_limb(wrap.arrival)
+    @wraps.push(wrap)
+    @leave_last_limb(heading_between(@last_pivot(), Pivot { center: end }))
+  }
+}
+
+// The bends in order, from the thrower to the weight.
+pub fn Cord.bends(self) -> List<Bend> {
+  @wraps.map(wrap => Bend {
+    limb: wrap.limb,
+    turn: wrap.turn,
+    degrees: u16(wrap.swept.to_degrees().round().to_int_clamped(0, 65_535)),
+  })
+}
+
+// Where across the forest the weight would hang, if it hung straight down from the last limb.
+pub fn Cord.plumb_line(self) -> F64 {
+  pivot = @last_pivot()
+  pivot.center.x + pivot.offset
+}
+
+// The cord as a line through points, which are close together where it curves.
+pub fn Cord.points(self) -> List<Point> {
+  var points: List<Point> = [@start]
+  for wrap in @wraps {
+    pieces = 1 + (wrap.swept * 5.0).to_int_clamped(0, 500)
+    for piece in 0..=pieces {
+      turned = sign_of(wrap.turn) * wrap.swept * F64(piece) / F64(pieces)
+      points.push(pivot_on(wrap.limb, wrap.turn).contact(wrap.arrival - turned))
+    }
+  }
+
+  points.push(@end)
+  points
+}
+
+fn Cord.unwind(edit self) {
+  loop {
+    @leave_last_limb(heading_between(@last_pivot(), Pivot { center: @end }))
+    last = @wraps.last() else return
+    if last.swept >= 0.0 { return }
+    _ = @wraps.pop()
+  }
+}
+
+// Bends the cord further or less around its last limb, so that it leaves with this heading.
+fn Cord.leave_last_limb(edit self, heading: F64) {
+  if @wraps.is_empty() { return }
+  edit last = @wraps[@wraps.size - 1]
+  last.swept += short_turn(sign_of(last.turn) * (last.arrival - heading) - last.swept)
+}
+
+// If the last stretch of cord cuts into several limbs, it met first the one that deflects it most.
+fn Cord.first_in_the_way(self, limbs: [Limb]) -> Wrap? {
+  pivot = @last_pivot()
+  heading = heading_between(pivot, Pivot { center: @end })
+  from = pivot.contact(heading)
+  leftward = toward(heading).turned_left()
+
+  var first: Wrap? = none, most_deflection = 0.0
+  for limb in limbs {
+    if limb.center.distance_to_segment(from, @end) >= limb.radius() - graze { continue }
+    turn: Turn = if (limb.center - from).dot(leftward) < 0.0 {
+      :clockwise
+    } else {
+      :counterclockwise
+    }
+
+    arrival = heading_between(pivot, pivot_on(limb, turn))
+    deflection = short_turn(arrival - heading).abs()
+    if deflection > most_deflection {
+      first = Wrap { limb, turn, arrival }
+      most_deflection = deflection
+    }
+  }
+
+  first
+}
+
+// Something that a straight stretch of cord begins or ends at. The cord passes `offset` meters to
+// the left of its center, or to the right if that's negative.
+data Pivot { center: Point, offset: F64 = 0.0 }
+
+fn pivot_on(limb: Limb, turn: Turn) -> Pivot {
+  Pivot { center: limb.center, offset: sign_of(turn) * limb.radius() }
+}
+
+fn sign_of(turn: Turn) -> F64 {
+  if turn == :clockwise { 1.0 } else { -1.0 }
+}
+
+fn Cord.last_pivot(self) -> Pivot {
+  last = @wraps.last() else return Pivot { center: @start }
+  pivot_on(last.limb, last.turn)
+}
+
+fn Pivot.contact(self, heading: F64) -> Point { @center + toward(heading).turned_left() * @offset }
+
+// The heading of the straight line that just touches both pivots.
+fn heading_between(from: Pivot, to: Pivot) -> F64 {
+  span = to.center - from.center
+  if from.offset == to.offset { return span.heading() }
+  span.heading() - ((from.offset - to.offset) / span.length()).asin()
+}

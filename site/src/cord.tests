@@ -1,0 +1,80 @@
+import ./crossings { limbs_passed_over, stays_clear }
+import ./point { at }
+
+fn limb_at(x: F64, y: F64) -> Limb {
+  Limb { center: at(x, y), holds: 2, bark: :rough, side: :near }
+}
+
+// Carries the cord's end in small steps from one corner to the next.
+fn led_through(corners: [Point], limbs: [Limb]) -> Cord {
+  var cord = Cord(corners[0])
+  for i in 1..corners.size {
+    for step in 1..=400 {
+      cord.follow(corners[i - 1].mixed_with(corners[i], F64(step) / 400.0), limbs)
+    }
+  }
+
+  cord
+}
+
+fn summary(cord: Cord) -> List<Text> {
+  cord.bends().map(bend => "{bend.limb.center.x.to_fixed(0)} {bend.turn.name} {bend.degrees}")
+}
+
+test "a cord that's carried over two limbs bends around each, in order" {
+  limbs = [limb_at(20.0, 10.0), limb_at(10.0, 10.0)]
+  cord = led_through([at(0.0, 0.0), at(5.0, 15.0), at(25.0, 15.0), at(20.304, 5.0)], limbs)
+
+  // It rises at 45 degrees, and 1.2 more to clear the limb's thickness. Then it's level, then
+  // plumb.
+  expect summary(cord) == ["10 clockwise 46", "20 clockwise 90"]
+  expect cord.plumb_line().is_near(20.304, 1e-9)
+}
+
+test "a cord spans a low limb between two high ones, and passes beneath a higher one" {
+  limbs = [limb_at(10.0, 10.0), limb_at(15.0, 8.0), limb_at(16.0, 18.0), limb_at(20.0, 10.0)]
+  cord = led_through([at(0.0, 0.0), at(5.0, 15.0), at(25.0, 15.0), at(20.304, 5.0)], limbs)
+  expect summary(cord) == ["10 clockwise 46", "20 clockwise 90"]
+}
+
+test "a cord that's led under a limb and then upward bends the other way" {
+  cord = led_through([at(0.0, 10.0), at(15.0, 5.0), at(10.304, 20.0)], [limb_at(10.0, 10.0)])
+  expect summary(cord) == ["10 counterclockwise 92"]
+}
+
+test "a cord that's carried back the way it came is straight again" {
+  there = [at(0.0, 0.0), at(5.0, 15.0), at(25.0, 15.0), at(21.0, 5.0)]
+  cord = led_through(there + there.reversed(), [limb_at(10.0, 10.0), limb_at(20.0, 10.0)])
+  expect cord.bends().is_empty()
+}
+
+test "a cord that's wound around a limb counts the whole turn" {
+  around = [at(5.0, 15.0), at(15.0, 15.0), at(15.0, 5.0), at(5.0, 5.0)]
+  cord =
+    led_through([at(0.0, 10.304)] + around + around[..2] + [at(10.304, 5.0)], [limb_at(10.0, 10.0)])
+  expect summary(cord) == ["10 clockwise 450"]
+}
+
+type Lane = Int where 0 <= it <= 4
+
+// The limbs stand roughly in a grid, and the cord's end wanders along the lanes between them.
+test "however it's led, a taut cord passes over the limbs that its end did" (
+  turns: List<(Lane, Lane)>,
+) {
+  var limbs = List<Limb>()
+  for i in 0..16 {
+    limbs.push(
+      limb_at(2.0 + 4.0 * F64(i % 4) + F64(i % 3) * 0.4, 2.0 + 4.0 * F64(i / 4) - F64(i % 5) * 0.2)
+    )
+  }
+
+  var corners: List<Point> = [at(0.0, 0.0)]
+  for (column, row) in turns[..min(turns.size, 8)] {
+    corners.push(at(4.0 * F64(column), corners[corners.size - 1].y))
+    corners.push(at(4.0 * F64(column), 4.0 * F64(row)))
+  }
+
+  taut = led_through(corners, limbs).points()
+  expect limbs_passed_over(taut, limbs) == limbs_passed_over(corners, limbs)
+  expect stays_clear(taut, limbs)
+}
