@@ -1,0 +1,91 @@
+import ./crossings { limbs_passed_over, stays_clear }
+import ./forest { Thicket }
+import ./weight { Weight }
+
+fn limb_at(x: F64, y: F64) -> Limb {
+  Limb { center: at(x, y), holds: 9, bark: :rough, side: :near }
+}
+
+fn landing(forest: Forest, aim: Aim) -> F64 { fly(forest, aim).cord().end.x }
+
+const open_air = Forest { limbs: [] }
+
+// Each of these leaves the hand at 19.8 m/s, to within a quarter of a percent.
+const light_lob = Aim { weight: :pebble, angle: 70, power: 81 }
+const heavy_lob = Aim { weight: :coconut, angle: 70, power: 100 }
+
+test "in open air, a weight follows the textbook parabola" {
+  // It rises at 18.61 m/s for 1.90 s, and falls for 1.99 s, while it moves across at 6.77 m/s.
+  peak = climb(open_air, heavy_lob).last() else panic("the climb is empty")
+  expect peak.distance_to(at(15.46, 19.66)) < 0.15
+  expect landing(open_air, heavy_lob).is_near(28.95, 0.1)
+}
+
+test "at full power, each weight flies lower than the one before" {
+  peaks = Weight.all.map(weight => climb(open_air, Aim { ..heavy_lob, weight }).last()?.y else 0.0)
+  for i in 1..peaks.size { expect peaks[i] < peaks[i - 1] - 2.0 }
+}
+
+test "leaves and wind hold a light weight back more than a heavy one" {
+  leafy = Forest { limbs: [], thickets: [Thicket { center: at(7.0, 12.0), radius: 2.5 }] }
+  for forest in [leafy, Forest { limbs: [], wind: -15 }] {
+    expect landing(forest, heavy_lob) < landing(open_air, heavy_lob) - 2.0
+    expect landing(forest, light_lob) < landing(forest, heavy_lob) - 2.0
+  }
+}
+
+test "the weight ends up hanging beneath the last limb that it flew over" {
+  forest = Forest { limbs: [limb_at(10.0, 12.0), limb_at(20.0, 13.0), limb_at(30.0, 14.0)] }
+  cord = fly(forest, heavy_lob).cord()
+  expect cord.bends().map(bend => bend.limb.center.x) == [10.0, 20.0]
+  expect cord.end.x.is_near(20.458, 1e-9) and 10.0 < cord.end.y < 11.8
+}
+
+test "a weight that strikes a limb from below drops back without its cord catching" {
+  forest = Forest { limbs: [limb_at(6.8, 12.0)] }
+  flight = fly(forest, heavy_lob)
+  expect flight.frames.count(frame => frame.has_knocked) == 1
+  expect flight.cord().bends().is_empty() and flight.cord().end.y == bag_radius
+  expect climb(forest, heavy_lob).all(place => place.y < 12.0)
+}
+
+// The checks that every throw has to pass, whatever it hits on the way.
+pub fn expect_sound_flight(forest: Forest, aim: Aim) {
+  flight = fly(forest, aim)
+  cord = flight.cord()
+  flown = flight.frames.map(frame => frame.cord.end)
+  expect flight.frames.size < most_frames / 2
+  expect limbs_passed_over(cord.points(), forest.limbs) == limbs_passed_over(flown, forest.limbs)
+  expect stays_clear(cord.points(), forest.limbs)
+  if cord.wraps.is_empty() {
+    expect cord.end.y == bag_radius
+  } else {
+    expect cord.end.x == cord.plumb_line()
+    expect stays_clear([cord.end, at(cord.end.x, 0.0)], forest.limbs)
+  }
+}
+
+type Wind = Int where -20 <= it <= 20
+
+test "in any canopy, the cord follows the weight, which ends with a clear drop" (
+  spots: List<(u8, u8)>,
+  wind: Wind,
+  aim: Aim,
+) {
+  var limbs = List<Limb>()
+  for (across, up) in spots {
+    limb = limb_at(5.0 + F64(across % 64) / 2.1, 8.0 + F64(up % 32) / 2.5)
+    if limbs.all(other => other.center.distance_to(limb.center) > 1.8) { limbs.push(limb) }
+  }
+
+  expect_sound_flight(Forest { limbs, wind }, aim)
+}
+
+test "the weight still hangs plumb if its last nudge changes the last limb" {
+  limbs = [
+    limb_at(5.0 + 5.0 / 2.1, 9.6),
+    limb_at(5.0 + 3.0 / 2.1, 8.0),
+    limb_at(5.0 + 1.0 / 2.1, 10.4),
+  ]
+  expect_sound_flight(Forest { limbs }, Aim { weight: :pebble, angle: 85, power: 64 })
+}
