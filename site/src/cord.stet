@@ -28,6 +28,11 @@ pub fn Cord.follow(edit self, end: Point, limbs: [Limb]) {
 
 // The bends in order, from the thrower to the weight.
 pub fn Cord.bends(self) -> List<Bend> {
+  claim result.size == @wraps.size
+  claim every i, wrap in @wraps {
+    identical(result[i].limb, wrap.limb) and result[i].turn == wrap.turn
+  }
+
   @wraps.map(wrap => Bend {
     limb: wrap.limb,
     turn: wrap.turn,
