@@ -1,4 +1,4 @@
-import ./crossings { limbs_passed_over, stays_clear }
+import ./plain_cord { limbs_passed_over, stays_clear }
 import ./forest { Thicket }
 import ./weight { Weight }
 

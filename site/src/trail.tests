@@ -1,0 +1,43 @@
+import ./flight { expect_sound_flight }
+import ./weight { Weight }
+
+fn named(name: Str) -> Crossing {
+  trail.first_where(crossing => crossing.name == name) else panic("there's no such crossing")
+}
+
+// Every second angle and power among those that reach the canopy.
+fn can_win_with(crossing: Crossing, weight: Weight) -> Bool {
+  for angle in 44..=80 by 2 {
+    for power in 76..=100 by 2 {
+      if crossing.attempt(Aim { weight, angle, power }).is_crossed() { return true }
+    }
+  }
+
+  false
+}
+
+test "each crossing can be bridged, even by a throw that's a little off" {
+  crossing = trail[each(0..trail.size)]
+  for (degrees, percent) in [(0, 0), (1, 0), (-1, 0), (0, 1), (0, -1)] {
+    expect crossing.attempt(crossing.solution.nudged(degrees: degrees, percent: percent))
+      .is_crossed()
+  }
+}
+
+test "the lighter weights can't bridge Moss Hollow" {
+  expect not can_win_with(named("Moss Hollow"), :pebble)
+  expect not can_win_with(named("Moss Hollow"), :lime)
+}
+
+test "the heavier weights can't bridge The Giants" {
+  expect not can_win_with(named("The Giants"), :mango)
+  expect not can_win_with(named("The Giants"), :coconut)
+}
+
+type TrailIndex = Int where 0 <= it < 9
+
+test "on every crossing, the cord follows the weight" (index: TrailIndex, aim: Aim) {
+  expect_sound_flight(trail[index].forest, aim)
+}
+
+expect trail.size == 9
