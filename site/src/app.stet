@@ -1,20 +1,30 @@
-import browser
-import ./art/brush { brush_for, canvas_height, canvas_width }
-import ./art/scenery { paint_scenery }
-import ./trail { trail }
-
-var index = 0
+// A game about throwing a line over a road, so that monkeys can cross it.
+import ./controls { Controls }
+import ./game
+import ./scene { Scene, cancel_drag }
 
 view Page() {
-  <main>
-    <button on.click={@index = (@index + 1) % trail.size}>"Next crossing"</button>
-    <canvas
-      key={@index}
-      width={canvas_width}
-      height={canvas_height}
-      role="img"
-      aria-label={trail[@index].name}
-      on.mount={if brush_for(element) is some(brush) { paint_scenery(brush, trail[@index]) }}
-    ></canvas>
-  </main>
+  <div class="game dark" on.keydown.escape={cancel_drag()}>
+    <header>
+      <h1>"A Line for the Monkeys"</h1>
+    </header>
+    <main>
+      <div class="stage"><Scene/></div>
+      <div class="panel">
+        <Brief/>
+        <Controls/>
+      </div>
+    </main>
+  </div>
+}
+
+view Brief() {
+  <section class="brief">
+    <h2>{game.crossing.name}</h2>
+    <p>{game.crossing.brief}</p>
+    <ul class="facts">
+      <li>"{game.crossing.species.kilograms} kg {game.crossing.species.label}"</li>
+      <li>{game.throws.with_noun("throw", "throws")}</li>
+    </ul>
+  </section>
 }

@@ -1,7 +1,76 @@
-import test_tabs { open_tab, role }
+import test_tabs { TestColor, css, wait }
+import ./aim { Aim }
+import ./playing { color_at, open_game, picture, pixels_of, play, point_to, set_aim, shows_throws }
 
 with test_tabs
 
-test "the page opens on the first crossing" {
-  expect open_tab("/").is_visible(role(:img, "First Light"))
+const feeble = Aim { weight: :lime, angle: 30, power: 40 }
+
+test "dragging places the top of the arc, and letting go throws" {
+  tab = open_game()
+  point_to(tab, 10.0, 8.0)
+  tab.pointer_down()
+
+  // A peak 20 m across and 10 m up takes 19.8 m/s at 45 degrees, and the Lime's best is 22.8.
+  point_to(tab, 22.6, 12.0)
+  expect tab.texts(css(".slider b")) == ["45°", "87%"] and shows_throws(tab, "0 throws")
+  tab.pointer_up()
+  expect shows_throws(tab, "1 throw") and tab.is_visible("Skip ahead")
+}
+
+test "a click aims without throwing" {
+  tab = open_game()
+  point_to(tab, 22.6, 12.0)
+  tab.pointer_down()
+  tab.pointer_up()
+  expect tab.texts(css(".slider b")) == ["45°", "87%"] and shows_throws(tab, "0 throws")
+}
+
+test "Escape, or letting go by the ground, calls a throw off and restores the aim" {
+  tab = open_game()
+  point_to(tab, 10.0, 8.0)
+  tab.pointer_down()
+  point_to(tab, 22.6, 12.0)
+  if each(true, false) { tab.press("escape") } else { point_to(tab, 20.0, 0.0) }
+  tab.pointer_up()
+  expect tab.texts(css(".slider b")) == ["60°", "75%"] and shows_throws(tab, "0 throws")
+}
+
+test "a second finger doesn't throw, and nor does a touch that's interrupted" {
+  tab = open_game()
+  (across, down) = pixels_of(tab, 22.6, 12.0)
+  tab.finger_down(css(picture), 100.0, 100.0)
+  tab.finger_move(css(picture), across, down)
+  tab.finger_down(css(picture), 50.0, 50.0, finger: 2)
+  tab.finger_up(finger: 2)
+  expect tab.texts(css(".slider b")) == ["45°", "87%"]
+  tab.cancel_touch()
+  expect tab.texts(css(".slider b")) == ["60°", "75%"] and shows_throws(tab, "0 throws")
+}
+
+test "a double click makes one throw, and doesn't skip it" {
+  tab = open_game()
+  tab.double_click("Throw")
+  expect shows_throws(tab, "1 throw") and tab.is_visible("Skip ahead")
+}
+
+test "the aim is locked while a throw plays, and free once it has failed" {
+  tab = open_game()
+  set_aim(tab, feeble)
+  tab.click("Throw")
+  expect tab.is_disabled("Angle") and tab.is_disabled("Mango, 350 g")
+  wait(4s)
+  expect tab.is_enabled("Angle") and tab.is_enabled("Throw")
+}
+
+test "the weight is drawn where it lands, until the player aims again" {
+  tab = open_game()
+  play(tab, feeble)
+
+  // It leaves at 9.12 m/s, and lands after 1.23 s, 9.7 m from the hand.
+  expect color_at(tab, 12.35, 0.15) == TestColor { r: 0xb5, g: 0xe3, b: 0x36, a: 255 }
+  tab.click("Mango, 350 g")
+  wait(500ms)
+  expect color_at(tab, 12.45, 0.35).a == 0
+  expect color_at(tab, 2.68, 1.92) == TestColor { r: 0xff, g: 0x9d, b: 0x2e, a: 255 }
 }

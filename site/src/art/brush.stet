@@ -14,6 +14,11 @@ const pixels_a_meter = 45.0
 pub const canvas_width = forest_width * pixels_a_meter
 pub const canvas_height = view_height * pixels_a_meter
 
+// The place in the forest that's this share of the way across the picture, and down it.
+pub fn place_in_view(across: F64, down: F64) -> Point {
+  at(across * forest_width, view_top - down * view_height)
+}
+
 pub type Brush { pen: CanvasRenderingContext2D }
 
 pub fn brush_for(canvas: HTMLCanvasElement) -> Brush? {
@@ -80,9 +85,13 @@ pub fn Brush.glow(self, center: Point, radius: F64, color: Color) {
 
 pub fn Brush.line(self, points: [Point], width: F64, color: Color) {
   @trace(points)
-  @pen.line_width = width
-  @pen.stroke_style = color.css()
-  @pen.stroke()
+  @stroke(width, color)
+}
+
+pub fn Brush.ring(self, center: Point, radius: F64, width: F64, color: Color) {
+  @pen.begin_path()
+  @pen.arc(center.x, center.y, radius, 0, tau)
+  @stroke(width, color)
 }
 
 // A line whose width changes evenly from one end to the other, as a bough's does.
@@ -125,4 +134,10 @@ fn Brush.trace(self, points: [Point]) {
 fn Brush.fill(self, color: Color) {
   @pen.fill_style = color.css()
   @pen.fill()
+}
+
+fn Brush.stroke(self, width: F64, color: Color) {
+  @pen.line_width = width
+  @pen.stroke_style = color.css()
+  @pen.stroke()
 }

@@ -1,0 +1,48 @@
+// Steps that the page's tests share.
+import test_tabs { BrowserTab, TestColor, css, open_blank_tab, wait }
+import ./aim { Aim }
+
+pub const picture = "canvas.action"
+
+// A few frames a second are enough to play by, and make the tests quick.
+pub fn open_game() -> BrowserTab {
+  tab = open_blank_tab()
+  tab.resize(1280, 800)
+  tab.set_frame_rate(4)
+  tab.visit("/")
+  tab
+}
+
+pub fn set_aim(tab: BrowserTab, aim: Aim) {
+  tab.click("{aim.weight.label}, {aim.weight.grams} g")
+  tab.type("Angle", "{aim.angle}")
+  tab.type("Power", "{aim.power}")
+}
+
+// Makes a throw, and skips to its end.
+pub fn play(tab: BrowserTab, aim: Aim) {
+  set_aim(tab, aim)
+  tab.click("Throw")
+  wait(1s)
+  tab.click("Skip ahead")
+  wait(500ms)
+}
+
+// The picture is 40 m wide, and its top is 23.5 m above the ground.
+pub fn pixels_of(tab: BrowserTab, x: F64, y: F64) -> (F64, F64) {
+  scale = tab.bounding_box(css(picture)).width / 40.0
+  (x * scale, (23.5 - y) * scale)
+}
+
+pub fn point_to(tab: BrowserTab, x: F64, y: F64) {
+  (across, down) = pixels_of(tab, x, y)
+  tab.point_at(css(picture), across, down)
+}
+
+// What's drawn in front of the scenery at a place in the forest.
+pub fn color_at(tab: BrowserTab, x: F64, y: F64) -> TestColor {
+  (across, down) = pixels_of(tab, x, y)
+  tab.color_at(css(picture), across, down)
+}
+
+pub fn shows_throws(tab: BrowserTab, count: Str) -> Bool { tab.texts(css(".facts li")).has(count) }

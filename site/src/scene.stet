@@ -1,0 +1,100 @@
+// The picture of the crossing, in which the player aims by dragging.
+import browser
+import ./aim { Aim, aim_at }
+import ./art/action { draw_aiming, draw_throw }
+import ./art/brush { Brush, brush_for, canvas_height, canvas_width, place_in_view }
+import ./art/rigging { draw_last_flight }
+import ./art/scenery { paint_scenery }
+import ./forest { hand }
+import ./game
+import ./point { Point, at }
+
+// A press that moves fewer pixels than this only aims, so that a stray tap doesn't spend a throw.
+const least_drag = 8.0
+
+data Drag { pointer: Int, start: Point, aim_before: Aim, has_moved: Bool = false }
+
+var drag: Drag? = none
+
+fn place_of(event: PointerEvent) -> Point {
+  place_in_view(event.x / event.width, event.y / event.height)
+}
+
+fn press(event: PointerEvent) {
+  if event.button != 0 or @drag is not none { return }
+  if not game.can_aim {
+    game.skip_ahead()
+    return
+  }
+
+  @drag = Drag { pointer: event.id, start: at(event.x, event.y), aim_before: game.aim }
+  move(event)
+}
+
+fn move(event: PointerEvent) {
+  if edit @drag is some(drag) and drag.pointer == event.id {
+    if drag.start.distance_to(at(event.x, event.y)) >= least_drag { drag.has_moved = true }
+    game.take_aim(aim_at(place_of(event), game.aim.weight))
+  }
+}
+
+// Letting go down by the ground calls the throw off.
+fn release(event: PointerEvent) {
+  ended = copy @drag else return
+  if ended.pointer != event.id { return }
+  if place_of(event).y < hand.y {
+    cancel_drag()
+    return
+  }
+
+  @drag = none
+  if ended.has_moved { game.throw() }
+}
+
+pub fn cancel_drag() {
+  ended = @drag.take() else return
+  game.take_aim(Aim { ..ended.aim_before, weight: game.aim.weight })
+}
+
+fn draw(brush: Brush) {
+  brush.clear()
+  if game.stage is none {
+    if game.replay is some(replay) { draw_last_flight(brush, replay) }
+    draw_aiming(brush, game.crossing, game.aim)
+  } else if game.replay is some(replay) {
+    draw_throw(brush, replay, game.seconds)
+  }
+}
+
+fn animate(canvas: HTMLCanvasElement) {
+  brush = brush_for(canvas) else return
+  loop {
+    draw(brush)
+    _ = await Window.next_frame()
+  }
+}
+
+pub view Scene() {
+  <div class="scene">
+    <canvas
+      class="scenery"
+      key={game.crossing.name}
+      width={canvas_width}
+      height={canvas_height}
+      aria-hidden="true"
+      on.mount={if brush_for(element) is some(brush) { paint_scenery(brush, game.crossing) }}
+    ></canvas>
+    <canvas
+      class="action"
+      width={canvas_width}
+      height={canvas_height}
+      role="img"
+      aria-label="Two tall trees, with a road between them"
+      on.mount={await animate(element)}
+      on.pointerdown={press(event)}
+      on.pointermove={move(event)}
+      on.pointerup={release(event)}
+      on.pointercancel={cancel_drag()}
+    ></canvas>
+  </div>
+}
