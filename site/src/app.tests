@@ -74,3 +74,29 @@ test "the weight is drawn where it lands, until the player aims again" {
   expect color_at(tab, 12.45, 0.35).a == 0
   expect color_at(tab, 2.68, 1.92) == TestColor { r: 0xff, g: 0x9d, b: 0x2e, a: 255 }
 }
+
+// First Light has limbs at (14.5, 11.5), (25, 11) and (34, 9.5). One throw is 13.7, 14.3 and 7.4 m
+// up as it passes them, and the other is still 13.4 m up at the third.
+const over_two = Aim { weight: :lime, angle: 56, power: 85 }
+const over_three = Aim { weight: :lime, angle: 56, power: 92 }
+const bridge_rope = TestColor { r: 0xe3, g: 0xc0, b: 0x8a, a: 255 }
+
+test "the bridge is drawn between the limbs that the cord passed over, and no further" {
+  tab = open_game()
+  expect color_at(tab, 19.75, 11.73).a == 0
+  aim = each(over_two, over_three)
+  play(tab, aim)
+  wait(10s)
+
+  // Its lower rope lies along the tops of the limbs, and hides the yellow cord.
+  expect color_at(tab, 19.75, 11.73) == bridge_rope
+  expect color_at(tab, 29.5, 10.7) == if aim == over_three { bridge_rope } else { TestColor {} }
+}
+
+test "once they've crossed, the monkeys are drawn among the figs and not on their perch" {
+  tab = open_game()
+  expect color_at(tab, 11.7, 5.7).a == 255 and color_at(tab, 34.8, 5.9).a == 0
+  play(tab, over_two)
+  wait(10s)
+  expect color_at(tab, 11.7, 5.7).a == 0 and color_at(tab, 34.8, 5.9).a == 255
+}

@@ -14,6 +14,20 @@ pub type Cord { pub readonly start: Point, pub readonly end: Point, pub readonly
 
 pub fn Cord.new(start: Point) -> Cord { Cord { start, end: start, wraps: [] } }
 
+// A taut line that takes just these bends, as a bridge does.
+pub fn draped(start: Point, bends: [Bend], end: Point) -> Cord {
+  var cord = Cord { start, end, wraps: [] }
+  for bend in bends {
+    arrival = heading_between(cord.last_pivot(), pivot_on(bend.limb, bend.turn))
+    cord.leave_last_limb(arrival)
+    swept = F64(bend.degrees).to_radians()
+    cord.wraps.push(Wrap { limb: bend.limb, turn: bend.turn, arrival, swept })
+  }
+
+  cord.leave_last_limb(heading_between(cord.last_pivot(), Pivot { center: end }))
+  cord
+}
+
 // Moves the cord's end to a point outside every limb. A step has to be shorter than a limb's
 // radius, or the cord could jump through the limb.
 pub fn Cord.follow(edit self, end: Point, limbs: [Limb]) {

@@ -1,4 +1,6 @@
 import ./plain_cord { limbs_passed_over, stays_clear }
+import ./cord { draped }
+import ./path { length_of }
 import ./forest { Thicket }
 import ./weight { Weight }
 
@@ -57,6 +59,12 @@ pub fn expect_sound_flight(forest: Forest, aim: Aim) {
   expect flight.frames.size < most_frames / 2
   expect limbs_passed_over(cord.points(), forest.limbs) == limbs_passed_over(flown, forest.limbs)
   expect stays_clear(cord.points(), forest.limbs)
+
+  // A bridge that's laid out from the bends alone lies just where the cord did.
+  bridge = draped(hand, cord.bends(), cord.end).points()
+  expect limbs_passed_over(bridge, forest.limbs) == limbs_passed_over(flown, forest.limbs)
+  expect length_of(bridge).is_near(length_of(cord.points()), 0.01)
+
   if cord.wraps.is_empty() {
     expect cord.end.y == bag_radius
   } else {

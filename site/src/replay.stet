@@ -4,23 +4,39 @@ import ./attempt { Attempt }
 import ./flight { Frame, frames_a_second }
 import ./friction { Centimeters }
 import ./point { Point, at }
+import ./span { Span }
+import ./troop { seconds_to_decide }
 
-pub type Stage = flying | sliding | over
+pub type Stage = flying | sliding | hauling | trying | over
 
 // The weight hangs for a moment before it slides.
 const suspense = 0.35
 
-// Each moment is in seconds since the throw.
-pub data Replay { attempt: Attempt, hangs_at: F64, stops_at: F64, ends_at: F64 }
+const hauling_seconds = 2.0
+
+// Each moment is in seconds since the throw. The monkeys play on after the end.
+pub data Replay {
+  attempt: Attempt,
+  span: Span?,
+  hangs_at: F64,
+  stops_at: F64,
+  raised_at: F64,
+  ends_at: F64,
+}
 
 pub fn Replay.new(take attempt: Attempt) -> Replay {
+  span = attempt.bridge.map(bridge => Span(bridge))
   hangs_at = F64(attempt.flight.frames.size) / F64(frames_a_second)
   stops_at = hangs_at + suspense + 0.5 + F64(attempt.slid) / 550.0
-  Replay { attempt, hangs_at, stops_at, ends_at: stops_at }
+  raised_at = stops_at + (if span is none { 0.0 } else { hauling_seconds })
+  ends_at = raised_at + (span.map(it => seconds_to_decide(it)) else 0.0)
+  Replay { attempt, span, hangs_at, stops_at, raised_at, ends_at }
 }
 
 pub fn Replay.stage(self, seconds: F64) -> Stage {
   if seconds >= @ends_at { return :over }
+  if seconds >= @raised_at { return :trying }
+  if seconds >= @stops_at { return :hauling }
   if seconds < @hangs_at or @attempt.bends.is_empty() { :flying } else { :sliding }
 }
 

@@ -1,7 +1,7 @@
 // The picture of the crossing, in which the player aims by dragging.
 import browser
 import ./aim { Aim, aim_at }
-import ./art/action { draw_aiming, draw_throw }
+import ./art/action { draw_aiming, draw_throw, draw_troop }
 import ./art/brush { Brush, brush_for, canvas_height, canvas_width, place_in_view }
 import ./art/rigging { draw_last_flight }
 import ./art/scenery { paint_scenery }
@@ -56,21 +56,28 @@ pub fn cancel_drag() {
   game.take_aim(Aim { ..ended.aim_before, weight: game.aim.weight })
 }
 
-fn draw(brush: Brush) {
+// The clock is in seconds, and drives the motion that's only there for show.
+fn draw(brush: Brush, clock: F64) {
   brush.clear()
-  if game.stage is none {
+  species = game.crossing.species
+  if game.stage is not none and game.replay is some(replay) {
+    draw_throw(brush, replay, game.seconds)
+    draw_troop(brush, species, replay.span, game.seconds - replay.raised_at, clock)
+  } else {
+    draw_troop(brush, species, none, 0.0, clock)
     if game.replay is some(replay) { draw_last_flight(brush, replay) }
     draw_aiming(brush, game.crossing, game.aim)
-  } else if game.replay is some(replay) {
-    draw_throw(brush, replay, game.seconds)
   }
 }
 
 fn animate(canvas: HTMLCanvasElement) {
   brush = brush_for(canvas) else return
+  is_calm = Window.matches_media("(prefers-reduced-motion: reduce)")
+  var clock = 0.0
   loop {
-    draw(brush)
-    _ = await Window.next_frame()
+    draw(brush, clock)
+    now = await Window.next_frame()
+    if not is_calm { clock = now / 1000.0 }
   }
 }
 

@@ -1,0 +1,53 @@
+// The rope bridge.
+import ../attempt { Bridge }
+import ../path { first_part, length_of, point_along }
+import ../point { Point }
+import ../span { Span }
+import ./brush { Brush }
+import ./color { rgb }
+
+const rope_color = rgb(0xe3c08a)
+const rung_color = rgb(0xa9713d)
+const outline = rgb(0x2c1a0e)
+const rung_gap = 0.42
+const deck_width = 0.42
+
+// The bridge hangs this far past its first limb and its last.
+const overhang = 1.1
+
+// The crew hauls the bridge up along the cord, and `hauled` goes from 0 to 1 as they do.
+pub fn draw_bridge(brush: Brush, span: Span, hauled: F64) {
+  length = span.deck_end - span.deck_start + 2.0 * overhang
+  front = (span.deck_end + overhang) * hauled
+  brush.line(first_part(span.line, front), 0.1, rope_color)
+
+  var lower = List<Point>(), upper = List<Point>()
+  rungs = (length / rung_gap).to_int_clamped(1, 1000)
+  for step in 0..=3 * rungs {
+    distance = front - length * F64(step) / F64(3 * rungs)
+    if distance < 0.0 { break }
+    along = point_along(span.line, distance + 0.25) - point_along(span.line, distance - 0.25)
+    place = point_along(span.line, distance)
+    lower.push(place)
+    upper.push(place + along.turned_left() * (deck_width / along.length()))
+  }
+
+  for i in 0..lower.size by 3 {
+    brush.line([lower[i], upper[i]], 0.19, outline)
+    brush.line([lower[i], upper[i]], 0.12, rung_color)
+  }
+
+  for rope in [upper, lower] {
+    brush.line(rope, 0.2, outline)
+    brush.line(rope, 0.13, rope_color)
+  }
+}
+
+// Ripples around the limb that the monkeys objected to.
+pub fn draw_weak_limb(brush: Brush, bridge: Bridge, seconds: F64) {
+  :refused(position) = bridge.verdict else return
+  limb = bridge.bends[position].limb
+  spread = seconds.floor_mod(1.2) / 1.2
+  brush.ring(limb.center, limb.radius() + 0.6, 0.13, rgb(0xff4d3a))
+  brush.ring(limb.center, limb.radius() + 0.6 + spread, 0.13, rgb(0xff4d3a).faded(1.0 - spread))
+}
