@@ -73,6 +73,63 @@ main { display: grid; grid-template-columns: minmax(0, 1fr) var(--panel-width); 
 .slider b { text-align: right; font-variant-numeric: tabular-nums; }
 .throw { min-height: 2.5rem; font-size: 1rem; font-weight: 700; }
 
+.tags { position: absolute; inset: 0; pointer-events: none; }
+.tags li {
+  position: absolute;
+  display: flex;
+  gap: 0.25em;
+  align-items: center;
+  padding: 0.1em 0.5em;
+  font-size: clamp(0.55rem, 1.15cqw, 0.9rem);
+  font-weight: 700;
+  line-height: 1.3;
+  white-space: nowrap;
+  background: #0c1f1acc;
+  border-radius: 1em;
+  translate: -50% 0;
+}
+.tags .weak { color: #ffd9cc; background: #8c2413dd; }
+.tags li:has(.order) { padding-left: 0.1em; }
+@container (max-width: 34rem) { .tags .unit { display: none; } }
+.order {
+  display: inline-grid;
+  place-items: center;
+  width: 1.3em;
+  height: 1.3em;
+  font-weight: 700;
+  line-height: 1;
+  color: var(--night);
+  background: var(--gold);
+  border-radius: 50%;
+}
+
+.narrator { display: flex; flex-wrap: wrap; gap: 0.4rem 0.75rem; align-items: center; min-height: 4.5rem; padding: 0.5rem 1rem; }
+.narrator p { display: grid; flex: 1 1 18rem; }
+.narrator strong { font-size: 1.1rem; }
+.narrator p span { color: var(--faint); }
+.narrator.glad strong { color: var(--good); }
+.narrator.sorry strong { color: var(--bad); }
+
+.report { font-variant-numeric: tabular-nums; }
+.report h3 { font-size: 0.95rem; }
+.report b { text-align: right; white-space: nowrap; }
+.report small { color: var(--faint); }
+.bar { display: grid; grid-template-columns: 3.4rem 1fr 2.8rem; gap: 0.4rem; align-items: center; }
+.track { height: 0.7rem; overflow: hidden; background: var(--night); border-radius: 1rem; }
+.track div { height: 100%; background: var(--gold); }
+.pull .track div { background: var(--good); }
+.holding .track div { background: var(--bad); }
+.bends, .legend { display: grid; gap: 0.3rem; font-size: 0.85rem; }
+.bends { padding-top: 0.5rem; border-top: 1px solid var(--edge); }
+.bends li, .legend li { display: grid; grid-template-columns: 1.2rem 1fr auto; gap: 0.4rem; align-items: center; }
+.bends .weak { color: var(--bad); }
+.sawing { display: flex; justify-content: space-between; padding-left: 1.6rem; font-size: 0.85rem; color: var(--faint); }
+.limb { width: 1.1rem; height: 1.1rem; background: var(--bark); border: 2px solid #0007; border-radius: 50%; }
+.limb-smooth { --bark: #eadfc2; }
+.limb-rough { --bark: #b9733b; }
+.limb-mossy { --bark: #86b83a; }
+.limb-cracked { --bark: linear-gradient(110deg, #c9a27c 42%, #24120c 44% 56%, #c9a27c 58%); }
+
 @media (max-width: 46rem) {
   .game { padding-inline: 0.5rem; }
   h1 { font-size: 1.1rem; }

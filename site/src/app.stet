@@ -1,6 +1,8 @@
 // A game about throwing a line over a road, so that monkeys can cross it.
 import ./controls { Controls }
 import ./game
+import ./narration { aiming, caption_for, wind_report }
+import ./report { Report }
 import ./scene { Scene, cancel_drag }
 
 view Page() {
@@ -9,10 +11,14 @@ view Page() {
       <h1>"A Line for the Monkeys"</h1>
     </header>
     <main>
-      <div class="stage"><Scene/></div>
+      <div class="stage">
+        <Scene/>
+        <Narrator/>
+      </div>
       <div class="panel">
         <Brief/>
         <Controls/>
+        <Report/>
       </div>
     </main>
   </div>
@@ -24,7 +30,22 @@ view Brief() {
     <p>{game.crossing.brief}</p>
     <ul class="facts">
       <li>"{game.crossing.species.kilograms} kg {game.crossing.species.label}"</li>
+      if game.crossing.forest.wind != 0 {
+        <li class="wind">{wind_report(game.crossing.forest.wind)}</li>
+      }
       <li>{game.throws.with_noun("throw", "throws")}</li>
     </ul>
   </section>
+}
+
+view Narrator() {
+  live caption = if game.stage is some(stage) and game.replay is some(replay) {
+    caption_for(replay.attempt, stage)
+  } else {
+    aiming
+  }
+
+  <div class="narrator {@caption.mood.name}">
+    <p role="status"><strong>{@caption.headline}</strong><span>{@caption.detail}</span></p>
+  </div>
 }

@@ -21,6 +21,7 @@ var is_reeled_in = true
 pub live stage: Stage? = if @is_reeled_in { none } else { @replay.map(it => it.stage(@seconds)) }
 pub live is_watching = @stage is some(stage) and stage != :over
 pub live is_won = @stage == some(:over) and @replay is some(replay) and replay.attempt.is_crossed()
+pub live has_landed = @replay is some(replay) and @seconds >= replay.hangs_at
 pub live can_aim = not @is_watching and not @is_won
 
 pub fn take_aim(aim: Aim) {

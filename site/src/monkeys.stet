@@ -1,10 +1,11 @@
 // The monkeys, and what they make of a bridge.
 import ./limb { Bend }
 
-// They cross well apart, so a limb only has to hold one of them at a time.
+// Their weights are rounded up. They cross well apart, so a limb only has to hold one of them at a
+// time.
 pub table Species | label: Str             | kilograms: Int {
-  tamarin         | "golden lion tamarins" | 2
-  night_monkey    | "night monkeys"        | 3
+  tamarin         | "golden lion tamarins" | 1
+  night_monkey    | "night monkeys"        | 2
   capuchin        | "capuchins"            | 4
   howler          | "howler monkeys"       | 7
   spider_monkey   | "spider monkeys"       | 9

@@ -8,6 +8,7 @@ import ./art/scenery { paint_scenery }
 import ./forest { hand }
 import ./game
 import ./point { Point, at }
+import ./tags { Tags }
 
 // A press that moves fewer pixels than this only aims, so that a stray tap doesn't spend a throw.
 const least_drag = 8.0
@@ -103,5 +104,6 @@ pub view Scene() {
       on.pointerup={release(event)}
       on.pointercancel={cancel_drag()}
     ></canvas>
+    <Tags/>
   </div>
 }

@@ -141,12 +141,12 @@ pub const trail: List<Crossing> = [
         limb(7.5, 8.8, 5, :mossy),
         limb(12.2, 13.8, 6, :mossy),
         limb(16.5, 15.5, 4, :rough),
-        limb(13.5, 20.0, 2, :smooth),
+        limb(13.5, 20.0, 1, :smooth),
         limb(22.8, 15.8, 5, :rough),
         limb(27.0, 14.0, 7, :mossy),
         limb(25.5, 20.0, 1, :smooth),
         limb(33.5, 11.0, 6, :mossy),
-        limb(34.5, 15.5, 2, :rough),
+        limb(34.5, 15.5, 1, :rough),
       ],
       thickets: [leaves(34.5, 20.0, 2.0)],
     },

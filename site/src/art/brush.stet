@@ -19,6 +19,10 @@ pub fn place_in_view(across: F64, down: F64) -> Point {
   at(across * forest_width, view_top - down * view_height)
 }
 
+pub fn share_of_view(place: Point) -> (F64, F64) {
+  (place.x / forest_width, (view_top - place.y) / view_height)
+}
+
 pub type Brush { pen: CanvasRenderingContext2D }
 
 pub fn brush_for(canvas: HTMLCanvasElement) -> Brush? {

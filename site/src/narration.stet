@@ -1,0 +1,78 @@
+// The words that go with each moment of a throw.
+import ./attempt { Attempt, Bridge }
+import ./friction { friction, reach }
+import ./replay { Stage }
+
+pub type Mood = calm | glad | sorry
+
+pub data Caption { headline: Text, detail: Text = "", mood: Mood = :calm }
+
+pub const aiming = Caption {
+  headline: "Drag in the trees to place the top of your arc, and let go to throw.",
+  detail: "The cord has to come down over a sound limb in each tree.",
+}
+
+pub fn caption_for(attempt: Attempt, stage: Stage) -> Caption {
+  weight = attempt.aim.weight
+  match stage {
+    :flying => Caption { headline: "The {weight.label} is away…" }
+    :sliding => Caption {
+      headline: "The cord is around {attempt.bends.size.with_noun("limb", "limbs")}.",
+      detail: "Is {weight.grams} g enough to drag it down?",
+    }
+    :hauling => Caption { headline: "Caught it!", detail: "The crew hauls up the bridge." }
+    :trying => Caption { headline: "The {attempt.species.label} take a look…" }
+    :over => outcome_of(attempt)
+  }
+}
+
+fn outcome_of(attempt: Attempt) -> Caption {
+  if attempt.bridge is some(bridge) { return verdict_on(bridge, attempt) }
+  if attempt.bends.is_empty() {
+    return sorry(
+      "The cord caught nothing.",
+      "The weight has to pass above a limb and drop beyond it.",
+    )
+  }
+
+  weight = attempt.aim.weight
+  advice = if weight == :coconut { "Try" } else { "Try a heavier weight, or" }
+  sorry(
+    "The {weight.label} dangles {distance(attempt.height - attempt.slid - reach)} out of reach.",
+    "Its {weight.grams} g can't beat {friction(attempt.bends, attempt.slid)} g of friction. {advice} fewer and smoother limbs.",
+  )
+}
+
+fn verdict_on(bridge: Bridge, attempt: Attempt) -> Caption {
+  species = attempt.species
+  match bridge.verdict {
+    :crossed => Caption {
+      headline: "The {species.label} are across!",
+      detail: "The road is open again, and the figs don't stand a chance.",
+      mood: :glad,
+    }
+    :refused(position) => sorry(
+      "The {species.label} won't set foot on it.",
+      "Limb {position + 1} holds {bridge.bends[position].limb.holds} kg, and they weigh {species.kilograms} kg each.",
+    )
+    :leads_nowhere => sorry(
+      "That bridge doesn't lead to the figs.",
+      "It has to begin in the left tree and end in the right one.",
+    )
+  }
+}
+
+fn sorry(take headline: Text, take detail: Text) -> Caption {
+  Caption { headline, detail, mood: :sorry }
+}
+
+pub fn distance(centimeters: Int) -> Text {
+  if centimeters < 100 { "{centimeters} cm" } else { "{(F64(centimeters) / 100.0).to_fixed(1)} m" }
+}
+
+pub fn wind_report(wind: Int) -> Text {
+  if wind < 0 { "← {-wind} km/h headwind" } else { "{wind} km/h tailwind →" }
+}
+
+expect distance(4) == "4 cm" and distance(100) == "1.0 m" and distance(437) == "4.4 m"
+expect wind_report(-16) == "← 16 km/h headwind" and wind_report(10) == "10 km/h tailwind →"
