@@ -130,6 +130,37 @@ main { display: grid; grid-template-columns: minmax(0, 1fr) var(--panel-width); 
 .limb-mossy { --bark: #86b83a; }
 .limb-cracked { --bark: linear-gradient(110deg, #c9a27c 42%, #24120c 44% 56%, #c9a27c 58%); }
 
+.stars { font-size: 1.1rem; letter-spacing: 0.08em; color: #ffffff38; white-space: nowrap; }
+.stars .earned { color: var(--gold); }
+.narrator .stars { font-size: 1.7rem; animation: pop 500ms ease-out; }
+@keyframes pop { from { scale: 0; } 70% { scale: 1.25; } }
+@media (prefers-reduced-motion: reduce) { .narrator .stars { animation: none; } }
+
+.sheet { width: min(42rem, 100vw - 1rem); max-width: none; color: var(--ink); background: var(--panel); border: 1px solid var(--edge); }
+.sheet header { display: flex; align-items: center; justify-content: space-between; }
+.sheet h2 { font-size: 1.4rem; }
+.map { display: grid; grid-template-columns: repeat(auto-fill, minmax(min(10.5rem, 45%), 1fr)); gap: 0.5rem; }
+.map button {
+  display: grid;
+  gap: 0.1rem;
+  justify-content: start;
+  width: 100%;
+  height: 100%;
+  padding: 0.7rem 0.8rem;
+  text-align: left;
+  white-space: normal;
+  color: white;
+  background: linear-gradient(150deg, #0c1f1ab0, #0c1f1a50), linear-gradient(var(--zenith), var(--haze));
+  border-radius: 10px;
+}
+.map button:hover { filter: brightness(1.2); }
+.map button[aria-current="true"] { box-shadow: inset 0 0 0 2px var(--gold); }
+.sky-dawn { --zenith: #4f93a8; --haze: #d9a85c; }
+.sky-noon { --zenith: #3b8fd0; --haze: #58a53c; }
+.sky-mist { --zenith: #6c979b; --haze: #8fb09a; }
+.sky-dusk { --zenith: #45417e; --haze: #e07f52; }
+.sky-night { --zenith: #08122b; --haze: #2d527a; }
+
 @media (max-width: 46rem) {
   .game { padding-inline: 0.5rem; }
   h1 { font-size: 1.1rem; }

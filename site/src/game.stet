@@ -1,13 +1,22 @@
 // The state of the game, and all that a player can do to it.
+import storage
 import ./aim { Aim }
+import ./progress { Progress, Throws }
 import ./replay { Replay, Stage }
 import ./trail { trail }
 
 // The second press of a double click mustn't skip the throw that the first one made.
 const least_seconds_before_skip = 0.5
 
-pub var crossing = trail[0]
-pub var aim = Aim { weight: :lime, angle: 60, power: 75 }
+const throws_before_hint = 5
+const first_aim = Aim { weight: :lime, angle: 60, power: 75 }
+
+live saved = storage.slot("progress", Progress {})
+pub live progress = @saved.value
+
+pub var position: Size = @progress.first_unbridged() % trail.size
+pub live crossing = trail[@position]
+pub var aim = first_aim
 pub var throws = 0
 
 // The latest throw, and how much of it has been shown.
@@ -23,6 +32,16 @@ pub live is_watching = @stage is some(stage) and stage != :over
 pub live is_won = @stage == some(:over) and @replay is some(replay) and replay.attempt.is_crossed()
 pub live has_landed = @replay is some(replay) and @seconds >= replay.hangs_at
 pub live can_aim = not @is_watching and not @is_won
+
+pub live offers_hint = @can_aim and @throws >= throws_before_hint
+
+pub fn go_to(new_position: Size) {
+  @position = new_position % trail.size
+  @aim = first_aim
+  @throws = 0
+  @replay = none
+  @is_reeled_in = true
+}
 
 pub fn take_aim(aim: Aim) {
   if not @can_aim { return }
@@ -40,7 +59,17 @@ pub fn throw() {
 
 pub fn skip_ahead() {
   if not @is_watching or @seconds < least_seconds_before_skip { return }
-  if @replay is some(replay) { @seconds = replay.ends_at }
+  if @replay is some(replay) { show_until(replay.ends_at) }
+}
+
+// A win is saved as it's shown, so the map can't give away a throw that's still in the air.
+fn show_until(moment: F64) {
+  was_won = @is_won
+  @seconds = moment
+  if @is_won and not was_won {
+    (bridged, count) = (@position, Throws(@throws))
+    @saved.change(it => it.record(bridged, count))
+  }
 }
 
 task play {
@@ -51,7 +80,7 @@ task play {
     now = await Window.next_frame()
 
     // A hidden tab gets no frames, so a long gap counts as a short one.
-    @seconds += min(now - last_frame, 250.0) / 1000.0
+    show_until(@seconds + min(now - last_frame, 250.0) / 1000.0)
     last_frame = now
   }
 }

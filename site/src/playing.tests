@@ -46,3 +46,8 @@ pub fn color_at(tab: BrowserTab, x: F64, y: F64) -> TestColor {
 }
 
 pub fn shows_throws(tab: BrowserTab, count: Str) -> Bool { tab.texts(css(".facts li")).has(count) }
+
+pub fn visit_crossing(tab: BrowserTab, name: Str) {
+  tab.click("Crossings")
+  tab.click(css(".map button", showing: name))
+}

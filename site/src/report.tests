@@ -1,6 +1,6 @@
 import test_tabs { css, wait }
 import ./aim { Aim }
-import ./playing { color_at, open_game, play, set_aim }
+import ./playing { color_at, open_game, play, set_aim, visit_crossing }
 
 with test_tabs
 
@@ -60,4 +60,39 @@ test "a bridge in one tree leads nowhere, and its report stays while the player 
   expect not tab.is_visible("That bridge doesn't lead to the figs.")
   expect tab.count(css(".tags .order")) == 0 and tab.count(css(".bends li")) == 1
   expect tab.texts(css(".pull b")) == ["250 g"]
+}
+
+test "on moss, a light weight dangles where the report says, and a heavy one comes down" {
+  tab = open_game()
+  visit_crossing(tab, "Moss Hollow")
+
+  // The cord rises at 41.9 degrees to the rough limb, then at 25.0 to the next, then falls at 7.4.
+  // That's 0.8 g for each of 17 + 25 degrees, and 1.4 g for each of 32 + 25 and 83 + 25.
+  play(tab, Aim { weight: :lime, angle: 57, power: 84 })
+  expect tab.texts(css(".bends b")) == ["33 g", "79 g", "151 g"]
+  expect tab.texts(css(".bar b")) == ["250 g", "263 g"]
+  expect tab.texts(css(".narrator p > *")) == [
+    "The Lime dangles 5.9 m out of reach.",
+    "Its 250 g can't beat 263 g of friction. Try a heavier weight, or fewer and smoother limbs.",
+  ]
+
+  // It hangs from the right of the last limb, 5.9 m above the crew's reach of 2.2 m.
+  expect color_at(tab, 25.0, 8.0).g == 0xe3 and color_at(tab, 24.94, 7.0).a == 0
+  play(tab, Aim { weight: :mango, angle: 57, power: 90 })
+  expect tab.is_visible("The capuchins are across!")
+}
+
+test "the monkeys name the limb that's too weak, and stay on their perch" {
+  tab = open_game()
+  visit_crossing(tab, "Deadwood Bend")
+  expect tab.texts(css(".tags .weak")) == ["3 kg", "4 kg", "2 kg", "3 kg"]
+
+  // This one falls between the limbs at 23 m and 27 m.
+  play(tab, Aim { weight: :lime, angle: 64, power: 84 })
+  expect tab.texts(css(".narrator p > *"))
+    == ["The howler monkeys won't set foot on it.", "Limb 2 holds 4 kg, and they weigh 7 kg each."]
+
+  expect tab.texts(css(".bends .weak .order")) == ["2"] and not tab.is_visible("Next crossing")
+  wait(10s)
+  expect color_at(tab, 11.7, 5.7).a == 255 and color_at(tab, 34.8, 5.9).a == 0
 }

@@ -1,0 +1,76 @@
+import test_tabs { BrowserTab, role, wait, css }
+import ./aim { Aim }
+import ./playing { open_game, play, set_aim, shows_throws, visit_crossing }
+
+with test_tabs
+
+const feeble = Aim { weight: :lime, angle: 30, power: 40 }
+
+fn stars_on_map(tab: BrowserTab) -> List<Text> {
+  tab.click("Crossings")
+  earned = tab.texts(css(".map .earned"))
+  tab.click("Close")
+  earned.filter(stars => not stars.is_empty())
+}
+
+test "a win earns stars by its throws, is saved, and leads on to the next crossing" {
+  tab = open_game()
+  for aim in [feeble, feeble, trail[0].solution] { play(tab, aim) }
+  expect tab.is_visible(role(:img, "2 of 3 stars")) and tab.is_disabled("Throw")
+  tab.press("enter")
+  expect tab.is_visible("Moss Hollow") and shows_throws(tab, "0 throws")
+  expect tab.count(css(".bends")) == 0
+
+  tab.reload()
+  expect tab.is_visible("Moss Hollow") and stars_on_map(tab) == ["★★"]
+}
+
+test "playing again can raise a result, and can't lower it" {
+  tab = open_game()
+  play(tab, trail[0].solution)
+  tab.click("Play again")
+  for aim in [feeble, feeble, trail[0].solution] { play(tab, aim) }
+  expect tab.is_visible(role(:img, "2 of 3 stars")) and stars_on_map(tab) == ["★★★"]
+}
+
+test "leaving in the middle of a winning throw wins nothing, here or there" {
+  tab = open_game()
+  set_aim(tab, trail[0].solution)
+  tab.click("Throw")
+  wait(1s)
+  visit_crossing(tab, "Windy Ridge")
+  wait(20s)
+  expect tab.texts(css(".facts li")) == ["9 kg spider monkeys", "← 16 km/h headwind", "0 throws"]
+  expect stars_on_map(tab) == [] and tab.is_enabled("Throw")
+}
+
+test "after five misses, the chief offers an aim that works" {
+  tab = open_game()
+  for _ in 0..5 {
+    expect not tab.is_visible("Let the chief aim")
+    play(tab, feeble)
+  }
+
+  tab.click("Let the chief aim")
+  tab.click("Throw")
+  wait(20s)
+  expect tab.is_visible(role(:img, "1 of 3 stars"))
+}
+
+test "wins in two tabs are both kept" {
+  (one, other) = (open_game(), open_game())
+  visit_crossing(other, "Moss Hollow")
+  set_aim(one, trail[0].solution)
+  set_aim(other, trail[1].solution)
+  one.click("Throw")
+  other.click("Throw")
+  wait(20s)
+  expect one.is_visible("First Light") and stars_on_map(one) == ["★★★", "★★★"]
+}
+
+test "saved progress that makes no sense is ignored" {
+  tab = open_game()
+  tab.store(:local, "progress", each("not json", `{"fewest_throws":{"0":-4}}`))
+  tab.reload()
+  expect tab.is_visible("First Light") and stars_on_map(tab) == []
+}
