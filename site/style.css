@@ -44,6 +44,7 @@ main { display: grid; grid-template-columns: minmax(0, 1fr) var(--panel-width); 
 .panel { display: grid; gap: 0.6rem; }
 .panel section { display: grid; gap: 0.5rem; padding: 0.8rem 0.9rem; background: var(--panel); border-radius: 14px; }
 .brief h2 { font-size: 1.3rem; }
+.brief .number { color: var(--gold); }
 .brief p { color: var(--faint); }
 .facts { display: flex; flex-wrap: wrap; gap: 0.3rem; font-size: 0.8rem; }
 .facts li { padding: 0.1rem 0.55rem; border: 1px solid var(--edge); border-radius: 1rem; }
@@ -155,6 +156,7 @@ main { display: grid; grid-template-columns: minmax(0, 1fr) var(--panel-width); 
 }
 .map button:hover { filter: brightness(1.2); }
 .map button[aria-current="true"] { box-shadow: inset 0 0 0 2px var(--gold); }
+.map .wild { grid-column: 1 / -1; }
 .sky-dawn { --zenith: #4f93a8; --haze: #d9a85c; }
 .sky-noon { --zenith: #3b8fd0; --haze: #58a53c; }
 .sky-mist { --zenith: #6c979b; --haze: #8fb09a; }

@@ -36,7 +36,7 @@ view Page() {
 
 view Brief() {
   <section class="brief">
-    <h2>{game.crossing.name}</h2>
+    <h2><span class="number">"{game.position + 1} "</span><span>{game.crossing.name}</span></h2>
     <p>{game.crossing.brief}</p>
     <ul class="facts">
       <li>"{game.crossing.species.kilograms} kg {game.crossing.species.label}"</li>

@@ -3,7 +3,7 @@ import storage
 import ./aim { Aim }
 import ./progress { Progress, Throws }
 import ./replay { Replay, Stage }
-import ./trail { trail }
+import ./wild { crossing_at }
 
 // The second press of a double click mustn't skip the throw that the first one made.
 const least_seconds_before_skip = 0.5
@@ -14,8 +14,8 @@ const first_aim = Aim { weight: :lime, angle: 60, power: 75 }
 live saved = storage.slot("progress", Progress {})
 pub live progress = @saved.value
 
-pub var position: Size = @progress.first_unbridged() % trail.size
-pub live crossing = trail[@position]
+pub var position: Size = @progress.first_unbridged()
+pub live crossing = crossing_at(@position)
 pub var aim = first_aim
 pub var throws = 0
 
@@ -36,7 +36,7 @@ pub live can_aim = not @is_watching and not @is_won
 pub live offers_hint = @can_aim and @throws >= throws_before_hint
 
 pub fn go_to(new_position: Size) {
-  @position = new_position % trail.size
+  @position = new_position
   @aim = first_aim
   @throws = 0
   @replay = none

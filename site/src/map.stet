@@ -12,6 +12,8 @@ pub view Stars(count: Int) {
 }
 
 pub view TrailMap(on.close) {
+  live wild_bridged = game.progress.fewest_throws.count((position, _) => position >= trail.size)
+
   fn choose(position: Size) {
     game.go_to(position)
     on.close()
@@ -36,6 +38,16 @@ pub view TrailMap(on.close) {
           </button>
         </li>
       }
+      <li class="wild">
+        <button
+          class="plain sky-night"
+          aria-current={game.position >= trail.size}
+          on.click={choose(game.progress.first_unbridged(from: trail.size))}
+        >
+          <b>"Into the wild"</b>
+          <small>"The road goes on for ever. You've bridged {@wild_bridged} out there."</small>
+        </button>
+      </li>
     </ol>
     <p class="muted">
       "Bridge a crossing within two throws for three stars, or within five for two."

@@ -1,6 +1,7 @@
 import test_tabs { BrowserTab, role, wait, css }
 import ./aim { Aim }
 import ./playing { open_game, play, set_aim, shows_throws, visit_crossing }
+import ./wild { crossing_at }
 
 with test_tabs
 
@@ -73,4 +74,21 @@ test "saved progress that makes no sense is ignored" {
   tab.store(:local, "progress", each("not json", `{"fewest_throws":{"0":-4}}`))
   tab.reload()
   expect tab.is_visible("First Light") and stars_on_map(tab) == []
+}
+
+test "every crossing on the trail can be played through, and the last leads into the wild" {
+  set_time_limit(120s)
+  tab = open_game()
+  for position in 0..=trail.size {
+    crossing = crossing_at(position)
+    expect tab.texts(css(".brief h2")) == ["{position + 1} {crossing.name}"]
+    play(tab, crossing.solution)
+    tab.click("Next crossing")
+  }
+
+  visit_crossing(tab, "First Light")
+  tab.click("Crossings")
+  expect tab.is_visible("The road goes on for ever. You've bridged 1 out there.")
+  tab.click(css(".wild button"))
+  expect tab.texts(css(".brief h2")) == ["11 Sloth Creek"]
 }

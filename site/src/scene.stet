@@ -86,7 +86,7 @@ pub view Scene() {
   <div class="scene">
     <canvas
       class="scenery"
-      key={game.crossing.name}
+      key={game.position}
       width={canvas_width}
       height={canvas_height}
       aria-hidden="true"

@@ -1,0 +1,20 @@
+import ./flight { expect_sound_flight }
+
+test "the first sixty wild crossings are crowded, differ from each other, and can be bridged" {
+  set_time_limit(120s)
+  var solutions = Set<Aim>()
+  for position in trail.size..trail.size + 60 {
+    crossing = crossing_at(position)
+    expect crossing.forest.limbs.size >= 5
+    expect crossing.forest.limbs.any(limb => limb.holds < crossing.species.kilograms)
+    expect crossing.attempt(crossing.solution).is_crossed()
+    expect_sound_flight(crossing.forest, crossing.solution.nudged(degrees: 3, percent: -4))
+    solutions.add(crossing.solution)
+  }
+
+  expect solutions.size > 45
+  expect Weight.all.all(weight => solutions.any(aim => aim.weight == weight))
+}
+
+expect crossing_at(8).name == "The Last Muriquis"
+expect crossing_at(20) == crossing_at(20)
