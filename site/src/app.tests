@@ -100,3 +100,12 @@ test "once they've crossed, the monkeys are drawn among the figs and not on thei
   wait(10s)
   expect color_at(tab, 11.7, 5.7).a == 0 and color_at(tab, 34.8, 5.9).a == 255
 }
+
+test "the cones close the road until the monkeys are across" {
+  tab = open_game()
+  cone = TestColor { r: 0xff, g: 0x6a, b: 0x1f, a: 255 }
+  play(tab, feeble)
+  expect color_at(tab, 21.8, 1.25) == cone
+  play(tab, over_two)
+  expect color_at(tab, 21.8, 1.25).a == 0
+}

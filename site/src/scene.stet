@@ -1,9 +1,8 @@
 // The picture of the crossing, in which the player aims by dragging.
 import browser
 import ./aim { Aim, aim_at }
-import ./art/action { draw_aiming, draw_throw, draw_troop }
+import ./art/action { draw_aiming, draw_throw }
 import ./art/brush { Brush, brush_for, canvas_height, canvas_width, place_in_view }
-import ./art/rigging { draw_last_flight }
 import ./art/scenery { paint_scenery }
 import ./forest { hand }
 import ./game
@@ -57,17 +56,12 @@ pub fn cancel_drag() {
   game.take_aim(Aim { ..ended.aim_before, weight: game.aim.weight })
 }
 
-// The clock is in seconds, and drives the motion that's only there for show.
 fn draw(brush: Brush, clock: F64) {
   brush.clear()
-  species = game.crossing.species
   if game.stage is not none and game.replay is some(replay) {
-    draw_throw(brush, replay, game.seconds)
-    draw_troop(brush, species, replay.span, game.seconds - replay.raised_at, clock)
+    draw_throw(brush, game.crossing, replay, game.seconds, clock)
   } else {
-    draw_troop(brush, species, none, 0.0, clock)
-    if game.replay is some(replay) { draw_last_flight(brush, replay) }
-    draw_aiming(brush, game.crossing, game.aim)
+    draw_aiming(brush, game.crossing, game.aim, game.replay, clock)
   }
 }
 

@@ -1,40 +1,62 @@
 // Everything that moves. It's drawn afresh for each frame, on a canvas in front of the scenery.
+// The clock is in seconds, and drives only the motion that's there for show.
 import ../aim { Aim }
 import ../crossing { Crossing }
 import ../flight { climb }
 import ../forest { hand }
 import ../monkeys { Species }
 import ../replay { Replay, eased }
-import ../span { Span }
-import ../troop { monkey_at, troop_size, waiting }
+import ../troop { Monkey, monkey_at, troop_size, waiting }
 import ./animals { draw_monkey }
-import ./ladder { draw_bridge, draw_weak_limb }
 import ./brush { Brush }
+import ./color { palette_of }
+import ./crew { draw_waiting_crew, draw_working_crew }
+import ./ladder { draw_bridge, draw_weak_limb }
 import ./rigging { draw_cord, draw_guide, draw_last_flight, draw_weight }
+import ./traffic { draw_traffic }
+import ./weather { draw_debris, draw_weather }
 
-pub fn draw_aiming(brush: Brush, crossing: Crossing, aim: Aim) {
+pub fn draw_aiming(brush: Brush, crossing: Crossing, aim: Aim, last_throw: Replay?, clock: F64) {
+  draw_weather(brush, crossing, clock)
+  draw_traffic(brush, palette_of(crossing.sky), open_for: none)
+  draw_troop(brush, crossing.species, clock, waiting)
+  draw_waiting_crew(brush)
+  if last_throw is some(replay) { draw_last_flight(brush, replay) }
   draw_guide(brush, climb(crossing.forest, aim))
   draw_weight(brush, aim.weight, hand)
 }
 
-pub fn draw_throw(brush: Brush, replay: Replay, seconds: F64) {
-  if seconds >= replay.ends_at and not replay.attempt.is_crossed() {
-    draw_last_flight(brush, replay)
-  }
-
+pub fn draw_throw(brush: Brush, crossing: Crossing, replay: Replay, seconds: F64, clock: F64) {
+  is_over = replay.stage(seconds) == :over
+  is_open = is_over and replay.attempt.is_crossed()
+  draw_weather(brush, crossing, clock)
+  draw_traffic(
+    brush,
+    palette_of(crossing.sky),
+    if is_open { some(seconds - replay.ends_at) } else { none },
+  )
+  draw_working_crew(brush, replay, seconds)
+  if is_over and not is_open { draw_last_flight(brush, replay) }
   draw_cord(brush, replay, seconds)
   if replay.span is some(span) and seconds > replay.stops_at {
     draw_bridge(brush, span, eased(seconds, replay.stops_at, replay.raised_at))
-    if seconds >= replay.ends_at { draw_weak_limb(brush, span.bridge, seconds) }
+    if is_over { draw_weak_limb(brush, span.bridge, clock) }
+    draw_troop(
+      brush,
+      crossing.species,
+      clock,
+      member => monkey_at(span, member, seconds - replay.raised_at),
+    )
+  } else {
+    draw_troop(brush, crossing.species, clock, waiting)
   }
 
+  draw_debris(brush, replay, seconds)
   draw_weight(brush, replay.attempt.aim.weight, replay.weight_place(seconds))
 }
 
-// The monkeys wait on their perch until there's a bridge to try.
-pub fn draw_troop(brush: Brush, species: Species, span: Span?, seconds: F64, clock: F64) {
+fn draw_troop(brush: Brush, species: Species, clock: F64, find: fn(Int) -> Monkey) {
   for member in reverse 0..troop_size {
-    monkey = if span is some(raised) { monkey_at(raised, member, seconds) } else { waiting(member) }
-    draw_monkey(brush, species, monkey, clock + 1.7 * F64(member), has_baby: member == 1)
+    draw_monkey(brush, species, find(member), clock + 1.7 * F64(member), has_baby: member == 1)
   }
 }

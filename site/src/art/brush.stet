@@ -130,6 +130,12 @@ pub fn Brush.placed(
   @pen.restore()
 }
 
+pub fn Brush.see_through(self, opacity: F64, draw: fn()) {
+  @pen.global_alpha = opacity
+  draw()
+  @pen.global_alpha = 1.0
+}
+
 fn Brush.trace(self, points: [Point]) {
   @pen.begin_path()
   for point in points { @pen.line_to(point.x, point.y) }
