@@ -22,6 +22,9 @@ ol, ul { padding: 0; list-style: none; }
 
 /* The picture is as large as the window allows, with the panel beside it. */
 .game {
+  --secondary: var(--edge);
+  --border: var(--edge);
+  --accent: #386052;
   --panel-width: 20rem;
   --scene-height: max(22rem, 100dvh - 9rem);
   box-sizing: border-box;
@@ -33,7 +36,10 @@ ol, ul { padding: 0; list-style: none; }
 }
 
 .game > header { display: flex; gap: 0.25rem; align-items: center; min-height: 3.5rem; }
-h1 { margin-right: auto; font-size: 1.5rem; color: var(--gold); }
+h1 { font-size: 1.5rem; color: var(--gold); white-space: nowrap; }
+.tagline { margin-left: 0.8rem; color: var(--faint); }
+.game > header button:first-of-type { margin-left: auto; }
+@media (max-width: 66rem) { .tagline { display: none; } }
 main { display: grid; grid-template-columns: minmax(0, 1fr) var(--panel-width); gap: 1rem; align-items: start; }
 
 .stage { position: relative; overflow: hidden; background: var(--panel); border-radius: 14px; }
@@ -137,9 +143,13 @@ main { display: grid; grid-template-columns: minmax(0, 1fr) var(--panel-width); 
 @keyframes pop { from { scale: 0; } 70% { scale: 1.25; } }
 @media (prefers-reduced-motion: reduce) { .narrator .stars { animation: none; } }
 
-.sheet { width: min(42rem, 100vw - 1rem); max-width: none; color: var(--ink); background: var(--panel); border: 1px solid var(--edge); }
-.sheet header { display: flex; align-items: center; justify-content: space-between; }
-.sheet h2 { font-size: 1.4rem; }
+.notebook { width: min(42rem, 100vw - 1rem); max-width: none; color: var(--ink); background: var(--panel); border: 1px solid var(--edge); border-radius: 16px; }
+.notebook header { display: flex; align-items: center; justify-content: space-between; }
+.notebook h2 { font-size: 1.4rem; }
+.notebook > * + * { margin-top: 0.8rem; }
+.steps { display: grid; gap: 0.5rem; padding-left: 1.3rem; color: var(--faint); list-style: decimal; }
+.steps b { color: var(--gold); }
+.notebook .shortcuts { display: block; columns: 15rem; column-gap: 2rem; }
 .map { display: grid; grid-template-columns: repeat(auto-fill, minmax(min(10.5rem, 45%), 1fr)); gap: 0.5rem; }
 .map button {
   display: grid;
@@ -163,8 +173,21 @@ main { display: grid; grid-template-columns: minmax(0, 1fr) var(--panel-width); 
 .sky-dusk { --zenith: #45417e; --haze: #e07f52; }
 .sky-night { --zenith: #08122b; --haze: #2d527a; }
 
-@media (max-width: 46rem) {
-  .game { padding-inline: 0.5rem; }
-  h1 { font-size: 1.1rem; }
+/* On a phone that's held upright, the controls come straight after the picture. */
+@media (max-width: 46rem) and (orientation: portrait) {
+  .game { max-width: none; padding-inline: 0.5rem; }
+  h1 { font-size: 1.15rem; }
   main { grid-template-columns: minmax(0, 1fr); gap: 0.6rem; }
+  .narrator { min-height: 6.5rem; }
+  .narrator strong { font-size: 0.95rem; }
+  .controls { order: -1; }
+}
+
+/* On one that's on its side, the picture and a line of its caption fill the height. */
+@media (max-height: 32rem) and (orientation: landscape) {
+  .game { --panel-width: 16rem; --scene-height: calc(100dvh - 5rem); }
+  .game > header { min-height: 2.5rem; }
+  h1 { font-size: 1.15rem; }
+  .narrator strong { font-size: 0.95rem; }
+  .controls { order: -1; }
 }

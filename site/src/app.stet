@@ -1,24 +1,45 @@
 // A game about throwing a line over a road, so that monkeys can cross it.
 import icons { Icon }
-import ./controls { Controls }
+import widgets/shortcuts
+import ./controls { Controls, choose, nudge, throw_or_skip }
 import ./game
+import ./help { Help }
+import ./keys { commands }
 import ./map { Stars, TrailMap }
 import ./narration { aiming, caption_for, wind_report }
 import ./progress { Throws, stars_for }
 import ./report { Report }
 import ./scene { Scene, cancel_drag }
 
-view Page() {
-  var shows_map = false
+type Overlay = map | help
 
-  <div class="game dark" on.keydown.escape={cancel_drag()}>
-    <header>
-      <h1>"A Line for the Monkeys"</h1>
-      <button class="ghost" aria-label="Crossings" on.click={@shows_map = true}>
-        <Icon name={icons.map}/>
-        <span class="wide-only">"Crossings"</span>
-      </button>
-    </header>
+var overlay: Overlay? = none
+var listener = shortcuts.Listener()
+
+fn show(wanted: Overlay) {
+  cancel_drag()
+  @overlay = wanted
+}
+
+fn obey(event: KeyEvent) {
+  order = @listener.press(event, commands) else return
+  match order {
+    // A key that's held down mustn't spend one throw after another.
+    :throw => if not event.repeat { throw_or_skip() }
+    :raise => nudge(degrees: 1)
+    :lower => nudge(degrees: -1)
+    :harder => nudge(percent: 1)
+    :softer => nudge(percent: -1)
+    :choose(weight) => choose(weight)
+    :call_off => cancel_drag()
+    :show_map => show(:map)
+    :show_help => show(:help)
+  }
+}
+
+view Page() {
+  <div class="game dark" on.keydown={obey(event)}>
+    <Masthead/>
     <main>
       <div class="stage">
         <Scene/>
@@ -30,8 +51,24 @@ view Page() {
         <Report/>
       </div>
     </main>
-    if @shows_map { <TrailMap on.close={@shows_map = false}/> }
+    if @overlay == some(:map) { <TrailMap on.close={@overlay = none}/> }
+    if @overlay == some(:help) { <Help on.close={@overlay = none}/> }
   </div>
+}
+
+view Masthead() {
+  <header>
+    <h1>"A Line for the Monkeys"</h1>
+    <p class="tagline">"Throw a cord, raise a bridge, and get them over the road."</p>
+    <button class="ghost" aria-label="Crossings" on.click={show(:map)}>
+      <Icon name={icons.map}/>
+      <span class="wide-only">"Crossings"</span>
+    </button>
+    <button class="ghost" aria-label="How to play" on.click={show(:help)}>
+      <Icon name={icons.book_open}/>
+      <span class="wide-only">"How to play"</span>
+    </button>
+  </header>
 }
 
 view Brief() {

@@ -109,3 +109,67 @@ test "the cones close the road until the monkeys are across" {
   play(tab, over_two)
   expect color_at(tab, 21.8, 1.25).a == 0
 }
+
+test "a whole crossing can be played from the keyboard" {
+  tab = open_game()
+  for key in ["4", "2", "up", "left"] { tab.press(key) }
+  for _ in 0..5 { tab.press("down") }
+  for _ in 0..11 { tab.press("right") }
+  expect tab.texts(css(".slider b")) == ["56°", "85%"]
+  expect tab.texts(css("[aria-pressed=true] small")) == ["Lime"]
+  tab.press("t")
+  wait(1s)
+  tab.press("t")
+  expect tab.is_focused("Next crossing")
+
+  // The crossing is won, so there's nothing left to throw at.
+  for key in ["t", "up"] { tab.press(key) }
+  expect shows_throws(tab, "1 throw") and tab.is_visible("Next crossing")
+}
+
+test "holding the key down makes one throw" {
+  tab = open_game()
+  set_aim(tab, feeble)
+  tab.key_down("t")
+  for _ in 0..5 {
+    wait(1s)
+    tab.key_repeat("t")
+  }
+
+  expect shows_throws(tab, "1 throw")
+}
+
+test "an arrow key on a slider moves only that slider" {
+  tab = open_game()
+  tab.press_in("Angle", "right")
+  expect tab.texts(css(".slider b")) == ["61°", "75%"]
+}
+
+test "opening the help calls off a drag, and keys don't reach the game behind it" {
+  tab = open_game()
+  point_to(tab, 10.0, 8.0)
+  tab.pointer_down()
+  point_to(tab, 22.6, 12.0)
+  tab.press("?")
+  tab.pointer_up()
+  expect tab.is_visible("Throw, or skip ahead")
+  tab.press("t")
+  tab.press("escape")
+  expect not tab.is_visible("Throw, or skip ahead")
+  expect tab.texts(css(".slider b")) == ["60°", "75%"] and shows_throws(tab, "0 throws")
+}
+
+test "the picture and the button that throws fit together on a phone or a laptop" {
+  tab = open_game()
+  (width, height) = each((360, 740), (844, 390), (1280, 720))
+  tab.resize(width, height)
+  expect not tab.overflows_horizontally(css("html"))
+  for box in [tab.bounding_box(css(picture)), tab.bounding_box("Throw")] {
+    expect box.y + box.height <= F64(height)
+  }
+}
+
+test "no run of random steps breaks the page" {
+  set_time_limit(120s)
+  open_game().run_random_steps(40)
+}

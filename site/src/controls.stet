@@ -57,6 +57,7 @@ pub view Controls() {
   </section>
 }
 
+// A slider that has the focus keeps the arrow keys for itself.
 view Slider(label: Str, unit: Str, amount: Int, least: Int, most: Int, on.nudge: Int) {
   <div class="slider">
     <span>{label}</span>
@@ -67,6 +68,7 @@ view Slider(label: Str, unit: Str, amount: Int, least: Int, most: Int, on.nudge:
       max={most}
       value={amount}
       disabled={not game.can_aim}
+      on.keydown={if event.key.starts_with("Arrow") { event.stop_propagation() }}
       on.input={on.nudge(value - amount)}
     />
     <b>"{amount}{unit}"</b>

@@ -19,7 +19,7 @@ pub view TrailMap(on.close) {
     on.close()
   }
 
-  <Dialog class="sheet" aria-label="Crossings" on.close={on.close()}>
+  <Dialog class="notebook" aria-label="Crossings" on.close={on.close()}>
     <header>
       <h2>"Crossings"</h2>
       <button class="ghost" on.click={on.close()}>"Close"</button>

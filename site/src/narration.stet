@@ -8,8 +8,8 @@ pub type Mood = calm | glad | sorry
 pub data Caption { headline: Text, detail: Text = "", mood: Mood = :calm }
 
 pub const aiming = Caption {
-  headline: "Drag in the trees to place the top of your arc, and let go to throw.",
-  detail: "The cord has to come down over a sound limb in each tree.",
+  headline: "Drag to place the top of your arc. Let go to throw.",
+  detail: "The cord has to come down over a round limb in each tree. A tag says what its limb can hold.",
 }
 
 pub fn caption_for(attempt: Attempt, stage: Stage) -> Caption {

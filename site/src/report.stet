@@ -65,5 +65,7 @@ view Legend() {
     }
     <li><span class="limb limb-cracked"></span><span>"Cracked: too weak for this troop"</span></li>
   </ul>
-  <small>"That's the friction for each 10° of a bend. A limb's tag says what it holds."</small>
+  <small>
+    "That's the friction for each 10° of a bend, and just touching a limb counts as 25°."
+  </small>
 }
