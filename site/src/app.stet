@@ -10,6 +10,7 @@ import ./narration { aiming, caption_for, wind_report }
 import ./progress { Throws, stars_for }
 import ./report { Report }
 import ./scene { Scene, cancel_drag }
+import ./sound
 
 type Overlay = map | help
 
@@ -67,6 +68,14 @@ view Masthead() {
     <button class="ghost" aria-label="How to play" on.click={show(:help)}>
       <Icon name={icons.book_open}/>
       <span class="wide-only">"How to play"</span>
+    </button>
+    <button
+      class="ghost icon"
+      aria-label="Mute"
+      aria-pressed={sound.is_muted}
+      on.click={sound.toggle()}
+    >
+      <Icon name={if sound.is_muted { icons.volume_x } else { icons.volume_2 }}/>
     </button>
   </header>
 }

@@ -173,3 +173,11 @@ test "no run of random steps breaks the page" {
   set_time_limit(120s)
   open_game().run_random_steps(40)
 }
+
+test "muting is remembered" {
+  tab = open_game()
+  expect tab.attribute("Mute", "aria-pressed") == some("false")
+  tab.click("Mute")
+  tab.reload()
+  expect tab.attribute("Mute", "aria-pressed") == some("true")
+}

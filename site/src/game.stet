@@ -1,8 +1,10 @@
 // The state of the game, and all that a player can do to it.
 import storage
 import ./aim { Aim }
+import ./cues { cues_between }
 import ./progress { Progress, Throws }
 import ./replay { Replay, Stage }
+import ./sound
 import ./wild { crossing_at }
 
 // The second press of a double click mustn't skip the throw that the first one made.
@@ -55,6 +57,7 @@ pub fn throw() {
   @seconds = 0.0
   @is_reeled_in = false
   @throws += 1
+  sound.play(:whoosh)
 }
 
 pub fn skip_ahead() {
@@ -64,8 +67,12 @@ pub fn skip_ahead() {
 
 // A win is saved as it's shown, so the map can't give away a throw that's still in the air.
 fn show_until(moment: F64) {
-  was_won = @is_won
+  (was_won, shown) = (@is_won, @seconds)
   @seconds = moment
+  if @replay is some(replay) {
+    for cue in cues_between(replay, shown, moment) { sound.play(cue) }
+  }
+
   if @is_won and not was_won {
     (bridged, count) = (@position, Throws(@throws))
     @saved.change(it => it.record(bridged, count))
