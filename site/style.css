@@ -185,8 +185,12 @@ main { display: grid; grid-template-columns: minmax(0, 1fr) var(--panel-width); 
 
 /* On one that's on its side, the picture and a line of its caption fill the height. */
 @media (max-height: 32rem) and (orientation: landscape) {
-  .game { --panel-width: 16rem; --scene-height: calc(100dvh - 5rem); }
+  .game { --panel-width: 16rem; --scene-height: calc(100dvh - 6rem); }
   .game > header { min-height: 2.5rem; }
+  .narrator { min-height: 2.5rem; padding-block: 0.25rem; }
+  .narrator p { flex-basis: 6rem; }
+  .narrator.glad p span { display: none; }
+  .narrator .stars { font-size: 1.1rem; }
   h1 { font-size: 1.15rem; }
   .narrator strong { font-size: 0.95rem; }
   .controls { order: -1; }

@@ -181,3 +181,23 @@ test "muting is remembered" {
   tab.reload()
   expect tab.attribute("Mute", "aria-pressed") == some("true")
 }
+
+test "a double click on Skip ahead doesn't make another throw" {
+  tab = open_game()
+  set_aim(tab, feeble)
+  tab.click("Throw")
+  wait(1s)
+  tab.double_click("Skip ahead")
+  expect shows_throws(tab, "1 throw") and tab.is_visible("The cord caught nothing.")
+  wait(1s)
+  tab.click("Throw")
+  expect shows_throws(tab, "2 throws")
+}
+
+test "on a phone that's on its side, the way onward from a win is on the screen" {
+  tab = open_game()
+  play(tab, over_two)
+  tab.resize(844, 390)
+  box = tab.bounding_box("Next crossing")
+  expect box.y + box.height <= 390.0
+}

@@ -7,8 +7,9 @@ import ./replay { Replay, Stage }
 import ./sound
 import ./wild { crossing_at }
 
-// The second press of a double click mustn't skip the throw that the first one made.
-const least_seconds_before_skip = 0.5
+// One button both throws and skips, so it rests for this long after its job changes. Otherwise a
+// double click would skip the throw that it had just made, or repeat the one that it had skipped.
+const resting_seconds = 0.5
 
 const throws_before_hint = 5
 const first_aim = Aim { weight: :lime, angle: 60, power: 75 }
@@ -51,8 +52,12 @@ pub fn take_aim(aim: Aim) {
   @is_reeled_in = true
 }
 
+live has_just_ended = @stage == some(:over)
+  and @replay is some(replay)
+  and @seconds < replay.ends_at + resting_seconds
+
 pub fn throw() {
-  if not @can_aim { return }
+  if not @can_aim or @has_just_ended { return }
   @replay = Replay(@crossing.attempt(@aim))
   @seconds = 0.0
   @is_reeled_in = false
@@ -61,7 +66,7 @@ pub fn throw() {
 }
 
 pub fn skip_ahead() {
-  if not @is_watching or @seconds < least_seconds_before_skip { return }
+  if not @is_watching or @seconds < resting_seconds { return }
   if @replay is some(replay) { show_until(replay.ends_at) }
 }
 
