@@ -36,6 +36,12 @@ pub type Attempt {
       == any bend in bridge.bends { bend.limb.holds < @species.kilograms }
   }
 
+  // They cross exactly those others that begin in their own tree and end in the fig tree.
+  claim if @bridge is some(bridge) and bridge.verdict is not :refused(_) {
+    (bridge.verdict == :crossed)
+      == (@bends[0].limb.side == :near and @bends[@bends.size - 1].limb.side == :far)
+  }
+
 pub fn Attempt.new(forest: Forest, species: Species, aim: Aim) -> Attempt {
   claim result.aim == aim and result.species == species
 

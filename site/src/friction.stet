@@ -22,6 +22,8 @@ pub fn friction_of(bend: Bend) -> Int {
 
 // The friction of all the bends, once `run` centimeters of cord have slid over them.
 pub fn friction(bends: [Bend], run: Centimeters) -> Int {
+  claim result >= bends.sum(friction_of)
+
   resting = bends.sum(friction_of)
   resting + resting * run / doubling_run
 }

@@ -1,6 +1,6 @@
 import test_tabs { css, wait }
 import ./aim { Aim }
-import ./playing { color_at, open_game, play, set_aim, visit_crossing }
+import ./playing { color_at, open_game, picture, pixels_of, play, set_aim, visit_crossing }
 
 with test_tabs
 
@@ -19,6 +19,9 @@ test "the report lists each bend in order, and its figures add up" {
   // The weight hung a little under 8 m up, and each meter of its slide added a twentieth of 71 g.
   expect tab.texts(css(".sawing > *")) == ["Sawing in, after 5.4 m", "19 g"]
   expect tab.texts(css(".bar b")) == ["250 g", "90 g"]
+  track = tab.bounding_box(css(".pull .track")).width
+  lengths = tab.bounding_boxes(css(".track div")).map(bar => (550.0 * bar.width / track).round())
+  expect lengths == [250.0, 90.0]
   expect tab.texts(css(".tags li")) == ["1 10 kg", "2 10 kg", "8 kg"]
 }
 
@@ -95,4 +98,13 @@ test "the monkeys name the limb that's too weak, and stay on their perch" {
   expect tab.texts(css(".bends .weak .order")) == ["2"] and not tab.is_visible("Next crossing")
   wait(10s)
   expect color_at(tab, 11.7, 5.7).a == 255 and color_at(tab, 34.8, 5.9).a == 0
+}
+
+test "each tag hangs just beneath its own limb" {
+  tab = open_game()
+  scene = tab.bounding_box(css(picture))
+  (across, down) = pixels_of(tab, 34.0, 8.76)
+  tag = tab.bounding_box(css(".tags li", text: "8 kg"))
+  expect (tag.x + tag.width / 2.0 - scene.x).is_near(across, 1.0)
+  expect (tag.y - scene.y).is_near(down, 1.0)
 }

@@ -1,5 +1,7 @@
 import ./aim { Aim }
+import ./plain_cord { limbs_passed_over, stays_clear }
 import ./trail { trail }
+import ./wild { crossing_at }
 
 fn span_of(index: Int, aim: Aim) -> Span {
   Span(trail[index].attempt(aim).bridge else panic("the throw raised no bridge"))
@@ -38,4 +40,23 @@ test "no monkey goes near a bridge that they refuse" {
   }
 
   expect monkey_at(span, 0, seconds_to_decide(span)).pose == :alarmed
+}
+
+type Position = Int where 0 <= it < 20
+
+test "whatever the throw, its bridge lies over the limbs that the weight did, and monkeys never jump" (
+  position: Position,
+  aim: Aim,
+) {
+  set_time_limit(120s)
+  crossing = crossing_at(position)
+  attempt = crossing.attempt(aim)
+  span = Span(attempt.bridge else return)
+  limbs = crossing.forest.limbs
+  flown = attempt.flight.frames.map(frame => frame.cord.end)
+  expect limbs_passed_over(span.line, limbs) == limbs_passed_over(flown, limbs)
+  expect stays_clear(span.line, limbs)
+
+  places = track(span, 0)
+  for i in 1..places.size { expect places[i].distance_to(places[i - 1]) < 0.12 }
 }
