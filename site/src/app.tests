@@ -1,6 +1,8 @@
 import test_tabs { TestColor, css, wait }
 import ./aim { Aim }
-import ./playing { color_at, open_game, picture, pixels_of, play, point_to, set_aim, shows_throws }
+import ./playing {
+  color_at, open_game, picture, pixels_of, play, point_to, set_aim, shows_throws, visit_crossing,
+}
 
 with test_tabs
 
@@ -200,4 +202,32 @@ test "on a phone that's on its side, the way onward from a win is on the screen"
   tab.resize(844, 390)
   box = tab.bounding_box("Next crossing")
   expect box.y + box.height <= 390.0
+}
+
+test "the guide's ring is drawn at the top of the arc, and sinks for a heavier weight" {
+  tab = open_game()
+  white = TestColor { r: 255, g: 255, b: 255, a: 255 }
+
+  // At 60 degrees and 75%, the Lime peaks at (15.5, 13.2), and the Coconut at (12.3, 10.4).
+  // The ring's radius is 0.42 m.
+  expect color_at(tab, 15.55, 13.58) == white and color_at(tab, 12.4, 10.83).a == 0
+  tab.click("Coconut, 500 g")
+  wait(500ms)
+  expect color_at(tab, 15.55, 13.58).a == 0 and color_at(tab, 12.4, 10.83) == white
+}
+
+test "the cord is drawn all the way down to a weight that has slid" {
+  tab = open_game()
+  play(tab, over_two)
+  expect color_at(tab, 25.48, 4.0) == TestColor { r: 0xff, g: 0xe9, b: 0x4a, a: 255 }
+}
+
+test "a limb that's too weak is painted with a crack, and a sound one isn't" {
+  tab = open_game()
+  visit_crossing(tab, "Deadwood Bend")
+  crack = TestColor { r: 0x24, g: 0x12, b: 0x0c, a: 255 }
+  for (x, y, is_weak) in [(17.01, 10.05, true), (27.01, 13.07, false)] {
+    (across, down) = pixels_of(tab, x, y)
+    expect (tab.color_at(css("canvas.scenery"), across, down) == crack) == is_weak
+  }
 }
