@@ -86,6 +86,8 @@ pub view Scene() {
       aria-hidden="true"
       on.mount={if brush_for(element) is some(brush) { paint_scenery(brush, game.crossing) }}
     ></canvas>
+    // The tags go behind the action, so that they can't hide a dangling weight.
+    <Tags/>
     <canvas
       class="action"
       width={canvas_width}
@@ -98,6 +100,5 @@ pub view Scene() {
       on.pointerup={release(event)}
       on.pointercancel={cancel_drag()}
     ></canvas>
-    <Tags/>
   </div>
 }
