@@ -52,9 +52,8 @@ pub fn take_aim(aim: Aim) {
   @is_reeled_in = true
 }
 
-live has_just_ended = @stage == some(:over)
-  and @replay is some(replay)
-  and @seconds < replay.ends_at + resting_seconds
+live has_just_ended =
+  @stage == some(:over) and @replay is some(replay) and @seconds < replay.ends_at + resting_seconds
 
 pub fn throw() {
   if not @can_aim or @has_just_ended { return }
