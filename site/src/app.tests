@@ -1,7 +1,8 @@
 import test_tabs { TestColor, css, wait }
 import ./aim { Aim }
 import ./playing {
-  color_at, open_game, picture, pixels_of, play, point_to, set_aim, shows_throws, visit_crossing,
+  color_at, is_cracked_at, open_game, picture, pixels_of, play, point_to, set_aim, shows_throws,
+  visit_crossing,
 }
 
 with test_tabs
@@ -225,9 +226,5 @@ test "the cord is drawn all the way down to a weight that has slid" {
 test "a limb that's too weak is painted with a crack, and a sound one isn't" {
   tab = open_game()
   visit_crossing(tab, "Deadwood Bend")
-  crack = TestColor { r: 0x24, g: 0x12, b: 0x0c, a: 255 }
-  for (x, y, is_weak) in [(17.01, 10.05, true), (27.01, 13.07, false)] {
-    (across, down) = pixels_of(tab, x, y)
-    expect (tab.color_at(css("canvas.scenery"), across, down) == crack) == is_weak
-  }
+  expect is_cracked_at(tab, 17.01, 10.05) and not is_cracked_at(tab, 27.01, 13.07)
 }

@@ -1,5 +1,5 @@
 // The monkeys, and what they make of a bridge.
-import ./limb { Bend }
+import ./limb { Bend, Limb }
 
 // Their weights are rounded up. They cross well apart, so a limb only has to hold one of them at a
 // time.
@@ -10,6 +10,13 @@ pub table Species | label: Str             | kilograms: Int {
   howler          | "howler monkeys"       | 7
   spider_monkey   | "spider monkeys"       | 9
   muriqui         | "muriquis"             | 12
+}
+
+// The monkeys, the tags, the report and the painter all ask this, so they can't disagree.
+pub fn Species.is_too_heavy_for(self, limb: Limb) -> Bool {
+  claim result == (limb.holds < @kilograms)
+
+  @kilograms > limb.holds
 }
 
 // A refusal has the position, along the bridge, of the first limb that's too weak.
@@ -30,9 +37,16 @@ pub fn try_bridge(species: Species, bends: [Bend]) -> Verdict {
       and every earlier in 0..position { bends[earlier].limb.holds >= species.kilograms }
   }
 
-  if bends.find_where(bend => bend.limb.holds < species.kilograms) is some(position) {
+  if bends.find_where(bend => species.is_too_heavy_for(bend.limb)) is some(position) {
     return :refused(position)
   }
 
   if spans_road(bends) { :crossed } else { :leads_nowhere }
+}
+
+// A player who keeps the cord off the limbs that are marked as weak is never refused, and no limb
+// is marked that the monkeys would have trusted.
+pub proof fn marks_are_honest(species: Species, bends: [Bend]) {
+  claim (try_bridge(species, bends) is :refused(_))
+    == any bend in bends { species.is_too_heavy_for(bend.limb) }
 }

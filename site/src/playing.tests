@@ -45,6 +45,12 @@ pub fn color_at(tab: BrowserTab, x: F64, y: F64) -> TestColor {
   tab.color_at(css(picture), across, down)
 }
 
+pub fn is_cracked_at(tab: BrowserTab, x: F64, y: F64) -> Bool {
+  (across, down) = pixels_of(tab, x, y)
+  tab.color_at(css("canvas.scenery"), across, down)
+    == TestColor { r: 0x24, g: 0x12, b: 0x0c, a: 255 }
+}
+
 pub fn shows_throws(tab: BrowserTab, count: Str) -> Bool { tab.texts(css(".facts li")).has(count) }
 
 pub fn visit_crossing(tab: BrowserTab, name: Str) {

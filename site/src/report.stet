@@ -32,7 +32,7 @@ view Ledger(attempt: Attempt, slid: Centimeters) {
   />
   <ol class="bends">
     for i, bend in attempt.bends key i {
-      <li class.weak={bend.limb.holds < attempt.species.kilograms}>
+      <li class.weak={attempt.species.is_too_heavy_for(bend.limb)}>
         <span class="order">{i + 1}</span>
         <span>"{bend.limb.bark.label}, {bend.degrees}° bend, holds {bend.limb.holds} kg"</span>
         <b>"{friction_of(bend)} g"</b>

@@ -1,6 +1,9 @@
 import test_tabs { css, wait }
 import ./aim { Aim }
-import ./playing { color_at, open_game, picture, pixels_of, play, set_aim, visit_crossing }
+import ./playing {
+  color_at, is_cracked_at, open_game, picture, pixels_of, play, set_aim, visit_crossing,
+}
+import ./wild { crossing_at }
 
 with test_tabs
 
@@ -98,6 +101,29 @@ test "the monkeys name the limb that's too weak, and stay on their perch" {
   expect tab.texts(css(".bends .weak .order")) == ["2"] and not tab.is_visible("Next crossing")
   wait(10s)
   expect color_at(tab, 11.7, 5.7).a == 255 and color_at(tab, 34.8, 5.9).a == 0
+}
+
+test "a limb that holds exactly one monkey is shown as sound everywhere, and is crossed" {
+  tab = open_game()
+  visit_crossing(tab, "Into the wild")
+  crossing = crossing_at(9)
+  expect tab.is_visible("12 kg muriquis")
+  expect crossing.forest.limbs.map(limb => limb.holds) == [15, 2, 12, 2, 10, 10, 12, 13, 9, 8, 13]
+  expect tab.texts(css(".tags .weak")) == ["2 kg", "2 kg", "10 kg", "10 kg", "9 kg", "8 kg"]
+
+  // A crack passes just above the middle of its limb.
+  cracked = crossing.forest.limbs.filter(
+    limb => is_cracked_at(
+      tab,
+      limb.center.x + 0.025 * limb.radius(),
+      limb.center.y + 0.15 * limb.radius(),
+    )
+  )
+  expect cracked.map(limb => limb.holds) == [2, 2, 10, 10, 9, 8]
+
+  play(tab, crossing.solution)
+  expect tab.has_text(css(".bends li:last-child"), "holds 12 kg")
+  expect tab.count(css(".bends .weak")) == 0 and tab.is_visible("The muriquis are across!")
 }
 
 test "each tag hangs just beneath its own limb" {

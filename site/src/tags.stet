@@ -21,7 +21,7 @@ pub view Tags() {
     for i, limb in game.crossing.forest.limbs key i {
       (across, down) = share_of_view(limb.center - at(0.0, limb.radius() + 0.3))
       <li
-        class.weak={limb.holds < game.crossing.species.kilograms}
+        class.weak={game.crossing.species.is_too_heavy_for(limb)}
         style.left="{100.0 * across}%"
         style.top="{100.0 * down}%"
       >

@@ -13,7 +13,7 @@ import ./painter { Painter }
 pub fn paint_trees(edit painter: Painter, crossing: Crossing) {
   for thicket in crossing.forest.thickets { paint_stalk(edit painter, thicket) }
   for limb in crossing.forest.limbs {
-    paint_twigs(edit painter, limb, is_weak: limb.holds < crossing.species.kilograms)
+    paint_twigs(edit painter, limb, is_weak: crossing.species.is_too_heavy_for(limb))
     paint_wood(edit painter, bough_to(limb), 0.35 + 1.1 * limb.radius(), 1.1 * limb.radius())
   }
 
@@ -27,7 +27,7 @@ pub fn paint_trees(edit painter: Painter, crossing: Crossing) {
   for thicket in crossing.forest.thickets { paint_thicket(edit painter, thicket) }
   for limb in crossing.forest.limbs {
     paint_limb(edit painter, limb)
-    if limb.holds < crossing.species.kilograms { paint_crack(edit painter, limb) }
+    if crossing.species.is_too_heavy_for(limb) { paint_crack(edit painter, limb) }
   }
 }
 
