@@ -28,6 +28,13 @@ pub fn friction(bends: [Bend], run: Centimeters) -> Int {
   resting + resting * run / doubling_run
 }
 
+// The slide and the report's bar both ask this, so they can't disagree about a tie.
+pub fn beats_friction(weight: Weight, bends: [Bend], run: Centimeters) -> Bool {
+  claim result == (weight.grams > friction(bends, run))
+
+  friction(bends, run) < weight.grams
+}
+
 // How far a weight that hangs at `height` slides, before it stalls or the crew catches it.
 pub fn slide(weight: Weight, bends: [Bend], height: Centimeters) -> Centimeters {
   // It moves each centimeter only if its pull exceeds the friction there.
@@ -40,7 +47,7 @@ pub fn slide(weight: Weight, bends: [Bend], height: Centimeters) -> Centimeters 
   claim result == 0 or height - result >= reach
 
   var run: Centimeters = 0
-  while height - run > reach and weight.grams > friction(bends, run) { run += 1 }
+  while height - run > reach and beats_friction(weight, bends, run) { run += 1 }
   run
 }
 

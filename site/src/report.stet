@@ -1,6 +1,6 @@
 // The tug of war between the weight and the limbs, bend by bend.
 import ./attempt { Attempt }
-import ./friction { Centimeters, friction, friction_of }
+import ./friction { Centimeters, beats_friction, friction, friction_of }
 import ./game
 import ./limb { Bark }
 import ./narration { distance }
@@ -26,7 +26,9 @@ view Ledger(attempt: Attempt, slid: Centimeters) {
   <Bar label="Pull" kind="pull" grams={@pull} scale={@scale}/>
   <Bar
     label="Friction"
-    kind={if @pull > @total { "losing" } else { "holding" }}
+    kind={
+      if beats_friction(attempt.aim.weight, attempt.bends, slid) { "losing" } else { "holding" }
+    }
     grams={@total}
     scale={@scale}
   />

@@ -25,6 +25,7 @@ test "the report lists each bend in order, and its figures add up" {
   track = tab.bounding_box(css(".pull .track")).width
   lengths = tab.bounding_boxes(css(".track div")).map(bar => (550.0 * bar.width / track).round())
   expect lengths == [250.0, 90.0]
+  expect tab.texts(css(".losing b")) == ["90 g"] and tab.count(css(".holding")) == 0
   expect tab.texts(css(".tags li")) == ["1 10 kg", "2 10 kg", "8 kg"]
 }
 
@@ -86,6 +87,19 @@ test "on moss, a light weight dangles where the report says, and a heavy one com
   expect color_at(tab, 25.0, 8.0).g == 0xe3 and color_at(tab, 24.94, 7.0).a == 0
   play(tab, Aim { weight: :mango, angle: 57, power: 90 })
   expect tab.is_visible("The capuchins are across!")
+}
+
+test "friction that only equals the pull is shown holding the weight" {
+  tab = open_game()
+  visit_crossing(tab, "Night Shift")
+
+  // The bends come to 248 g, so the weight slides until the cord has sawn in by 2 g more.
+  play(tab, Aim { weight: :lime, angle: 66, power: 88 })
+  expect tab.texts(css(".bends b")) == ["49 g", "71 g", "34 g", "94 g"]
+  expect tab.texts(css(".sawing > *")) == ["Sawing in, after 17 cm", "2 g"]
+  expect tab.texts(css(".bar b")) == ["250 g", "250 g"]
+  expect tab.texts(css(".holding b")) == ["250 g"] and tab.count(css(".losing")) == 0
+  expect tab.is_visible("The Lime dangles 6.6 m out of reach.")
 }
 
 test "the monkeys name the limb that's too weak, and stay on their perch" {
