@@ -17,12 +17,24 @@ const doubling_run = 2000
 pub fn friction_of(bend: Bend) -> Int {
   claim result > 0
 
+  // It's 0.4, 0.8 or 1.4 g for each degree and for 25 more, rounded down to a whole gram.
+  spec tenths = (bend.degrees + 25) * match bend.limb.bark {
+    :smooth => 4
+    :rough => 8
+    :mossy => 14
+  }
+
+  claim 10 * result <= tenths < 10 * (result + 1)
+
   bend.limb.bark.grip * (Int(bend.degrees) + rubbing_degrees) / 10
 }
 
 // The friction of all the bends, once `run` centimeters of cord have slid over them.
 pub fn friction(bends: [Bend], run: Centimeters) -> Int {
   claim result >= bends.sum(friction_of)
+
+  // It grows by a twentieth for each 100 cm, and is rounded down again.
+  claim result == bends.sum(friction_of) * (20 * 100 + run) / (20 * 100)
 
   resting = bends.sum(friction_of)
   resting + resting * run / doubling_run
@@ -65,4 +77,10 @@ pub proof fn heavier_slides_as_far(
 ) {
   require light.grams <= heavy.grams
   claim slide(heavy, bends, height) >= slide(light, bends, height)
+}
+
+// A weight that has stalled couldn't have gone on from any lower down.
+pub proof fn sliding_never_eases_friction(bends: [Bend], run: Centimeters, further: Centimeters) {
+  require run <= further
+  claim friction(bends, run) <= friction(bends, further)
 }
