@@ -1,6 +1,7 @@
 // The path of a taut cord from the thrower's hand to the weight. As the weight moves, the cord
 // catches on the limbs that it sweeps into, and lifts off those that it straightens away from.
-import ./limb { Bend, Limb, Turn }
+import math { pi }
+import ./limb { Bend, Limb, Turn, is_among }
 import ./point { Point, short_turn, toward }
 
 // The cord has to dip this far into a limb to catch, so that rounding can't catch one that it has
@@ -13,6 +14,10 @@ pub data Wrap { limb: Limb, turn: Turn, arrival: F64, swept: F64 = 0.0 }
 pub type Cord { pub readonly start: Point, pub readonly end: Point, pub readonly wraps: List<Wrap> }
 
 pub fn Cord.new(start: Point) -> Cord { Cord { start, end: start, wraps: [] } }
+
+pub spec fn Cord.touches_only(self, limbs: [Limb]) -> Bool {
+  every wrap in @wraps { is_among(wrap.limb, limbs) }
+}
 
 // A taut line that takes just these bends, as a bridge does.
 pub fn draped(start: Point, bends: [Bend], end: Point) -> Cord {
@@ -31,9 +36,14 @@ pub fn draped(start: Point, bends: [Bend], end: Point) -> Cord {
 // Moves the cord's end to a point outside every limb. A step has to be shorter than a limb's
 // radius, or the cord could jump through the limb.
 pub fn Cord.follow(edit self, end: Point, limbs: [Limb]) {
+  claim identical(@start, old @start) and identical(@end, end)
+  claim if (old self).touches_only(limbs) { @touches_only(limbs) }
+
   @end = end
   @unwind()
   while @first_in_the_way(limbs) is some(wrap) {
+    invariant if (old self).touches_only(limbs) { @touches_only(limbs) }
+
     @leave_last_limb(wrap.arrival)
     @wraps.push(wrap)
     @leave_last_limb(heading_between(@last_pivot(), Pivot { center: end }))
@@ -45,6 +55,14 @@ pub fn Cord.bends(self) -> List<Bend> {
   claim result.size == @wraps.size
   claim every i, wrap in @wraps {
     identical(result[i].limb, wrap.limb) and result[i].turn == wrap.turn
+  }
+
+  // Each has the angle that the cord turns through, to the nearest degree. A thousand radians is
+  // some 160 times around the limb.
+  claim every i, wrap in @wraps {
+    if 0.0 <= wrap.swept <= 1000.0 {
+      (F64(result[i].degrees) - wrap.swept * 180.0 / pi).abs() <= 0.5 + 1e-9
+    }
   }
 
   @wraps.map(wrap => Bend {
@@ -75,7 +93,12 @@ pub fn Cord.points(self) -> List<Point> {
   points
 }
 
+// Lifts the cord off its last limbs, for as long as it has straightened away from them.
 fn Cord.unwind(edit self) {
+  claim identical(@start, old @start) and identical(@end, old @end)
+  claim @wraps.size <= (old @wraps).size
+  claim every i, wrap in @wraps { identical(wrap.limb, (old @wraps)[i].limb) }
+
   loop {
     @leave_last_limb(heading_between(@last_pivot(), Pivot { center: @end }))
     last = @wraps.last() else return
@@ -93,6 +116,8 @@ fn Cord.leave_last_limb(edit self, heading: F64) {
 
 // If the last stretch of cord cuts into several limbs, it met first the one that deflects it most.
 fn Cord.first_in_the_way(self, limbs: [Limb]) -> Wrap? {
+  claim if result is some(wrap) { is_among(wrap.limb, limbs) }
+
   pivot = @last_pivot()
   heading = heading_between(pivot, Pivot { center: @end })
   from = pivot.contact(heading)

@@ -1,4 +1,4 @@
-import ./plain_cord { limbs_passed_over, stays_clear }
+import ./plain_cord { expect_bends, limbs_passed_over, stays_clear }
 import ./point { at }
 
 fn limb_at(x: F64, y: F64) -> Limb {
@@ -74,7 +74,9 @@ test "however it's led, a taut cord passes over the limbs that its end did" (
     corners.push(at(4.0 * F64(column), 4.0 * F64(row)))
   }
 
-  taut = led_through(corners, limbs).points()
+  cord = led_through(corners, limbs)
+  taut = cord.points()
+  expect_bends(taut, cord.bends(), limbs)
   expect limbs_passed_over(taut, limbs) == limbs_passed_over(corners, limbs)
   expect stays_clear(taut, limbs)
 }

@@ -31,6 +31,11 @@ pub data Flight { frames: List<Frame> } where frames.size > 0
 pub fn Flight.cord(self) -> read Cord { @frames[@frames.size - 1].cord }
 
 pub fn fly(forest: Forest, aim: Aim) -> Flight {
+  // The cord runs from the thrower's hand, and catches on no limbs but this forest's.
+  claim every frame in result.frames {
+    identical(frame.cord.start, hand) and frame.cord.touches_only(forest.limbs)
+  }
+
   var bag = Bag(aim)
   var cord = Cord(hand)
   var frames = List<Frame>()

@@ -1,4 +1,4 @@
-import ./plain_cord { limbs_passed_over, stays_clear }
+import ./plain_cord { expect_bends, limbs_passed_over, stays_clear }
 import ./cord { draped }
 import ./path { length_of }
 import ./forest { Thicket }
@@ -59,11 +59,16 @@ pub fn expect_sound_flight(forest: Forest, aim: Aim) {
   expect flight.frames.size < most_frames / 2
   expect limbs_passed_over(cord.points(), forest.limbs) == limbs_passed_over(flown, forest.limbs)
   expect stays_clear(cord.points(), forest.limbs)
+  expect_bends(cord.points(), cord.bends(), forest.limbs)
+
+  // These are the ranges in which the height and the degrees are proved to be right.
+  expect 0.0 <= cord.end.y <= 100.0 and cord.wraps.all(wrap => 0.0 <= wrap.swept <= 1000.0)
 
   // A bridge that's laid out from the bends alone lies just where the cord did.
   bridge = draped(hand, cord.bends(), cord.end).points()
   expect limbs_passed_over(bridge, forest.limbs) == limbs_passed_over(flown, forest.limbs)
   expect length_of(bridge).is_near(length_of(cord.points()), 0.01)
+  expect_bends(bridge, cord.bends(), forest.limbs)
 
   if cord.wraps.is_empty() {
     expect cord.end.y == bag_radius

@@ -18,6 +18,10 @@ pub data Limb { center: Point, holds: Kilograms, bark: Bark, side: Side }
 // A stronger limb is thicker.
 pub fn Limb.radius(self) -> F64 { 0.26 + 0.022 * F64(@holds) }
 
+pub spec fn is_among(limb: Limb, limbs: [Limb]) -> Bool {
+  any other in limbs { identical(other, limb) }
+}
+
 // A cord that runs to the right over the top of a limb turns clockwise.
 pub type Turn = clockwise | counterclockwise
 

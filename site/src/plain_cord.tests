@@ -1,6 +1,6 @@
-// A slow, plain account of which limbs a path has passed over. It knows nothing of tangents or
-// turns, so the tests can hold a taut cord against it.
-import ./limb { Limb }
+// A slow, plain account of which limbs a path has passed over. It only measures lists of points,
+// and knows nothing of tangents, so the tests can hold a taut cord against it.
+import ./limb { Bend, Limb, Turn }
 import ./point { Point }
 
 // Each time that the path crosses the sky above a limb, in order. Crossing and at once crossing
@@ -47,4 +47,45 @@ pub fn stays_clear(path: [Point], limbs: [Limb]) -> Bool {
   }
 
   true
+}
+
+// Expects that the path is straight but for these bends, as a protractor would find them: around
+// the same limbs, in the same order, on the same sides, and to the nearest degree.
+pub fn expect_bends(path: [Point], bends: [Bend], limbs: [Limb]) {
+  measured = measure_bends(path, limbs)
+  expect measured.map(it => (it.limb, it.turn)) == bends.map(it => (it.limb, it.turn))
+  for i, bend in bends { expect measured[i].degrees.is_near(F64(bend.degrees), 0.501) }
+}
+
+data MeasuredBend { limb: Limb, turn: Turn, degrees: F64 = 0.0 }
+
+fn measure_bends(path: [Point], limbs: [Limb]) -> List<MeasuredBend> {
+  var found = List<MeasuredBend>(), before = path[0]
+  for i in 1..path.size - 1 {
+    corner = path[i]
+    if corner == path[i + 1] { continue }
+    (inward, onward) = (corner - before, path[i + 1] - corner)
+    before = corner
+    limb = limbs.first_where(it => it.center.distance_to(corner).is_near(it.radius(), 1e-9))
+      else panic("the path has a corner in midair")
+
+    if found.last()?.limb != some(limb) {
+      is_on_right = degrees_left(inward, limb.center - corner) < 0.0
+      found.push(MeasuredBend {
+        limb,
+        turn: if is_on_right { :clockwise } else { :counterclockwise },
+      })
+    }
+
+    // Turning away from the limb counts against the bend, since a taut cord never does.
+    edit bend = found[found.size - 1]
+    bend.degrees += degrees_left(inward, onward)
+      * (if bend.turn == :clockwise { -1.0 } else { 1.0 })
+  }
+
+  found
+}
+
+fn degrees_left(from: Point, to: Point) -> F64 {
+  (from.x * to.y - from.y * to.x).atan2(from.x * to.x + from.y * to.y).to_degrees()
 }
