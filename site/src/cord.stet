@@ -19,8 +19,17 @@ pub spec fn Cord.touches_only(self, limbs: [Limb]) -> Bool {
   every wrap in @wraps { is_among(wrap.limb, limbs) }
 }
 
+// The same limbs, in the same order, on the same sides.
+pub spec fn Cord.takes(self, bends: [Bend]) -> Bool {
+  @wraps.size == bends.size and every i, wrap in @wraps {
+    identical(wrap.limb, bends[i].limb) and wrap.turn == bends[i].turn
+  }
+}
+
 // A taut line that takes just these bends, as a bridge does.
 pub fn draped(start: Point, bends: [Bend], end: Point) -> Cord {
+  claim identical(result.start, start) and identical(result.end, end) and result.takes(bends)
+
   var cord = Cord { start, end, wraps: [] }
   for bend in bends {
     arrival = heading_between(cord.last_pivot(), pivot_on(bend.limb, bend.turn))
@@ -52,10 +61,7 @@ pub fn Cord.follow(edit self, end: Point, limbs: [Limb]) {
 
 // The bends in order, from the thrower to the weight.
 pub fn Cord.bends(self) -> List<Bend> {
-  claim result.size == @wraps.size
-  claim every i, wrap in @wraps {
-    identical(result[i].limb, wrap.limb) and result[i].turn == wrap.turn
-  }
+  claim @takes(result)
 
   // Each has the angle that the cord turns through, to the nearest degree. A thousand radians is
   // some 160 times around the limb.
@@ -80,17 +86,32 @@ pub fn Cord.plumb_line(self) -> F64 {
 
 // The cord as a line through points, which are close together where it curves.
 pub fn Cord.points(self) -> List<Point> {
-  var points: List<Point> = [@start]
-  for wrap in @wraps {
-    pieces = 1 + (wrap.swept * 5.0).to_int_clamped(0, 500)
-    for piece in 0..=pieces {
-      turned = sign_of(wrap.turn) * wrap.swept * F64(piece) / F64(pieces)
-      points.push(pivot_on(wrap.limb, wrap.turn).contact(wrap.arrival - turned))
-    }
-  }
+  claim identical(result, [@start] + @wraps.flat_map(arc_of) + [@end])
 
+  var points: List<Point> = [@start]
+  for wrap in @wraps { points.extend(arc_of(wrap)) }
   points.push(@end)
   points
+}
+
+// The points at which the cord lies against one limb.
+pub fn arc_of(wrap: Wrap) -> List<Point> {
+  claim result.size >= 2
+  claim every point in result {
+    any heading: F64 { identical(point, rim_of(wrap, heading)) }
+  }
+
+  pieces = 1 + (wrap.swept * 5.0).to_int_clamped(0, 500)
+  List.filled_by(pieces + 1, piece => {
+    turned = sign_of(wrap.turn) * wrap.swept * F64(piece) / F64(pieces)
+    pivot_on(wrap.limb, wrap.turn).contact(wrap.arrival - turned)
+  })
+}
+
+// A cord that turns clockwise passes one radius to the left of the limb's center.
+spec fn rim_of(wrap: Wrap, heading: F64) -> Point {
+  leftward = if wrap.turn == :clockwise { 1.0 } else { -1.0 }
+  wrap.limb.center + toward(heading).turned_left() * (leftward * wrap.limb.radius())
 }
 
 // Lifts the cord off its last limbs, for as long as it has straightened away from them.

@@ -1,34 +1,60 @@
 // Where a raised bridge lies, and the way that the monkeys would take to it and over it.
 import ./attempt { Bridge }
 import ./boughs { bough_to, perch_on }
-import ./cord { draped }
+import ./cord { Cord, Wrap, arc_of, draped }
 import ./forest { hand }
 import ./limb { Limb }
+import ./monkeys { Verdict }
 import ./path { length_of }
 import ./point { Point, at }
 
-pub data Span {
-  bridge: Bridge,
-  // The whole line, from the thrower over every bend and down to the ground.
-  line: List<Point>,
+pub type Span {
+  pub readonly bridge: Bridge,
+  // The rope, from the thrower over every bend and down to the ground, and the line that's drawn.
+  pub readonly rope: Cord,
+  pub readonly line: List<Point>,
   // How far along that line the first limb begins, and the last one ends.
-  deck_start: F64,
-  deck_end: F64,
+  pub readonly deck_start: F64,
+  pub readonly deck_end: F64,
   // The monkeys' way from the tip of their perch. It only leads on to the bridge if they trust it.
-  trail: List<Point>,
+  pub readonly trail: List<Point>,
 }
+  // The line has an arc for each of the bridge's bends, in order, and no other corner.
+  claim @bridge.bends.size > 0 and @rope.takes(@bridge.bends)
+  claim identical(@line, [hand] + @rope.wraps.flat_map(arc_of) + [@rope.end])
+
+  // They walk out to the first limb, follow the line around each one between, and leave by the
+  // last.
+  claim if @bridge.verdict == :crossed {
+    @rope.wraps.size >= 2
+      and identical(
+        @trail,
+        way_up(@bridge.bends[0].limb)
+          + @rope.wraps[1..@rope.wraps.size - 1].flat_map(arc_of)
+          + way_down(@bridge.bends[@bridge.bends.size - 1].limb),
+      )
+  }
+
+  // If they won't cross, the trail never leaves their perch and the trunk.
+  claim if @bridge.verdict != :crossed {
+    identical(@trail, home_perch())
+      or identical(@trail, home_perch() + walk_to(@bridge.bends[0].limb)[..1])
+  }
 
 pub fn Span.new(take bridge: Bridge) -> Span {
   require bridge.bends.size > 0
+  require bridge.verdict != :crossed or bridge.bends.size >= 2
+  claim identical(result.bridge, bridge)
 
   last = bridge.bends[bridge.bends.size - 1]
   side = if last.turn == :clockwise { 1.0 } else { -1.0 }
-  line =
-    draped(hand, bridge.bends, at(last.limb.center.x + side * last.limb.radius(), 0.0)).points()
+  rope = draped(hand, bridge.bends, at(last.limb.center.x + side * last.limb.radius(), 0.0))
+  line = rope.points()
   Span {
     deck_start: length_of(line[..2]),
     deck_end: length_of(line[..line.size - 1]),
-    trail: trail_for(bridge, line[1..line.size - 1]),
+    trail: trail_for(bridge.verdict, rope.wraps),
+    rope,
     line,
     bridge,
   }
@@ -37,22 +63,22 @@ pub fn Span.new(take bridge: Bridge) -> Span {
 // The way along the monkeys' own perch, from its tip to the trunk.
 pub fn home_perch() -> List<Point> { on_top(perch_on(:near), 0.15).reversed() }
 
-fn trail_for(bridge: Bridge, deck: [Point]) -> List<Point> {
-  first = bridge.bends[0].limb
-  last = bridge.bends[bridge.bends.size - 1].limb
-  if bridge.verdict != :crossed {
+fn trail_for(verdict: Verdict, wraps: [Wrap]) -> List<Point> {
+  (first, last) = (wraps[0].limb, wraps[wraps.size - 1].limb)
+  if verdict != :crossed {
     // One of them climbs the trunk for a closer look, if the bridge begins in their tree.
     return if first.side == :near { home_perch() + walk_to(first)[..1] } else { home_perch() }
   }
 
-  aloft = deck.filter(point => not is_on(point, first) and not is_on(point, last))
-  home_perch() + walk_to(first) + aloft + walk_to(last).reversed() + on_top(perch_on(:far), 0.15)
+  way_up(first) + wraps[1..wraps.size - 1].flat_map(arc_of) + way_down(last)
 }
+
+fn way_up(limb: Limb) -> List<Point> { home_perch() + walk_to(limb) }
+
+fn way_down(limb: Limb) -> List<Point> { walk_to(limb).reversed() + on_top(perch_on(:far), 0.15) }
 
 fn walk_to(limb: Limb) -> List<Point> { on_top(bough_to(limb), limb.radius()) }
 
 fn on_top(bough: [Point], thickness: F64) -> List<Point> {
   bough.map(point => point + at(0.0, thickness))
 }
-
-fn is_on(point: Point, limb: Limb) -> Bool { point.distance_to(limb.center) < limb.radius() + 0.01 }

@@ -1,5 +1,5 @@
 import ./aim { Aim }
-import ./plain_cord { limbs_passed_over, stays_clear }
+import ./plain_cord { expect_bends, limbs_passed_over, stays_clear }
 import ./trail { trail }
 import ./wild { crossing_at }
 
@@ -56,6 +56,7 @@ test "whatever the throw, its bridge lies over the limbs that the weight did, an
   flown = attempt.flight.frames.map(frame => frame.cord.end)
   expect limbs_passed_over(span.line, limbs) == limbs_passed_over(flown, limbs)
   expect stays_clear(span.line, limbs)
+  expect_bends(span.line, attempt.bends, limbs)
 
   places = track(span, 0)
   for i in 1..places.size { expect places[i].distance_to(places[i - 1]) < 0.12 }
