@@ -26,7 +26,7 @@ const wind_push = 14.0
 
 pub data Frame { cord: Cord, is_checked: Bool, is_in_leaves: Bool, has_knocked: Bool }
 
-pub data Flight { frames: List<Frame> } where frames.size > 0
+pub data Flight { frames: List<Frame> } where 0 < frames.size <= most_frames
 
 pub fn Flight.cord(self) -> read Cord { @frames[@frames.size - 1].cord }
 

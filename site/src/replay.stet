@@ -15,16 +15,24 @@ const suspense = 0.35
 const hauling_seconds = 2.0
 
 // Each moment is in seconds since the throw. The monkeys play on after the end.
-pub data Replay {
-  attempt: Attempt,
-  span: Span?,
-  hangs_at: F64,
-  stops_at: F64,
-  raised_at: F64,
-  ends_at: F64,
+pub type Replay {
+  pub readonly attempt: Attempt,
+  pub readonly span: Span?,
+  pub readonly hangs_at: F64,
+  pub readonly stops_at: F64,
+  pub readonly raised_at: F64,
+  pub readonly ends_at: F64,
 }
+  // The bridge that's shown is the attempt's, and there's none to show if it raised none.
+  claim identical(@span?.bridge, @attempt.bridge)
+
+  // The whole flight is shown before the weight hangs, and the slide begins after that.
+  claim @hangs_at == F64(@attempt.flight.frames.size) / F64(frames_a_second)
+  claim 0.1 <= @stops_at - (@hangs_at + suspense) <= 60.0
 
 pub fn Replay.new(take attempt: Attempt) -> Replay {
+  claim identical(result.attempt, attempt)
+
   span = attempt.bridge.map(bridge => Span(bridge))
   hangs_at = F64(attempt.flight.frames.size) / F64(frames_a_second)
   stops_at = hangs_at + suspense + 0.5 + F64(attempt.slid) / 550.0
@@ -34,9 +42,11 @@ pub fn Replay.new(take attempt: Attempt) -> Replay {
 }
 
 pub fn Replay.stage(self, seconds: F64) -> Stage {
-  if seconds >= @ends_at { return :over }
-  if seconds >= @raised_at { return :trying }
-  if seconds >= @stops_at { return :hauling }
+  if seconds >= @stops_at {
+    if seconds >= @ends_at { return :over }
+    return if seconds >= @raised_at { :trying } else { :hauling }
+  }
+
   if seconds < @hangs_at or @attempt.bends.is_empty() { :flying } else { :sliding }
 }
 
@@ -48,12 +58,32 @@ pub fn Replay.frames(self, seconds: F64) -> [Frame] {
 
 pub fn Replay.slid(self, seconds: F64) -> Centimeters {
   claim result <= @attempt.slid
+  claim if seconds <= @hangs_at { result == 0 }
 
-  share = eased(seconds, @hangs_at + suspense, @stops_at)
-  (F64(@attempt.slid) * share).round().to_int_clamped(0, @attempt.slid)
+  // By the time that the bridge is hauled up or the outcome is told, it has slid all the way.
+  claim if @stage(seconds) is :hauling | :trying | :over { result == @attempt.slid }
+
+  if seconds >= @stops_at { return @attempt.slid }
+  eased_part(@attempt.slid, time_gone(seconds, @hangs_at + suspense, @stops_at))
+}
+
+type Thousandths = Int where 0 <= it <= 1000
+
+fn time_gone(now: F64, start: F64, end: F64) -> Thousandths {
+  ((now - start) / (end - start) * 1000.0).to_int_clamped(0, 1000)
+}
+
+// The curve of `eased`, in whole numbers, so that rounding can't take a step back.
+fn eased_part(whole: Centimeters, time: Thousandths) -> Centimeters {
+  whole * (time * time * (3000 - 2 * time)) / 1_000_000_000
 }
 
 pub fn Replay.weight_place(self, seconds: F64) -> Point {
+  // Once it hangs, it's straight below where the flight left it, by as much as it has slid.
+  claim if seconds >= @hangs_at {
+    identical(result, @attempt.flight.cord().end - at(0.0, F64(@slid(seconds)) / 100.0))
+  }
+
   frames = @frames(seconds)
   frames[frames.size - 1].cord.end - at(0.0, F64(@slid(seconds)) / 100.0)
 }
@@ -64,4 +94,27 @@ pub fn eased(now: F64, start: F64, end: F64) -> F64 {
   if now <= start { return 0.0 }
   share = (now - start) / (end - start)
   share * share * (3.0 - 2.0 * share)
+}
+
+pub proof fn never_slides_back_up(replay: Replay, earlier: F64, later: F64) {
+  require earlier <= later
+  claim replay.slid(earlier) <= replay.slid(later)
+
+  start = replay.hangs_at + suspense
+  time_moves_on(earlier, later, start, replay.stops_at)
+  easing_moves_on(
+    replay.attempt.slid,
+    time_gone(earlier, start, replay.stops_at),
+    time_gone(later, start, replay.stops_at),
+  )
+}
+
+proof fn time_moves_on(earlier: F64, later: F64, start: F64, end: F64) {
+  require earlier <= later and 0.0 <= start <= 60.0 and 0.1 <= end - start <= 60.0
+  claim time_gone(earlier, start, end) <= time_gone(later, start, end)
+}
+
+proof fn easing_moves_on(whole: Centimeters, earlier: Thousandths, later: Thousandths) {
+  require earlier <= later
+  claim eased_part(whole, earlier) <= eased_part(whole, later)
 }

@@ -19,3 +19,20 @@ test "a cord that caught nothing has no slide to watch" {
   replay = Replay(trail[0].attempt(Aim { weight: :lime, angle: 30, power: 40 }))
   expect replay.stage(replay.hangs_at) == :flying
 }
+
+test "a slide starts gently, is half done at half time, and never jumps" {
+  replay = Replay(trail[0].attempt(Aim { weight: :lime, angle: 56, power: 85 }))
+  (start, whole) = (replay.hangs_at + suspense, F64(replay.attempt.slid))
+  shown = List.filled_by(101, i => replay.slid(start + (replay.stops_at - start) * F64(i) / 100.0))
+  expect (F64(shown[25]) / whole).is_near(5.0 / 32.0, 0.005)
+  expect (F64(shown[50]) / whole).is_near(0.5, 0.005)
+  for i in 1..shown.size { expect F64(shown[i] - shown[i - 1]) < 0.02 * whole }
+}
+
+test "a weight that stalls is shown where it stalled, for good" {
+  replay = Replay(trail[7].attempt(Aim { weight: :lime, angle: 66, power: 88 }))
+  expect replay.attempt.height == 896 and replay.attempt.slid == 17 and replay.span is none
+  for seconds in [replay.ends_at, 1e9] {
+    expect replay.stage(seconds) == :over and replay.weight_place(seconds).y.is_near(8.79, 0.005)
+  }
+}
