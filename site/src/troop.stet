@@ -8,8 +8,11 @@ pub const troop_size = 3
 // These are in meters and seconds. The monkeys sit close together, but run well apart.
 const running_speed = 7.0
 const sitting_gap = 1.55
-const starting_gap = 0.6
+const starting_gap = 1.25
 const looking_seconds = 1.0
+
+// No monkey runs further than this on one limb, from the root of its bough until it's clear.
+const longest_limb = 10.0
 
 // A running monkey has a heading, and a distance that sets where its legs are.
 pub type Pose = sitting | running(heading: F64, distance: F64) | alarmed | puzzled | feasting
@@ -26,13 +29,42 @@ pub fn waiting(member: Int) -> Monkey {
 // How long it takes until it's plain what they think of the bridge.
 pub fn seconds_to_decide(span: Span) -> F64 {
   climb = (length_of(span.trail) - seat_of(0)) / running_speed
-  if span.bridge.verdict == :crossed { climb - 1.0 } else { climb + 0.3 }
+  if span.bridge.verdict != :crossed { return climb + 0.3 }
+
+  // By then, the last of them is at the fig tree.
+  climb + seconds_apart(span) * F64(troop_size - 1) - 2.2
+}
+
+// If a bridge comes back to a limb, two could meet there however far apart they ran. So each then
+// waits until the one before is across.
+fn seconds_apart(span: Span) -> F64 {
+  claim starting_gap <= result <= 1000.0
+
+  bends = span.bridge.bends
+  comes_back = bends.any(bend => bends.count(other => other.limb == bend.limb) > 1)
+  if not comes_back { return starting_gap }
+  F64((length_of(span.trail) / running_speed).ceil().to_int_clamped(2, 1000))
 }
 
 pub fn monkey_at(span: Span, member: Int, seconds: F64) -> Monkey {
+  // A monkey that runs is on the trail, as far along it as its pose says.
+  claim if result.pose is :running(_, distance) {
+    identical(result.place, point_along(span.trail, distance))
+  }
+
+  // On a bridge that they trust, one that isn't running is in its seat at one end or the other.
+  claim if span.bridge.verdict == :crossed and result.pose is not :running(_, _) {
+    identical(result, waiting(member)) or identical(result, feasting(span.trail, member))
+  }
+
+  // If they don't trust it, only the leader stirs, and none gets to the figs.
+  claim if span.bridge.verdict != :crossed {
+    result.pose is not :feasting and (member == 0 or identical(result, waiting(member)))
+  }
+
   if seconds <= 0.0 { return waiting(member) }
   match span.bridge.verdict {
-    :crossed => crossing(span.trail, member, seconds - starting_gap * F64(member))
+    :crossed => crossing(span.trail, member, seconds - seconds_apart(span) * F64(member))
     :refused(_) if member == 0 => inspecting(span.trail, seconds, :alarmed)
     :leads_nowhere if member == 0 => inspecting(span.trail, seconds, :puzzled)
     else => waiting(member)
@@ -41,16 +73,26 @@ pub fn monkey_at(span: Span, member: Int, seconds: F64) -> Monkey {
 
 fn crossing(trail: [Point], member: Int, seconds: F64) -> Monkey {
   if seconds <= 0.0 { return waiting(member) }
-  distance = seat_of(member) + running_speed * seconds
-  new_seat = length_of(trail) - 1.2 - sitting_gap * F64(member)
-  if distance < new_seat { return running(trail, distance, 1.0) }
-  Monkey { place: point_along(trail, new_seat), pose: :feasting }
+  distance = distance_run(member, seconds)
+  if distance < new_seat_of(trail, member) { return running(trail, distance, 1.0) }
+  feasting(trail, member)
+}
+
+// How far along the trail one is, so many seconds after it left its seat.
+fn distance_run(member: Int, seconds: F64) -> F64 { seat_of(member) + running_speed * seconds }
+
+fn new_seat_of(trail: [Point], member: Int) -> F64 {
+  length_of(trail) - 1.2 - sitting_gap * F64(member)
+}
+
+fn feasting(trail: [Point], member: Int) -> Monkey {
+  Monkey { place: point_along(trail, new_seat_of(trail, member)), pose: :feasting }
 }
 
 // The leader goes to the end of the trail, doesn't like what it sees, and comes back.
 fn inspecting(trail: [Point], seconds: F64, take opinion: Pose) -> Monkey {
   length = length_of(trail)
-  out = seat_of(0) + running_speed * seconds
+  out = distance_run(0, seconds)
   back = 2.0 * length + running_speed * looking_seconds - out
   if out < length { return running(trail, out, 1.0) }
   if back >= length {
@@ -68,4 +110,35 @@ fn running(trail: [Point], distance: F64, direction: F64) -> Monkey {
     place: point_along(trail, distance),
     pose: :running((ahead - behind).heading(), distance),
   }
+}
+
+// Two that are running at once are more than a limb's length apart, so it need only hold one. A
+// million seconds is over eleven days.
+pub proof fn run_well_apart(span: Span, ahead: Int, behind: Int, seconds: F64) {
+  require 0 <= ahead < behind < troop_size and seconds <= 1e6
+  claim if monkey_at(span, ahead, seconds).pose is :running(_, further)
+      and monkey_at(span, behind, seconds).pose is :running(_, nearer) {
+    further - nearer > longest_limb
+  }
+
+  if span.bridge.verdict == :crossed and seconds > 0.0 {
+    gap = seconds_apart(span)
+    lead_is_kept(ahead, behind, gap, seconds)
+    prove if monkey_at(span, ahead, seconds).pose is :running(_, further) {
+      identical(further, distance_run(ahead, seconds - gap * F64(ahead)))
+    }
+
+    prove if monkey_at(span, behind, seconds).pose is :running(_, nearer) {
+      identical(nearer, distance_run(behind, seconds - gap * F64(behind)))
+    }
+  }
+}
+
+proof fn lead_is_kept(ahead: Int, behind: Int, gap: F64, seconds: F64) {
+  require 0 <= ahead < behind < troop_size
+    and 0.0 < seconds <= 1e6
+    and starting_gap <= gap <= 1000.0
+  claim distance_run(ahead, seconds - gap * F64(ahead))
+      - distance_run(behind, seconds - gap * F64(behind))
+    > longest_limb
 }
