@@ -12,6 +12,9 @@ import ./report { Report }
 import ./scene { Scene, cancel_drag }
 import ./sound
 
+// Nothing writes to the browser's storage but a win and the mute button.
+claim never uses Storage.set except [game.save_win, sound.toggle]
+
 type Overlay = map | help
 
 var overlay: Overlay? = none

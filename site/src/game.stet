@@ -2,10 +2,10 @@
 import storage
 import ./aim { Aim }
 import ./cues { cues_between }
-import ./progress { Progress, Throws }
-import ./replay { Replay, Stage }
+import ./progress { Progress }
+import ./replay { Stage }
 import ./sound
-import ./wild { crossing_at }
+import ./visit { Visit }
 
 // One button both throws and skips, so it rests for this long after its job changes. Otherwise a
 // double click would skip the throw that it had just made, or repeat the one that it had skipped.
@@ -14,16 +14,17 @@ const resting_seconds = 0.5
 const throws_before_hint = 5
 const first_aim = Aim { weight: :lime, angle: 60, power: 75 }
 
-live saved = storage.slot("progress", Progress {})
+live saved = storage.slot("progress", Progress())
 pub live progress = @saved.value
 
-pub var position: Size = @progress.first_unbridged()
-pub live crossing = crossing_at(@position)
+var visit = Visit(@progress.first_unbridged())
+pub live position = @visit.position
+pub live crossing = @visit.crossing
+pub live throws = @visit.throws
 pub var aim = first_aim
-pub var throws = 0
 
 // The latest throw, and how much of it has been shown.
-pub var replay: Replay? = none
+pub live replay = @visit.replay
 pub var seconds = 0.0
 
 // A cord that failed stays in the trees until the player takes aim again.
@@ -32,17 +33,15 @@ var is_reeled_in = true
 // This is none while the player is aiming.
 pub live stage: Stage? = if @is_reeled_in { none } else { @replay.map(it => it.stage(@seconds)) }
 pub live is_watching = @stage is some(stage) and stage != :over
-pub live is_won = @stage == some(:over) and @replay is some(replay) and replay.attempt.is_crossed()
+pub live is_won = @stage == some(:over) and @visit.is_bridged()
 pub live has_landed = @replay is some(replay) and @seconds >= replay.hangs_at
 pub live can_aim = not @is_watching and not @is_won
 
 pub live offers_hint = @can_aim and @throws >= throws_before_hint
 
 pub fn go_to(new_position: Size) {
-  @position = new_position
+  @visit.go_to(new_position)
   @aim = first_aim
-  @throws = 0
-  @replay = none
   @is_reeled_in = true
 }
 
@@ -57,10 +56,9 @@ live has_just_ended =
 
 pub fn throw() {
   if not @can_aim or @has_just_ended { return }
-  @replay = Replay(@crossing.attempt(@aim))
+  @visit.throw(@aim)
   @seconds = 0.0
   @is_reeled_in = false
-  @throws += 1
   sound.play(:whoosh)
 }
 
@@ -77,10 +75,12 @@ fn show_until(moment: F64) {
     for cue in cues_between(replay, shown, moment) { sound.play(cue) }
   }
 
-  if @is_won and not was_won {
-    (bridged, count) = (@position, Throws(@throws))
-    @saved.change(it => it.record(bridged, count))
-  }
+  if @is_won and not was_won { save_win() }
+}
+
+fn save_win() {
+  won = copy @visit
+  @saved.change(it => it.record(won))
 }
 
 task play {

@@ -45,6 +45,34 @@ test "leaving in the middle of a winning throw wins nothing, here or there" {
   expect stars_on_map(tab) == [] and tab.is_enabled("Throw")
 }
 
+test "only a crossed bridge is saved, once it has been shown, and only at its own crossing" {
+  set_time_limit(120s)
+  tab = open_game()
+  visit_crossing(tab, "Deadwood Bend")
+  for (aim, outcome) in [
+    (feeble, "The cord caught nothing."),
+    (Aim { weight: :lime, angle: 64, power: 84 }, "The howler monkeys won't set foot on it."),
+    (Aim { weight: :lime, angle: 78, power: 85 }, "That bridge doesn't lead to the figs."),
+  ] {
+    play(tab, aim)
+    expect tab.is_visible(outcome) and tab.stored(:local, "progress") is none
+  }
+
+  set_aim(tab, trail[2].solution)
+  tab.click("Throw")
+  wait(12s)
+  expect tab.is_visible("The howler monkeys take a look…")
+    and tab.stored(:local, "progress") is none
+  wait(6s)
+  expect tab.is_visible("The howler monkeys are across!")
+  expect tab.stored(:local, "progress") == some(`{"fewest_throws":[[2,4]]}`)
+
+  // Moving on doesn't take the win along.
+  tab.click("Next crossing")
+  play(tab, feeble)
+  expect tab.stored(:local, "progress") == some(`{"fewest_throws":[[2,4]]}`)
+}
+
 test "after five misses, the chief offers an aim that works" {
   tab = open_game()
   for _ in 0..5 {
@@ -69,9 +97,20 @@ test "wins in two tabs are both kept" {
   expect one.is_visible("First Light") and stars_on_map(one) == ["★★★", "★★★"]
 }
 
+test "progress that an earlier visit saved is read back" {
+  tab = open_game()
+  tab.store(:local, "progress", `{"fewest_throws":[[0,5],[2,6]]}`)
+  tab.reload()
+  expect tab.is_visible("Moss Hollow") and stars_on_map(tab) == ["★★", "★"]
+}
+
 test "saved progress that makes no sense is ignored" {
   tab = open_game()
-  tab.store(:local, "progress", each("not json", `{"fewest_throws":{"0":-4}}`))
+  tab.store(
+    :local,
+    "progress",
+    each("not json", `{"fewest_throws":{"0":-4}}`, `{"fewest_throws":[[0,0]]}`),
+  )
   tab.reload()
   expect tab.is_visible("First Light") and stars_on_map(tab) == []
 }

@@ -1,11 +1,21 @@
 // What the player has achieved, which the browser keeps between visits.
 import json { Json }
+import ./visit { Visit }
+import ./wild { crossing_at }
 
 pub type Throws = Int where it >= 1
 
 // The fewest throws that each bridged crossing has taken, by its position on the trail.
-pub data Progress { fewest_throws: Map<Int, Throws> = Map() }
+// Other modules can't write it, so it only changes by `record`.
+pub type Progress { pub readonly fewest_throws: Map<Int, Throws> = Map() }
+  // Playing a crossing again never costs a star, there or anywhere else.
+  claim every method {
+    every position: Int { @stars_at(position) >= (old self).stars_at(position) }
+  }
+
 pub Progress is Json
+
+pub fn Progress.new() -> Progress { Progress {} }
 
 pub const most_stars = 3
 
@@ -19,27 +29,31 @@ pub fn Progress.stars_at(self, position: Int) -> Int {
   @fewest_throws.get(position).map(throws => stars_for(throws)) else 0
 }
 
-pub fn Progress.record(edit self, position: Int, throws: Throws) {
-  claim @fewest_throws.get(position) == min(throws, (old @fewest_throws).get(position) else throws)
+pub fn Progress.record(edit self, visit: Visit) {
+  // A win is kept only for a bridge that was crossed, and only at the crossing where it was thrown.
+  claim every position: Int {
+    if @fewest_throws.get(position) != (old @fewest_throws).get(position) {
+      position == visit.position
+        and visit.replay is some(replay)
+        and replay.attempt.is_crossed()
+        and identical(replay.attempt.forest, crossing_at(visit.position).forest)
+        and replay.attempt.species == crossing_at(visit.position).species
+    }
+  }
 
-  // Playing a crossing again never costs a star, there or anywhere else.
-  claim every other: Int { @stars_at(other) >= (old self).stars_at(other) }
+  // Every such win is kept, unless an earlier one there took fewer throws.
+  spec best = (old @fewest_throws).get(visit.position) else visit.throws
+  claim if visit.is_bridged() {
+    @fewest_throws.get(visit.position) == min(visit.throws, best)
+  }
 
-  @fewest_throws[position] = min(throws, @fewest_throws.get(position) else throws)
+  if not visit.is_bridged() { return }
+  throws = Throws(visit.throws)
+  @fewest_throws[visit.position] = min(throws, @fewest_throws.get(visit.position) else throws)
 }
 
 pub fn Progress.first_unbridged(self, from: Size = 0) -> Size {
   var position = from
   while @fewest_throws.has(position) { position += 1 }
   position
-}
-
-test "a crossing keeps its best result, and play resumes at the first gap" {
-  var progress = Progress {}
-  for (position, throws) in [(0, 6), (0, 3), (0, 9), (1, 2), (3, 6)] {
-    progress.record(position, throws)
-  }
-
-  expect [0, 1, 2, 3].map(position => progress.stars_at(position)) == [2, 3, 0, 1]
-  expect progress.first_unbridged() == 2 and progress.first_unbridged(from: 3) == 4
 }

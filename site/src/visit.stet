@@ -1,0 +1,52 @@
+// A player's stay at one crossing. The place, the throws and the latest one change together, so a
+// throw can't be carried to another crossing.
+import ./aim { Aim }
+import ./crossing { Crossing }
+import ./replay { Replay }
+import ./wild { crossing_at }
+
+pub type Visit {
+  pub readonly position: Size,
+  pub readonly crossing: Crossing,
+  pub readonly throws: Int = 0,
+  pub readonly replay: Replay? = none,
+}
+  claim identical(@crossing, crossing_at(@position))
+  claim @throws >= 0 and (@replay is none) == (@throws == 0)
+
+  // The latest throw was made in this crossing's forest, and judged by its monkeys.
+  claim if @replay is some(replay) {
+    identical(replay.attempt.forest, @crossing.forest)
+      and replay.attempt.species == @crossing.species
+  }
+
+pub fn Visit.new(position: Size) -> Visit {
+  claim result.position == position and result.throws == 0
+
+  Visit { position, crossing: crossing_at(position) }
+}
+
+pub fn Visit.go_to(edit self, position: Size) {
+  claim @position == position and @throws == 0
+
+  // A wild crossing takes a while to grow, so one that's played again is kept.
+  if position != @position { @crossing = crossing_at(position) }
+  @position = position
+  @throws = 0
+  @replay = none
+}
+
+pub fn Visit.throw(edit self, aim: Aim) {
+  claim @position == old @position and @throws == old @throws + 1
+  claim @replay is some(replay) and replay.attempt.aim == aim
+
+  @replay = Replay(@crossing.attempt(aim))
+  @throws += 1
+}
+
+// Whether the monkeys cross in the end, however little of the throw has been shown.
+pub fn Visit.is_bridged(self) -> Bool {
+  claim result == (@replay is some(replay) and replay.attempt.is_crossed())
+
+  @replay.map(replay => replay.attempt.is_crossed()) else false
+}
