@@ -96,6 +96,18 @@ test "the bridge is drawn between the limbs that the cord passed over, and no fu
   expect color_at(tab, 29.5, 10.7) == if aim == over_three { bridge_rope } else { TestColor {} }
 }
 
+test "a bridge that bends counterclockwise is drawn up the limb's right, and down its left" {
+  tab = open_game()
+  visit_crossing(tab, "The Last Muriquis")
+  play(tab, Aim { weight: :pebble, angle: 74, power: 100 })
+  expect tab.texts(css(".bends li > *")) == ["1", "Smooth, 198° bend, holds 5 kg", "89 g"]
+
+  // The limb is at (6.5, 15), and 0.37 m in radius. The line rises to it at 71.7 degrees.
+  expect color_at(tab, 6.68, 14.36) == bridge_rope and color_at(tab, 6.13, 14.36) == bridge_rope
+  expect color_at(tab, 6.13, 8.0) == TestColor { r: 0xff, g: 0xe9, b: 0x4a, a: 255 }
+  expect color_at(tab, 6.87, 8.0).a == 0
+}
+
 test "once they've crossed, the monkeys are drawn among the figs and not on their perch" {
   tab = open_game()
   expect color_at(tab, 11.7, 5.7).a == 255 and color_at(tab, 34.8, 5.9).a == 0

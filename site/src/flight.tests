@@ -51,9 +51,10 @@ test "a weight that strikes a limb from below drops back without its cord catchi
   expect climb(forest, heavy_lob).all(place => place.y < 12.0)
 }
 
+pub fn expect_sound_flight(forest: Forest, aim: Aim) { expect_sound(fly(forest, aim), forest) }
+
 // The checks that every throw has to pass, whatever it hits on the way.
-pub fn expect_sound_flight(forest: Forest, aim: Aim) {
-  flight = fly(forest, aim)
+pub fn expect_sound(flight: Flight, forest: Forest) {
   cord = flight.cord()
   flown = flight.frames.map(frame => frame.cord.end)
   expect flight.frames.size < most_frames / 2

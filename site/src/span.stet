@@ -23,16 +23,12 @@ pub type Span {
   claim @bridge.bends.size > 0 and @rope.takes(@bridge.bends)
   claim identical(@line, [hand] + @rope.wraps.flat_map(arc_of) + [@rope.end])
 
-  // They walk out to the first limb, follow the line around each one between, and leave by the
-  // last.
+  // They walk out to the first limb, and follow the line itself from where it leaves that limb
+  // until it reaches the last.
   claim if @bridge.verdict == :crossed {
-    @rope.wraps.size >= 2
-      and identical(
-        @trail,
-        way_up(@bridge.bends[0].limb)
-          + @rope.wraps[1..@rope.wraps.size - 1].flat_map(arc_of)
-          + way_down(@bridge.bends[@bridge.bends.size - 1].limb),
-      )
+    spec (first, last) = (@rope.wraps[0], @rope.wraps[@rope.wraps.size - 1])
+    spec deck = @line[arc_of(first).size..@line.size - arc_of(last).size]
+    identical(@trail, way_up(first.limb) + deck + way_down(last.limb))
   }
 
   // If they won't cross, the trail never leaves their perch and the trunk.
@@ -53,7 +49,7 @@ pub fn Span.new(take bridge: Bridge) -> Span {
   Span {
     deck_start: length_of(line[..2]),
     deck_end: length_of(line[..line.size - 1]),
-    trail: trail_for(bridge.verdict, rope.wraps),
+    trail: trail_for(bridge.verdict, rope.wraps, line),
     rope,
     line,
     bridge,
@@ -63,14 +59,19 @@ pub fn Span.new(take bridge: Bridge) -> Span {
 // The way along the monkeys' own perch, from its tip to the trunk.
 pub fn home_perch() -> List<Point> { on_top(perch_on(:near), 0.15).reversed() }
 
-fn trail_for(verdict: Verdict, wraps: [Wrap]) -> List<Point> {
-  (first, last) = (wraps[0].limb, wraps[wraps.size - 1].limb)
+fn trail_for(verdict: Verdict, wraps: [Wrap], line: [Point]) -> List<Point> {
+  (first, last) = (wraps[0], wraps[wraps.size - 1])
   if verdict != :crossed {
     // One of them climbs the trunk for a closer look, if the bridge begins in their tree.
-    return if first.side == :near { home_perch() + walk_to(first)[..1] } else { home_perch() }
+    return if first.limb.side == :near {
+      home_perch() + walk_to(first.limb)[..1]
+    } else {
+      home_perch()
+    }
   }
 
-  way_up(first) + wraps[1..wraps.size - 1].flat_map(arc_of) + way_down(last)
+  deck = line[arc_of(first).size..line.size - arc_of(last).size]
+  way_up(first.limb) + deck + way_down(last.limb)
 }
 
 fn way_up(limb: Limb) -> List<Point> { home_perch() + walk_to(limb) }

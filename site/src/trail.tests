@@ -1,4 +1,7 @@
-import ./flight { expect_sound_flight }
+import ./aim { highest_angle, least_power, lowest_angle }
+import ./attempt { Attempt }
+import ./flight { expect_sound, expect_sound_flight }
+import ./troop { expect_sound_bridge }
 import ./weight { Weight }
 
 fn named(name: Str) -> Crossing {
@@ -32,6 +35,36 @@ test "the lighter weights can't bridge Moss Hollow" {
 test "the heavier weights can't bridge The Giants" {
   expect not can_win_with(named("The Giants"), :mango)
   expect not can_win_with(named("The Giants"), :coconut)
+}
+
+// Drawn aims seldom win or bounce back, and there are only 13,664, so this tries them all. Throws
+// with the same bends raise the same bridge, which is walked just once.
+test "every throw that can be made on the trail has a sound flight, and a sound bridge or none" {
+  set_time_limit(120s)
+  crossing = trail[each(0..trail.size)]
+  var routes = Set<Text>(), wins = 0
+  for weight in Weight.all {
+    for angle in lowest_angle..=highest_angle {
+      for power in least_power..=100 {
+        attempt = crossing.attempt(Aim { weight, angle, power })
+        expect_sound(attempt.flight, crossing.forest)
+        if attempt.is_crossed() { wins += 1 }
+        if attempt.bridge is not none and routes.add(route_of(attempt)) {
+          expect_sound_bridge(attempt)
+        }
+      }
+    }
+  }
+
+  expect wins >= 5 and routes.size >= 5
+}
+
+fn route_of(attempt: Attempt) -> Text {
+  attempt.bends
+    .map(bend => {
+      "{bend.limb.center.x} {bend.limb.center.y} {bend.turn.name} {bend.degrees}"
+    })
+    .join(", ")
 }
 
 type TrailIndex = Int where 0 <= it < 9

@@ -1,48 +1,33 @@
 import ./aim { Aim }
-import ./attempt { Bridge }
+import ./attempt { Attempt, Bridge }
 import ./boughs { bough_to }
 import ./crossing { road_middle }
 import ./limb { Bend, Limb }
+import ./plain_cord { expect_bends }
 import ./point { at }
-import ./plain_cord { expect_bends, limbs_passed_over, stays_clear }
+import ./span { expect_sound_line }
 import ./trail { trail }
 import ./wild { crossing_at }
-
-fn span_of(index: Int, aim: Aim) -> Span {
-  Span(trail[index].attempt(aim).bridge else panic("the throw raised no bridge"))
-}
 
 // The places that a monkey passes through in a quarter of a minute.
 fn track(span: Span, member: Int) -> List<Point> {
   List.filled_by(900, frame => monkey_at(span, member, F64(frame) / 60.0).place)
 }
 
-test "over a bridge that they trust, each monkey runs by every limb in order, and reaches the figs" {
-  index = each(0..trail.size)
-  span = span_of(index, trail[index].solution)
-  for member in 0..troop_size {
-    places = track(span, member)
-    visits = span.bridge.bends.map(bend => {
-      places.find_where(place => place.distance_to(bend.limb.center) < bend.limb.radius() + 0.1)
-        else panic("a monkey missed a limb")
-    })
-
-    expect visits == visits.sorted()
-    for i in 1..places.size { expect places[i].distance_to(places[i - 1]) < 0.12 }
-    expect monkey_at(span, member, 15.0).pose == :feasting and places[899].x > 31.0
-  }
-}
-
 // Whether a monkey is within half a meter of the round limb, or stands on the bough that carries
 // it.
 fn is_on(limb: Limb, place: Point) -> Bool {
-  if place.distance_to(limb.center) < limb.radius() + 0.5 { return true }
-  (bough, feet) = (bough_to(limb), place - at(0.0, limb.radius()))
-  for i in 1..bough.size {
-    if feet.distance_to_segment(bough[i - 1], bough[i]) < 0.02 { return true }
+  place.distance_to(limb.center) < limb.radius() + 0.5
+    or distance_to_path(place - at(0.0, limb.radius()), bough_to(limb)) < 0.02
+}
+
+fn distance_to_path(place: Point, path: [Point]) -> F64 {
+  var least = place.distance_to(path[0])
+  for i in 1..path.size {
+    least = min(least, place.distance_to_segment(path[i - 1], path[i]))
   }
 
-  false
+  least
 }
 
 // Each limb of a bridge that they cross bears every monkey, but never two at once.
@@ -61,15 +46,85 @@ fn expect_one_at_a_time(span: Span) {
   }
 }
 
-test "no limb on the trail bears two monkeys" {
-  index = each(0..trail.size)
-  span = span_of(index, trail[index].solution)
-  expect_one_at_a_time(span)
-
-  // Nor are they said to be across while one is still on the near half of the road.
+// Each monkey runs by every limb in order, along the line, and reaches the figs.
+fn expect_crossing(span: Span) {
+  bends = span.bridge.bends
   for member in 0..troop_size {
+    places = track(span, member)
+    visits = bends.map(bend => {
+      places.find_where(place => place.distance_to(bend.limb.center) < bend.limb.radius() + 0.1)
+        else panic("a monkey missed a limb")
+    })
+
+    expect visits == visits.sorted()
+
+    // It's on the line all the way, but for climbing over the limb at each end.
+    ends = [bends[0].limb, bends[bends.size - 1].limb]
+    for place in places[visits[0]..visits[visits.size - 1]] {
+      expect distance_to_path(place, span.line) < 1e-6
+        or ends.any(limb => place.distance_to(limb.center) < limb.radius() + 0.1)
+    }
+
+    expect monkey_at(span, member, 15.0).pose == :feasting and places[899].x > 31.0
+
+    // They aren't said to be across while one is still on the near half of the road.
     expect monkey_at(span, member, seconds_to_decide(span)).place.x > road_middle
   }
+
+  expect_one_at_a_time(span)
+}
+
+// No monkey goes near the bridge, and all of them end up where they began.
+fn expect_staying_home(span: Span) {
+  for member in 0..troop_size {
+    for place in track(span, member) {
+      expect span.bridge.bends.all(bend => place.distance_to(bend.limb.center) > 2.0)
+    }
+
+    expect monkey_at(span, member, 15.0).place == waiting(member).place
+  }
+
+  opinion: Pose = if span.bridge.verdict is :refused(_) { :alarmed } else { :puzzled }
+  expect monkey_at(span, 0, seconds_to_decide(span)).pose == opinion
+}
+
+// The checks that a throw has to pass if it raises a bridge, whatever the monkeys think of it.
+pub fn expect_sound_bridge(attempt: Attempt) {
+  span = Span(attempt.bridge else panic("the throw raised no bridge"))
+  expect_sound_line(span, attempt)
+  for member in 0..troop_size {
+    places = track(span, member)
+    for i in 1..places.size { expect places[i].distance_to(places[i - 1]) < 0.12 }
+  }
+
+  if attempt.is_crossed() { expect_crossing(span) } else { expect_staying_home(span) }
+}
+
+test "over a bridge that they trust, each monkey runs by every limb in order, and reaches the figs" {
+  crossing = trail[each(0..trail.size)]
+  attempt = crossing.attempt(crossing.solution)
+  expect attempt.is_crossed()
+  expect_sound_bridge(attempt)
+}
+
+test "no monkey goes near a bridge that they refuse" {
+  attempt = trail[2].attempt(Aim { weight: :lime, angle: 62, power: 100 })
+  expect attempt.bridge?.verdict is some(:refused(_))
+  expect_sound_bridge(attempt)
+}
+
+// About one wild crossing in a hundred has such a throw. These were found by a search of 400.
+test "they cross a bridge that bends counterclockwise" {
+  (position, aim) = each(
+    (158, Aim { weight: :pebble, angle: 38, power: 90 }),
+    (180, Aim { weight: :pebble, angle: 81, power: 97 }),
+    (180, Aim { weight: :mango, angle: 60, power: 99 }),
+    (362, Aim { weight: :lime, angle: 56, power: 97 }),
+    (380, Aim { weight: :mango, angle: 61, power: 98 }),
+  )
+  attempt = crossing_at(position).attempt(aim)
+  expect attempt.is_crossed() and attempt.bends.any(bend => bend.turn == :counterclockwise)
+  expect_sound_bridge(attempt)
 }
 
 fn sound_limb(x: F64, y: F64) -> Limb {
@@ -96,20 +151,6 @@ test "over a bridge that comes back to a limb, they follow it round, and still n
   expect_one_at_a_time(span)
 }
 
-test "no monkey goes near a bridge that they refuse" {
-  span = span_of(2, Aim { weight: :lime, angle: 62, power: 100 })
-  expect span.bridge.verdict is :refused(_)
-  for member in 0..troop_size {
-    for place in track(span, member) {
-      expect span.bridge.bends.all(bend => place.distance_to(bend.limb.center) > 2.0)
-    }
-
-    expect monkey_at(span, member, 15.0).place == waiting(member).place
-  }
-
-  expect monkey_at(span, 0, seconds_to_decide(span)).pose == :alarmed
-}
-
 type Position = Int where 0 <= it < 20
 
 test "whatever the throw, its bridge lies over the limbs that the weight did, and monkeys never jump" (
@@ -117,15 +158,21 @@ test "whatever the throw, its bridge lies over the limbs that the weight did, an
   aim: Aim,
 ) {
   set_time_limit(120s)
-  crossing = crossing_at(position)
-  attempt = crossing.attempt(aim)
-  span = Span(attempt.bridge else return)
-  limbs = crossing.forest.limbs
-  flown = attempt.flight.frames.map(frame => frame.cord.end)
-  expect limbs_passed_over(span.line, limbs) == limbs_passed_over(flown, limbs)
-  expect stays_clear(span.line, limbs)
-  expect_bends(span.line, attempt.bends, limbs)
+  attempt = crossing_at(position).attempt(aim)
+  if attempt.bridge is not none { expect_sound_bridge(attempt) }
+}
 
-  places = track(span, 0)
-  for i in 1..places.size { expect places[i].distance_to(places[i - 1]) < 0.12 }
+type Slip = Int where -2 <= it <= 2
+
+// Few aims win, but most of those that are close to a crossing's solution do.
+test "in any wild crossing, a throw near the chief's raises a sound bridge or none" (
+  beyond: u16,
+  degrees: Slip,
+  percent: Slip,
+) {
+  set_time_limit(120s)
+  crossing = crossing_at(trail.size + Int(beyond))
+  attempt = crossing.attempt(crossing.solution.nudged(degrees: degrees, percent: percent))
+  if attempt.bridge is not none { expect_sound_bridge(attempt) }
+  if degrees.abs() + percent.abs() <= 1 { expect attempt.is_crossed() }
 }

@@ -1,0 +1,34 @@
+import ./aim { Aim }
+import ./attempt { Attempt }
+import ./limb { Turn }
+import ./path { point_along }
+import ./plain_cord { expect_bends, limbs_passed_over, stays_clear }
+import ./trail { trail }
+
+// The checks that the line of every bridge has to pass.
+pub fn expect_sound_line(span: Span, attempt: Attempt) {
+  limbs = attempt.forest.limbs
+  flown = attempt.flight.frames.map(frame => frame.cord.end)
+  expect limbs_passed_over(span.line, limbs) == limbs_passed_over(flown, limbs)
+  expect stays_clear(span.line, limbs)
+  expect_bends(span.line, attempt.bends, limbs)
+
+  // It comes down where the weight did, and its deck runs from the first limb to the last.
+  expect span.line.last() == some(at(attempt.flight.cord().end.x, 0.0))
+  (first, last) = (attempt.bends[0].limb, attempt.bends[attempt.bends.size - 1].limb)
+  for (distance, limb) in [(span.deck_start, first), (span.deck_end, last)] {
+    expect point_along(span.line, distance).distance_to(limb.center).is_near(limb.radius(), 1e-6)
+  }
+}
+
+test "a weight that bounces back over a limb raises a bridge that hangs from its left" {
+  attempt = trail[8].attempt(Aim { weight: :pebble, angle: 74, power: 100 })
+  span = Span(attempt.bridge else panic("the throw raised no bridge"))
+
+  // The line rises at 73.3 degrees toward (6.5, 15), and 1.6 less to pass on the limb's right.
+  // Turning left from there until it points straight down takes 270 - 71.7 degrees.
+  expect attempt.bends.map(bend => (bend.limb.center, bend.turn, Int(bend.degrees)))
+    == [(at(6.5, 15.0), Turn.counterclockwise, 198)]
+  expect span.line[span.line.size - 1].x.is_near(6.13, 1e-9) and span.bridge.verdict == :refused(0)
+  expect_sound_line(span, attempt)
+}
