@@ -8,6 +8,9 @@ const creak_gap = 45
 
 // The sounds after `from` and up to `to`. If the player skips ahead, they only hear the ending.
 pub fn cues_between(replay: Replay, from: F64, to: F64) -> List<Cue> {
+  claim result.has(:fanfare)
+    == (replay.attempt.is_crossed() and replay.stage(from) != :over and replay.stage(to) == :over)
+
   (before, after) = (replay.stage(from), replay.stage(to))
   if after == :over {
     return if before == :over { [] } else { [ending_of(replay)] }

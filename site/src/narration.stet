@@ -13,6 +13,10 @@ pub const aiming = Caption {
 }
 
 pub fn caption_for(attempt: Attempt, stage: Stage) -> Caption {
+  // It's glad of just those throws that the monkeys cross, and gives no ending away early.
+  claim (result.mood == :glad) == (stage == :over and attempt.is_crossed())
+  claim (result.mood == :calm) == (stage != :over)
+
   weight = attempt.aim.weight
   match stage {
     :flying => Caption { headline: "The {weight.label} is away…" }

@@ -1,5 +1,17 @@
 import ./flight { expect_sound_flight }
 
+// A win depends on which tree a limb is said to be in, and the monkeys' spacing on its length.
+fn expect_limbs_on_their_trees(crossing: Crossing) {
+  for limb in crossing.forest.limbs {
+    trunk = if limb.side == :near { 10.0 } else { 30.0 }
+    expect (limb.center.x - trunk).abs() <= 7.5
+  }
+}
+
+test "each limb on the trail is within 7.5 m of its own tree's trunk" {
+  expect_limbs_on_their_trees(trail[each(0..trail.size)])
+}
+
 test "the first sixty wild crossings are crowded, differ from each other, and can be bridged" {
   set_time_limit(120s)
   var solutions = Set<Aim>()
@@ -8,6 +20,7 @@ test "the first sixty wild crossings are crowded, differ from each other, and ca
     expect crossing.forest.limbs.size >= 5
     expect crossing.forest.limbs.any(limb => limb.holds < crossing.species.kilograms)
     expect crossing.attempt(crossing.solution).is_crossed()
+    expect_limbs_on_their_trees(crossing)
     expect_sound_flight(crossing.forest, crossing.solution.nudged(degrees: 3, percent: -4))
     solutions.add(crossing.solution)
   }
