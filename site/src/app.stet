@@ -11,9 +11,13 @@ import ./progress { Throws, stars_for }
 import ./report { Report }
 import ./scene { Scene, cancel_drag }
 import ./sound
+import ./visit { Visit }
 
 // Nothing writes to the browser's storage but a win and the mute button.
 claim never uses Storage.set except [game.save_win, sound.toggle]
+
+// Every throw is the player's, so a visit can't be won by any other.
+claim never uses Visit.throw except [game.throw]
 
 type Overlay = map | help
 

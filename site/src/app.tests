@@ -114,6 +114,9 @@ test "once they've crossed, the monkeys are drawn among the figs and not on thei
   play(tab, over_two)
   wait(10s)
   expect color_at(tab, 11.7, 5.7).a == 0 and color_at(tab, 34.8, 5.9).a == 255
+
+  // Each of the other two has a seat of its own.
+  expect color_at(tab, 33.25, 5.8).a == 255 and color_at(tab, 31.7, 5.65).a == 255
 }
 
 test "the cones close the road until the monkeys are across" {

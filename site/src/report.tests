@@ -1,4 +1,4 @@
-import test_tabs { css, wait }
+import test_tabs { TestColor, css, wait }
 import ./aim { Aim }
 import ./playing {
   color_at, is_cracked_at, open_game, picture, pixels_of, play, set_aim, visit_crossing,
@@ -49,6 +49,24 @@ test "the page tells the story of a throw, and gives nothing away early" {
     "The golden lion tamarins take a look…",
     "The golden lion tamarins are across!",
   ]
+}
+
+test "the friction that's shown climbs as the weight slides, from the bends' sum to its last figure" {
+  tab = open_game()
+  set_aim(tab, over_two)
+  tab.click("Throw")
+
+  var shown = List<Text>()
+  for _ in 0..36 {
+    for grams in tab.texts(css(".losing b")) {
+      if shown.last() != some(grams) { shown.push(grams) }
+    }
+
+    wait(250ms)
+  }
+
+  expect shown.first() == some("71 g") and shown.last() == some("90 g")
+  expect shown.size > 4 and shown == shown.sorted()
 }
 
 test "a throw that catches nothing says so, and has no bends to list" {
@@ -113,6 +131,10 @@ test "the monkeys name the limb that's too weak, and stay on their perch" {
     == ["The howler monkeys won't set foot on it.", "Limb 2 holds 4 kg, and they weigh 7 kg each."]
 
   expect tab.texts(css(".bends .weak .order")) == ["2"] and not tab.is_visible("Next crossing")
+
+  // A ring stands 0.6 m out from that limb, and not from the sound one before it.
+  expect color_at(tab, 23.0, 11.95) == TestColor { r: 0xff, g: 0x4d, b: 0x3a, a: 255 }
+  expect color_at(tab, 14.0, 11.9).a == 0
   wait(10s)
   expect color_at(tab, 11.7, 5.7).a == 255 and color_at(tab, 34.8, 5.9).a == 0
 }

@@ -11,9 +11,10 @@ import ./color { Color, black, rgb }
 import ./painter { Painter }
 
 pub fn paint_trees(edit painter: Painter, crossing: Crossing) {
+  is_weak = crossing.forest.limbs.map(limb => crossing.species.is_too_heavy_for(limb))
   for thicket in crossing.forest.thickets { paint_stalk(edit painter, thicket) }
-  for limb in crossing.forest.limbs {
-    paint_twigs(edit painter, limb, is_weak: crossing.species.is_too_heavy_for(limb))
+  for i, limb in crossing.forest.limbs {
+    paint_twigs(edit painter, limb, is_weak: is_weak[i])
     paint_wood(edit painter, bough_to(limb), 0.35 + 1.1 * limb.radius(), 1.1 * limb.radius())
   }
 
@@ -25,9 +26,9 @@ pub fn paint_trees(edit painter: Painter, crossing: Crossing) {
   }
 
   for thicket in crossing.forest.thickets { paint_thicket(edit painter, thicket) }
-  for limb in crossing.forest.limbs {
+  for i, limb in crossing.forest.limbs {
     paint_limb(edit painter, limb)
-    if crossing.species.is_too_heavy_for(limb) { paint_crack(edit painter, limb) }
+    if is_weak[i] { paint_crack(edit painter, limb) }
   }
 }
 
