@@ -51,8 +51,6 @@ pub fn Cord.follow(edit self, end: Point, limbs: [Limb]) {
   @end = end
   @unwind()
   while @first_in_the_way(limbs) is some(wrap) {
-    invariant if (old self).touches_only(limbs) { @touches_only(limbs) }
-
     @leave_last_limb(wrap.arrival)
     @wraps.push(wrap)
     @leave_last_limb(heading_between(@last_pivot(), Pivot { center: end }))

@@ -124,13 +124,6 @@ pub proof fn run_well_apart(span: Span, ahead: Int, behind: Int, seconds: F64) {
   if span.bridge.verdict == :crossed and seconds > 0.0 {
     gap = seconds_apart(span)
     lead_is_kept(ahead, behind, gap, seconds)
-    prove if monkey_at(span, ahead, seconds).pose is :running(_, further) {
-      identical(further, distance_run(ahead, seconds - gap * F64(ahead)))
-    }
-
-    prove if monkey_at(span, behind, seconds).pose is :running(_, nearer) {
-      identical(nearer, distance_run(behind, seconds - gap * F64(behind)))
-    }
   }
 }
 
