@@ -24,7 +24,9 @@ It's written in Stet, whose pages are experimental. It has only been tried in Ch
 - **How much friction is there?** A bend gives 0.4, 0.8 or 1.4 g for each degree, on smooth, rough or
   mossy bark, and touching a limb adds 25 degrees. The total grows by a twentieth for each meter that
   slides, so a weight can stall partway. A tie doesn't move. The crew reaches up to 2.2 m.
-- **What's too weak?** A limb that holds less than one monkey of the troop weighs.
+- **What's too weak?** A limb that holds less than one monkey of the troop weighs. They cross far
+  enough apart that no two are on one limb, or on the bough that carries it. One that's out on the
+  rope isn't counted against either limb, and nor is a baby that rides along.
 - **What wins?** A bridge that they accept, whose first limb is in the left tree and last in the right.
 
 Two throws or fewer earn three stars, and five or fewer earn two. After five misses, the crew's chief
@@ -33,29 +35,69 @@ offers an aim that works. A win counts once it has been shown, so leaving in mid
 ## The rules, and how they're checked
 
 A throw is worked out in full as an `Attempt` (site/src/attempt.stet), and the page only plays it
-back. These are **proved** of every attempt:
+back. Each rule below is **proved** for every call that returns, and is followed by where its proof
+stops.
 
-- The bridge has exactly the cord's bends: the same limbs, in the same order, on the same sides.
-  Finding those bends is only tested.
-- The hanging weight slides each centimeter only if its pull exceeds the friction of those bends, and
-  it stops short of the crew only where it doesn't. The formula for friction is only tested, apart
-  from this: a further bend always adds some, and sliding never takes it below the sum of the bends.
+**The throw**
+
+- An attempt has the flight that its aim makes in its forest, and the cord catches on no limbs but
+  that forest's. The flight itself, and which limbs the cord catches on, are only tested.
+- The bridge has exactly the cord's bends: the same limbs, in the same order, on the same sides. Each
+  bend has the angle that the cord turns through, to the nearest degree. Working out that angle is
+  only tested.
+- The slide begins where the flight left the weight, to the nearest centimeter. That's proved from the
+  ground up to 100 m, and the angles up to some 160 turns. Staying within those is only tested.
+
+**The slide**
+
+- The hanging weight slides each centimeter only if its pull exceeds the friction of those bends. It
+  stops short of the crew only where it doesn't, and never slides past their hands. That they reach
+  2.2 m is only tested.
+- Friction follows the formula above, rounded down to whole grams. A further bend always adds some,
+  sliding never eases it, and a heavier weight slides at least as far on the same cord.
+- The slide that's shown never goes back up as time goes on. It hasn't begun while the weight flies,
+  and has ended where the attempt's did before a bridge is hauled or an outcome told. Its pace, and
+  the page's clock, are only tested.
+
+**The bridge and the monkeys**
+
 - There's a bridge exactly when the cord is around a limb and the weight has come within reach.
 - The monkeys refuse exactly the bridges that rest on a limb that's too weak for them. They cross
-  exactly those others that begin in their tree and end in the fig tree.
+  exactly those others that begin in their tree and end in the fig tree. That each limb stands in the
+  tree that it's said to is only tested.
+- The rule that marks a limb as weak is the one that the monkeys go by, and the rule that colors the
+  friction bar is the one that the weight goes by. That the page asks them is only tested.
+- The line that's drawn is the attempt's own bridge, with one arc for each bend, in order and on its
+  side, and no other corner. Where each arc begins and ends is only tested.
+- On a bridge that they cross, the monkeys' trail is that very line from its first limb to its last.
+  On any other, only the leader stirs, and its trail ends where the first bough leaves the trunk.
+  The way up and down the trees, and finding a place on the trail, are only tested.
+- Two monkeys that are running are over 10 m apart along the trail, for the first eleven days of a
+  replay. That this keeps them off the same limb is only tested.
+- The caption is glad, and the fanfare is called for, only at the end of a throw that they cross.
 
-It's also proved that a heavier weight slides at least as far on the same cord, and that recording a
-win never takes away a star. That a generated crossing can be won is checked on every call, since
-the generator tries its own solution. That it finds one is tested for the first sixty.
+**Winning**
 
-These are **only tested**:
+- Recording a win changes the saved progress only for a bridge that was crossed, and only at the
+  crossing where it was thrown. It keeps the fewest throws, and never takes away a star.
+- Nothing but `save_win` and the mute button writes to the browser's storage. That `save_win` records
+  the win, and only once it has been shown, is only tested. So are the stars that a count earns.
 
-- The flight, and the wrapping of the cord. In generated canopies, the taut cord and the bridge are
-  held against a plain count of the limbs that the weight flew over, and must cut through none.
+That a generated crossing can be won is **checked on every call**, since the generator tries its own
+solution. That it finds one is tested for the first sixty, and for others drawn at random.
+
+What's **only tested** is tested like this:
+
+- All 13,664 aims are thrown at each of the nine crossings, and drawn aims in generated canopies. The
+  taut cord is held against a plain count of the limbs that the weight flew over, must cut through
+  none, and has its bends measured by a plain protractor.
+- Every different bridge that those nine can raise gets the same checks, and is shown to the monkeys.
+  They run along it by every limb in order, one to a limb, or else keep away. So it goes too for aims
+  near a generated crossing's solution, and for five winning bridges that bend counterclockwise.
 - Each of the nine crossings can be won, even by a throw that's one degree or one percent off.
-- The monkeys run by every limb in order, and keep away from a bridge that they refuse.
-- What the page shows: its captions and figures, and sample pixels of the guide, cord, weight, bridge
-  and monkeys. Tests also cover interrupted drags, double clicks, keys, two tabs and small screens.
+- What the page shows: its captions and figures, a limb that holds exactly one monkey, a tie with
+  friction, and sample pixels of the guide, cord, weight, cracks, bridge and monkeys. Tests also cover
+  what's saved and when, interrupted drags, double clicks, keys, two tabs and small screens.
 
 Which sound plays when is tested, but nobody has listened to them.
 
@@ -65,7 +107,7 @@ All of it is in site/src.
 
 | Part | Modules |
 |-|-|
-| The rules | limb, weight, forest, aim, cord, flight, friction, monkeys, attempt, progress |
+| The rules | limb, weight, forest, aim, cord, flight, friction, monkeys, attempt, visit, progress |
 | The crossings | crossing, trail, wild |
 | Playing a throw back | replay, span, troop, boughs, narration, cues |
 | The state | game, sound |
