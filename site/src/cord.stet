@@ -62,9 +62,9 @@ pub fn Cord.bends(self) -> List<Bend> {
   claim @takes(result)
 
   // Each has the angle that the cord turns through, to the nearest degree. A thousand radians is
-  // some 160 times around the limb.
+  // some 160 times around the limb, and rounding can leave one that's only grazed a hair below 0.
   claim every i, wrap in @wraps {
-    if 0.0 <= wrap.swept <= 1000.0 {
+    if -1e-9 <= wrap.swept <= 1000.0 {
       (F64(result[i].degrees) - wrap.swept * 180.0 / pi).abs() <= 0.5 + 1e-9
     }
   }

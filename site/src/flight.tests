@@ -63,7 +63,7 @@ pub fn expect_sound(flight: Flight, forest: Forest) {
   expect_bends(cord.points(), cord.bends(), forest.limbs)
 
   // These are the ranges in which the height and the degrees are proved to be right.
-  expect 0.0 <= cord.end.y <= 100.0 and cord.wraps.all(wrap => 0.0 <= wrap.swept <= 1000.0)
+  expect 0.0 <= cord.end.y <= 100.0 and cord.wraps.all(wrap => -1e-9 <= wrap.swept <= 1000.0)
 
   // A bridge that's laid out from the bends alone lies just where the cord did.
   bridge = draped(hand, cord.bends(), cord.end).points()
@@ -102,4 +102,13 @@ test "the weight still hangs plumb if its last nudge changes the last limb" {
     limb_at(5.0 + 1.0 / 2.1, 10.4),
   ]
   expect_sound_flight(Forest { limbs }, Aim { weight: :pebble, angle: 85, power: 64 })
+}
+
+test "a limb that's exactly in line between two others is grazed, with a bend of no degrees" {
+  limbs = [(0.0, 15.0), (2.0, 21.0), (4.0, 27.0)].map(
+    ((across, up)) => limb_at(5.0 + across / 2.1, 8.0 + up / 2.5)
+  )
+  (forest, aim) = (Forest { limbs, wind: 1 }, Aim { weight: :pebble, angle: 84, power: 93 })
+  expect fly(forest, aim).cord().bends().map(bend => Int(bend.degrees)) == [12, 0, 158]
+  expect_sound_flight(forest, aim)
 }
