@@ -54,10 +54,10 @@ test "a weight that strikes a limb from below drops back without its cord catchi
 pub fn expect_sound_flight(forest: Forest, aim: Aim) { expect_sound(fly(forest, aim), forest) }
 
 // The checks that every throw has to pass, whatever it hits on the way.
-pub fn expect_sound(flight: Flight, forest: Forest) {
+pub fn expect_sound(flight: Flight, forest: Forest, frame_limit: Int = most_frames / 2) {
   cord = flight.cord()
   flown = flight.frames.map(frame => frame.cord.end)
-  expect flight.frames.size < most_frames / 2
+  expect flight.frames.size < frame_limit
   expect limbs_passed_over(cord.points(), forest.limbs) == limbs_passed_over(flown, forest.limbs)
   expect stays_clear(cord.points(), forest.limbs)
   expect_bends(cord.points(), cord.bends(), forest.limbs)
@@ -81,18 +81,30 @@ pub fn expect_sound(flight: Flight, forest: Forest) {
 
 type Wind = Int where -20 <= it <= 20
 
-test "in any canopy, the cord follows the weight, which ends with a clear drop" (
-  spots: List<(u8, u8)>,
-  wind: Wind,
-  aim: Aim,
-) {
+// These limbs can be closer together than any crossing's, so a weight may bounce among them for
+// longer. It still has to come to rest before the flight is cut off.
+fn expect_sound_in_canopy(spots: [(u8, u8)], wind: Wind, aim: Aim) {
   var limbs = List<Limb>()
   for (across, up) in spots {
     limb = limb_at(5.0 + F64(across % 64) / 2.1, 8.0 + F64(up % 32) / 2.5)
     if limbs.all(other => other.center.distance_to(limb.center) > 1.8) { limbs.push(limb) }
   }
 
-  expect_sound_flight(Forest { limbs, wind }, aim)
+  forest = Forest { limbs, wind }
+  expect_sound(fly(forest, aim), forest, frame_limit: most_frames)
+}
+
+test "in any canopy, the cord follows the weight, which ends with a clear drop" (
+  spots: List<(u8, u8)>,
+  wind: Wind,
+  aim: Aim,
+) {
+  expect_sound_in_canopy(spots, wind, aim)
+}
+
+test "a weight that bounces down through seven limbs, for over ten seconds, comes to rest" {
+  spots: List<(u8, u8)> = [(18, 30), (84, 22), (33, 22), (26, 9), (29, 0), (27, 21), (30, 15)]
+  expect_sound_in_canopy(spots, 1, Aim { weight: :pebble, angle: 68, power: 92 })
 }
 
 test "the weight still hangs plumb if its last nudge changes the last limb" {
