@@ -31,3 +31,16 @@ test "the first sixty wild crossings are crowded, differ from each other, and ca
 
 expect crossing_at(8).name == "The Last Muriquis"
 expect crossing_at(20) == crossing_at(20)
+
+// In each, the cord is straightening away from beneath a limb when it meets a further one, which
+// holds it on. At position 276, the limb that it stays on is too weak for the monkeys.
+test "a cord stays on a limb that it's about to leave, if another catches it first" {
+  (position, aim, limbs_across) = each(
+    (50, Aim { weight: :pebble, angle: 77, power: 93 }, "6.2 17.2 24.7 27.2"),
+    (276, Aim { weight: :pebble, angle: 38, power: 99 }, "26.0 32.4"),
+  )
+  crossing = crossing_at(position)
+  bends = crossing.attempt(aim).bends
+  expect bends.map(bend => bend.limb.center.x.to_fixed(1)).join(" ") == limbs_across
+  expect_sound_flight(crossing.forest, aim)
+}
