@@ -80,3 +80,36 @@ test "however it's led, a taut cord passes over the limbs that its end did" (
   expect limbs_passed_over(taut, limbs) == limbs_passed_over(corners, limbs)
   expect stays_clear(taut, limbs)
 }
+
+// A limb just above or below the line y = 10, which it misses by this many millimeters.
+data Gate { is_above: Bool, millimeters: Clearance }
+type Clearance = Int where -40 <= it <= 40
+type Gates = List<Gate> where 2 <= it.size <= 6
+type Stride = Int where 1 <= it <= 25
+
+// The limbs are nearly in line with the cord, so one step of its end may lift it off some and catch
+// it on others. There's just one taut line that passes each on the side that the end did.
+test "when several limbs are met and left in one step, the cord is still the taut one" (
+  gates: Gates,
+  centimeters_a_step: Stride,
+) {
+  var limbs = List<Limb>(), way: List<Point> = [at(0.0, 10.0)]
+  for i, gate in gates {
+    (x, upward) = (4.0 * F64(i + 1), if gate.is_above { 1.0 } else { -1.0 })
+    limbs.push(limb_at(x, 10.0 + upward * (0.304 + F64(gate.millimeters) / 1000.0)))
+    way.push(at(x, 10.0 - 0.5 * upward))
+  }
+
+  way.push(at(4.0 * F64(gates.size + 1), 10.0))
+  var cord = led_through(way, limbs)
+  for (direction, steps) in [(1.0, 6), (-1.0, 12), (1.0, 12)] {
+    for _ in 0..steps {
+      end = cord.end + at(0.0, direction * F64(centimeters_a_step) / 100.0)
+      cord.follow(end, limbs)
+      taut = cord.points()
+      expect stays_clear(taut, limbs) and cord.wraps.all(wrap => wrap.swept >= -1e-9)
+      expect limbs_passed_over(taut, limbs) == limbs_passed_over(way, limbs)
+      expect_bends(taut, cord.bends(), limbs)
+    }
+  }
+}

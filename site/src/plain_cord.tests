@@ -36,17 +36,23 @@ fn crossings(from: Point, to: Point, limbs: [Limb]) -> List<(Int, Bool)> {
   found.map(((_, index)) => (index, from.x < to.x))
 }
 
-// Whether the path stays out of every limb, apart from cutting the corners of a curve.
+// Whether the path stays out of every limb, to within two microns. It may only cut the corners of
+// a curve around that limb, and then by no more than a centimeter.
 pub fn stays_clear(path: [Point], limbs: [Limb]) -> Bool {
   for i in 1..path.size {
-    if limbs.any(
-      limb => limb.center.distance_to_segment(path[i - 1], path[i]) < limb.radius() - 0.01
-    ) {
-      return false
+    (from, to) = (path[i - 1], path[i])
+    for limb in limbs {
+      depth = limb.radius() - limb.center.distance_to_segment(from, to)
+      if depth <= 2e-6 { continue }
+      if depth > 0.01 or not is_on_rim(from, limb) or not is_on_rim(to, limb) { return false }
     }
   }
 
   true
+}
+
+fn is_on_rim(point: Point, limb: Limb) -> Bool {
+  limb.center.distance_to(point).is_near(limb.radius(), 1e-9)
 }
 
 // Expects that the path is straight but for these bends, as a protractor would find them: around
@@ -66,8 +72,8 @@ fn measure_bends(path: [Point], limbs: [Limb]) -> List<MeasuredBend> {
     if corner == path[i + 1] { continue }
     (inward, onward) = (corner - before, path[i + 1] - corner)
     before = corner
-    limb = limbs.first_where(it => it.center.distance_to(corner).is_near(it.radius(), 1e-9))
-      else panic("the path has a corner in midair")
+    limb =
+      limbs.first_where(it => is_on_rim(corner, it)) else panic("the path has a corner in midair")
 
     if found.last()?.limb != some(limb) {
       is_on_right = degrees_left(inward, limb.center - corner) < 0.0
