@@ -49,7 +49,7 @@ pub fn Cord.follow(edit self, end: Point, limbs: [Limb]) {
   claim if (old self).touches_only(limbs) { @touches_only(limbs) }
 
   @end = end
-  @unwind()
+  @unwind(limbs)
   while @first_in_the_way(limbs) is some(wrap) {
     @leave_last_limb(wrap.arrival)
     @wraps.push(wrap)
@@ -112,19 +112,23 @@ spec fn rim_of(wrap: Wrap, heading: F64) -> Point {
   wrap.limb.center + toward(heading).turned_left() * (leftward * wrap.limb.radius())
 }
 
-// Lifts the cord off its last limbs, for as long as it has straightened away from them.
-fn Cord.unwind(edit self) {
+// Lifts the cord off its last limbs, for as long as it has straightened away from them. It can
+// straighten only as far as the next limb in its way, which may hold it on.
+fn Cord.unwind(edit self, limbs: [Limb]) {
   claim identical(@start, old @start) and identical(@end, old @end)
   claim @wraps.size <= (old @wraps).size
   claim every i, wrap in @wraps { identical(wrap.limb, (old @wraps)[i].limb) }
 
   loop {
     @leave_last_limb(heading_between(@last_pivot(), Pivot { center: @end }))
-    last = @wraps.last() else return
-    if last.swept >= 0.0 { return }
+    if not @has_lifted() { return }
+    if @first_in_the_way(limbs) is some(next) { @leave_last_limb(next.arrival) }
+    if not @has_lifted() { return }
     _ = @wraps.pop()
   }
 }
+
+fn Cord.has_lifted(self) -> Bool { @wraps.last() is some(last) and last.swept < 0.0 }
 
 // Bends the cord further or less around its last limb, so that it leaves with this heading.
 fn Cord.leave_last_limb(edit self, heading: F64) {
