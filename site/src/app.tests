@@ -243,3 +243,24 @@ test "a limb that's too weak is painted with a crack, and a sound one isn't" {
   visit_crossing(tab, "Deadwood Bend")
   expect is_cracked_at(tab, 17.01, 10.05) and not is_cracked_at(tab, 27.01, 13.07)
 }
+
+test "a double click on the picture skips ahead, and leaves the outcome and the aim" {
+  tab = open_game()
+  set_aim(tab, feeble)
+  tab.click("Throw")
+  wait(1s)
+  point_to(tab, 20.0, 15.0)
+  tab.double_click(css(picture))
+  expect tab.texts(css(".narrator strong")) == ["The cord caught nothing."]
+  expect tab.texts(css(".slider b")) == ["30°", "40%"]
+}
+
+test "pressing Enter twice to skip a winning throw doesn't leave the crossing" {
+  tab = open_game()
+  set_aim(tab, over_two)
+  tab.press_in("Throw", "enter")
+  wait(1s)
+  tab.press("enter")
+  tab.press("enter")
+  expect tab.texts(css(".brief h2")) == ["1 First Light"]
+}
