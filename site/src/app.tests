@@ -1,4 +1,4 @@
-import test_tabs { TestColor, css, wait }
+import test_tabs { BrowserTab, TestColor, css, wait }
 import ./aim { Aim }
 import ./playing {
   color_at, is_cracked_at, open_game, picture, pixels_of, play, point_to, set_aim, shows_throws,
@@ -263,4 +263,39 @@ test "pressing Enter twice to skip a winning throw doesn't leave the crossing" {
   tab.press("enter")
   tab.press("enter")
   expect tab.texts(css(".brief h2")) == ["1 First Light"]
+}
+
+// Every way there is to skip ahead. Enter and Space press whatever has the focus.
+type Skip = button | picture | t | enter | space
+
+fn skip_by(tab: BrowserTab, way: Skip) {
+  match way {
+    :button => tab.hover(css(".throw"))
+    :picture => point_to(tab, 20.0, 15.0)
+    else => {
+      tab.press(way.name)
+      return
+    }
+  }
+
+  tab.pointer_down()
+  tab.pointer_up()
+}
+
+test "a press to skip that comes just after the throw has ended changes nothing" {
+  set_time_limit(120s)
+  tab = open_game()
+  way = each(Skip.all)
+  (aim, ends_by_itself) = each((feeble, false), (feeble, true), (over_two, false))
+  set_aim(tab, aim)
+  tab.click("Throw")
+  wait(1s)
+  if not ends_by_itself { skip_by(tab, way) }
+  while ends_by_itself and tab.is_visible("Skip ahead") { wait(250ms) }
+
+  outcome = tab.screen()
+  expect tab.count(css(".glad, .sorry")) == 1
+  skip_by(tab, way)
+  wait(1s)
+  expect tab.screen() == outcome
 }
