@@ -113,7 +113,11 @@ view Narrator() {
     if game.is_won {
       <Stars count={stars_for(Throws(game.throws))}/>
       <button on.click={game.go_to(game.position)}>"Play again"</button>
-      <button class="primary" autofocus on.click={game.go_to(game.position + 1)}>
+      <button
+        class="primary"
+        autofocus={not game.has_just_ended}
+        on.click={game.go_to(game.position + 1)}
+      >
         "Next crossing"
       </button>
     } else if game.offers_hint {

@@ -138,6 +138,7 @@ test "a whole crossing can be played from the keyboard" {
   tab.press("t")
   wait(1s)
   tab.press("t")
+  wait(1s)
   expect tab.is_focused("Next crossing")
 
   // The crossing is won, so there's nothing left to throw at.

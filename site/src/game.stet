@@ -7,8 +7,9 @@ import ./replay { Stage }
 import ./sound
 import ./visit { Visit }
 
-// One button both throws and skips, so it rests for this long after its job changes. Otherwise a
-// double click would skip the throw that it had just made, or repeat the one that it had skipped.
+// Whatever skips a throw has another job before and after it, so it rests for this long when its
+// job changes. Otherwise a double press would skip the throw that it had just made, or clear away
+// the outcome that it had skipped to.
 const resting_seconds = 0.5
 
 const throws_before_hint = 5
@@ -51,7 +52,7 @@ pub fn take_aim(aim: Aim) {
   @is_reeled_in = true
 }
 
-live has_just_ended =
+pub live has_just_ended =
   @stage == some(:over) and @replay is some(replay) and @seconds < replay.ends_at + resting_seconds
 
 pub fn throw() {

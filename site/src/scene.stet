@@ -21,7 +21,7 @@ fn place_of(event: PointerEvent) -> Point {
 }
 
 fn press(event: PointerEvent) {
-  if event.button != 0 or @drag is not none { return }
+  if event.button != 0 or @drag is not none or game.has_just_ended { return }
   if not game.can_aim {
     game.skip_ahead()
     return
