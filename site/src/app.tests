@@ -300,3 +300,14 @@ test "a press to skip that comes just after the throw has ended changes nothing"
   wait(1s)
   expect tab.screen() == outcome
 }
+
+test "pressing T in the middle of a drag makes one throw, and letting go doesn't make another" {
+  tab = open_game()
+  point_to(tab, 10.0, 8.0)
+  tab.pointer_down()
+  point_to(tab, 6.0, 4.0)
+  tab.press("t")
+  wait(5s)
+  tab.pointer_up()
+  expect shows_throws(tab, "1 throw") and tab.is_visible("The cord caught nothing.")
+}
