@@ -16,6 +16,9 @@ data Drag { pointer: Int, start: Point, aim_before: Aim, has_moved: Bool = false
 
 var drag: Drag? = none
 
+// A drag aims one throw. If it outlasted that, letting go would spend another.
+tested claim @drag is none or game.can_aim
+
 fn place_of(event: PointerEvent) -> Point {
   place_in_view(event.x / event.width, event.y / event.height)
 }
