@@ -19,6 +19,9 @@ claim never uses Storage.set except [game.save_win, sound.toggle]
 // Every throw is the player's, so a visit can't be won by any other.
 claim never uses Visit.throw except [game.throw]
 
+// No throw leaves a drag behind it.
+claim never uses game.throw except [scene.let_fly]
+
 type Overlay = map | help
 
 var overlay: Overlay? = none

@@ -51,6 +51,18 @@ test "a second finger doesn't throw, and nor does a touch that's interrupted" {
   expect tab.texts(css(".slider b")) == ["60°", "75%"] and shows_throws(tab, "0 throws")
 }
 
+test "a finger that's still dragging when Throw is pressed doesn't aim or throw again" {
+  tab = open_game()
+  (across, down) = pixels_of(tab, 6.0, 4.0)
+  tab.finger_down(css(picture), 100.0, 100.0)
+  tab.finger_move(css(picture), across, down)
+  tab.click("Throw")
+  wait(5s)
+  tab.finger_move(css(picture), 300.0, 200.0)
+  tab.finger_up()
+  expect shows_throws(tab, "1 throw") and tab.is_visible("The cord caught nothing.")
+}
+
 test "a double click makes one throw, and doesn't skip it" {
   tab = open_game()
   tab.double_click("Throw")

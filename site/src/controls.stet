@@ -1,6 +1,7 @@
 // The choice of weight, the aim, and the button that throws.
 import ./aim { Aim, highest_angle, least_power, lowest_angle }
 import ./game
+import ./scene { let_fly }
 import ./weight { Weight }
 
 pub fn choose(weight: Weight) { game.take_aim(Aim { ..game.aim, weight }) }
@@ -10,7 +11,7 @@ pub fn nudge(degrees: Int = 0, percent: Int = 0) {
 }
 
 pub fn throw_or_skip() {
-  if game.is_watching { game.skip_ahead() } else { game.throw() }
+  if game.is_watching { game.skip_ahead() } else { let_fly() }
 }
 
 pub view Controls() {

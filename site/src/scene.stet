@@ -50,8 +50,13 @@ fn release(event: PointerEvent) {
     return
   }
 
+  if ended.has_moved { let_fly() } else { @drag = none }
+}
+
+// A throw ends the drag that aimed it, even if a key or another finger asked for the throw.
+pub fn let_fly() {
   @drag = none
-  if ended.has_moved { game.throw() }
+  game.throw()
 }
 
 pub fn cancel_drag() {
