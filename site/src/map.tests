@@ -115,13 +115,42 @@ test "saved progress that makes no sense is ignored" {
   expect tab.is_visible("First Light") and stars_on_map(tab) == []
 }
 
+fn saved_as(wins: [Text]) -> Text { `{"fewest_throws":[` + wins.join(",") + `]}` }
+
+test "a win far into the wild keeps every earlier one, and one that another tab saved unheard" {
+  set_time_limit(120s)
+  tab = open_game()
+  earlier = List.filled_by(50, position => "[{position},{1 + position % 7}]")
+  tab.store(:local, "progress", saved_as(earlier))
+  tab.reload()
+  tab.store(:local, "progress", saved_as(earlier + ["[70,4]"]), is_heard: false)
+  play(tab, crossing_at(50).solution)
+  expect tab.stored(:local, "progress") == some(saved_as(earlier + ["[70,4]", "[50,1]"]))
+}
+
+test "a win that couldn't be saved is saved with the next one" {
+  tab = open_game()
+  tab.set_storage_full(true)
+  play(tab, trail[0].solution)
+  expect tab.is_visible("Your changes couldn't be saved on this device.")
+  tab.set_storage_full(false)
+  tab.click("Next crossing")
+  play(tab, trail[1].solution)
+  expect tab.stored(:local, "progress") == some(saved_as(["[0,1]", "[1,1]"]))
+}
+
 test "every crossing on the trail can be played through, and the last leads into the wild" {
   set_time_limit(120s)
   tab = open_game()
+  var wins = List<Text>()
   for position in 0..=trail.size {
     crossing = crossing_at(position)
     expect tab.texts(css(".brief h2")) == ["{position + 1} {crossing.name}"]
     play(tab, crossing.solution)
+
+    // Each win is added to what was saved, and all the others stay.
+    wins.push("[{position},1]")
+    expect tab.stored(:local, "progress") == some(saved_as(wins))
     tab.click("Next crossing")
   }
 
