@@ -76,6 +76,9 @@ pub fn expect_sound(flight: Flight, forest: Forest, frame_limit: Int = most_fram
   } else {
     expect cord.end.x == cord.plumb_line()
     expect stays_clear([cord.end, at(cord.end.x, 0.0)], forest.limbs)
+
+    // It hangs above the crew's 2.2 m, so no bridge is raised unless it beats the friction.
+    expect cord.end.y >= 2.21
   }
 }
 
