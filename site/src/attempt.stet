@@ -26,9 +26,7 @@ pub type Attempt {
   claim every bend in @bends { is_among(bend.limb, @forest.limbs) }
 
   // The slide begins where the flight left the weight, to the nearest centimeter.
-  claim if 0.0 <= @flight.cord().end.y <= 100.0 {
-    (F64(@height) - 100.0 * @flight.cord().end.y).abs() <= 0.5 + 1e-9
-  }
+  claim (F64(@height) - 100.0 * @flight.cord().end.y).abs() <= 0.5 + 1e-9
 
   // The friction comes from the bends that the cord was left with, and the bridge takes just those.
   claim identical(@bends, @flight.cord().bends())
@@ -61,7 +59,8 @@ pub fn Attempt.new(forest: Forest, species: Species, aim: Aim) -> Attempt {
 
   flight = fly(forest, aim)
   bends = flight.cord().bends()
-  height: Centimeters = (flight.cord().end.y * 100.0).round().to_int_clamped(0, 10_000)
+  height =
+    Centimeters((flight.cord().end.y * 100.0).round().to_int() else panic("a weight has a height"))
   slid = slide(aim.weight, bends, height)
   is_retrieved = bends.size > 0 and height - slid <= reach
   bridge = if is_retrieved {

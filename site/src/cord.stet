@@ -61,18 +61,15 @@ pub fn Cord.follow(edit self, end: Point, limbs: [Limb]) {
 pub fn Cord.bends(self) -> List<Bend> {
   claim @takes(result)
 
-  // Each has the angle that the cord turns through, to the nearest degree. A thousand radians is
-  // some 160 times around the limb, and rounding can leave one that's only grazed a hair below 0.
+  // Each has the angle that the cord turns through, to the nearest degree.
   claim every i, wrap in @wraps {
-    if -1e-9 <= wrap.swept <= 1000.0 {
-      (F64(result[i].degrees) - wrap.swept * 180.0 / pi).abs() <= 0.5 + 1e-9
-    }
+    (F64(result[i].degrees) - wrap.swept * 180.0 / pi).abs() <= 0.5 + 1e-9
   }
 
   @wraps.map(wrap => Bend {
     limb: wrap.limb,
     turn: wrap.turn,
-    degrees: u16(wrap.swept.to_degrees().round().to_int_clamped(0, 65_535)),
+    degrees: u16(wrap.swept.to_degrees().round().to_int() else panic("a bend has an angle")),
   })
 }
 

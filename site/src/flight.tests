@@ -62,7 +62,7 @@ pub fn expect_sound(flight: Flight, forest: Forest, frame_limit: Int = most_fram
   expect stays_clear(cord.points(), forest.limbs)
   expect_bends(cord.points(), cord.bends(), forest.limbs)
 
-  // These are the ranges in which the height and the degrees are proved to be right.
+  // The height and the degrees are checked on every throw, and these keep them from failing.
   expect 0.0 <= cord.end.y <= 100.0 and cord.wraps.all(wrap => -1e-9 <= wrap.swept <= 1000.0)
 
   // A bridge that's laid out from the bends alone lies just where the cord did.
