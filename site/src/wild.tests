@@ -1,4 +1,6 @@
 import ./flight { expect_sound_flight }
+import ./plain_cord { stays_clear }
+import ./span { Span }
 
 // A win depends on which tree a limb is said to be in, and the monkeys' spacing on its length.
 fn expect_limbs_on_their_trees(crossing: Crossing) {
@@ -43,4 +45,13 @@ test "a cord stays on a limb that it's about to leave, if another catches it fir
   bends = crossing.attempt(aim).bends
   expect bends.map(bend => bend.limb.center.x.to_fixed(1)).join(" ") == limbs_across
   expect_sound_flight(crossing.forest, aim)
+}
+
+// Ropes and limbs are outlined, so they're drawn touching when they're 14 cm apart.
+test "the chief's bridge at Macaw Creek doesn't seem to rest on a cracked limb" {
+  crossing = crossing_at(18)
+  span = Span(crossing.attempt(crossing.solution).bridge else panic("the chief raised no bridge"))
+  for limb in crossing.forest.limbs.filter(it => it.holds < crossing.species.kilograms) {
+    expect stays_clear(span.line, [Limb { ..limb, center: limb.center + at(0.0, 0.15) }])
+  }
 }
