@@ -1,7 +1,7 @@
 import ./aim { Aim }
 import ./attempt { Attempt }
 import ./limb { Turn }
-import ./path { point_along }
+import ./path { point_along, spaced_along }
 import ./plain_cord { expect_bends, limbs_passed_over, stays_clear }
 import ./trail { trail }
 
@@ -13,11 +13,27 @@ pub fn expect_sound_line(span: Span, attempt: Attempt) {
   expect stays_clear(span.line, limbs)
   expect_bends(span.line, attempt.bends, limbs)
 
+  if attempt.is_crossed() {
+    expect_no_weak_limb_beneath(span.rope, limbs, attempt.species.kilograms)
+  }
+
   // It comes down where the weight did, and its deck runs from the first limb to the last.
   expect span.line.last() == some(at(attempt.flight.cord().end.x, 0.0))
   (first, last) = (attempt.bends[0].limb, attempt.bends[attempt.bends.size - 1].limb)
   for (distance, limb) in [(span.deck_start, first), (span.deck_end, last)] {
     expect point_along(span.line, distance).distance_to(limb.center).is_near(limb.radius(), 1e-6)
+  }
+}
+
+// Ropes and limbs are outlined, so they're drawn touching when they're 14 cm apart. This expects
+// that no part of a deck is that close above a limb that's too weak for the troop.
+pub fn expect_no_weak_limb_beneath(rope: Cord, limbs: [Limb], kilograms: Int) {
+  line = rope.points()
+  for place in spaced_along(line[1..line.size - 1], 0.05) {
+    for limb in limbs {
+      if limb.holds >= kilograms or limb.center.y >= place.y { continue }
+      expect place.distance_to(limb.center) > limb.radius() + 0.14
+    }
   }
 }
 

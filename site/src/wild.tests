@@ -1,6 +1,8 @@
+import ./cord { draped }
+import ./limb { Bend, Turn }
 import ./flight { expect_sound_flight }
 import ./plain_cord { stays_clear }
-import ./span { Span }
+import ./span { Span, expect_no_weak_limb_beneath }
 
 // A win depends on which tree a limb is said to be in, and the monkeys' spacing on its length.
 fn expect_limbs_on_their_trees(crossing: Crossing) {
@@ -53,5 +55,29 @@ test "the chief's bridge at Macaw Creek doesn't seem to rest on a cracked limb" 
   span = Span(crossing.attempt(crossing.solution).bridge else panic("the chief raised no bridge"))
   for limb in crossing.forest.limbs.filter(it => it.holds < crossing.species.kilograms) {
     expect stays_clear(span.line, [Limb { ..limb, center: limb.center + at(0.0, 0.15) }])
+  }
+}
+
+// Whether or not a throw can raise it, a bridge might run between any two sound limbs.
+test "in any wild crossing, no bridge that they'd trust seems to rest on a weak limb" (
+  beyond: u16,
+) {
+  set_time_limit(120s)
+  crossing = crossing_at(trail.size + Int(beyond))
+  (limbs, kilograms) = (crossing.forest.limbs, crossing.species.kilograms)
+  bends = limbs
+    .filter(limb => limb.holds >= kilograms)
+    .flat_map(limb => Turn.all.map(turn => Bend { limb, turn, degrees: 0 }))
+
+  for first in bends {
+    for last in bends.filter(bend => bend.limb != first.limb) {
+      // Its ends carry straight on for a while, so that it hardly bends.
+      onward = last.limb.center - first.limb.center
+      rope = draped(first.limb.center - onward, [first, last], last.limb.center + onward)
+      line = rope.points()
+      if stays_clear(line[1..line.size - 1], limbs) {
+        expect_no_weak_limb_beneath(rope, limbs, kilograms)
+      }
+    }
   }
 }
