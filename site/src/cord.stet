@@ -42,6 +42,13 @@ pub fn draped(start: Point, bends: [Bend], end: Point) -> Cord {
   cord
 }
 
+// Where a taut line would leave one limb and reach another, if nothing were in its way.
+pub fn stretch_between(from: Limb, leaving: Turn, to: Limb, arriving: Turn) -> (Point, Point) {
+  (start, end) = (pivot_on(from, leaving), pivot_on(to, arriving))
+  heading = heading_between(start, end)
+  (start.contact(heading), end.contact(heading))
+}
+
 // Moves the cord's end to a point outside every limb. A step has to be shorter than a limb's
 // radius, or the cord could jump through the limb.
 pub fn Cord.follow(edit self, end: Point, limbs: [Limb]) {

@@ -29,11 +29,16 @@ pub fn expect_sound_line(span: Span, attempt: Attempt) {
 // that no part of a deck is that close above a limb that's too weak for the troop.
 pub fn expect_no_weak_limb_beneath(rope: Cord, limbs: [Limb], kilograms: Int) {
   line = rope.points()
-  for place in spaced_along(line[1..line.size - 1], 0.05) {
-    for limb in limbs {
-      if limb.holds >= kilograms or limb.center.y >= place.y { continue }
-      expect place.distance_to(limb.center) > limb.radius() + 0.14
+  deck = spaced_along(line[1..line.size - 1], 0.01)
+  for limb in limbs.filter(it => it.holds < kilograms) {
+    var nearest = deck[0]
+    for place in deck {
+      if place.distance_to(limb.center) < nearest.distance_to(limb.center) { nearest = place }
     }
+
+    // Beside an upright deck, the nearest of these places may be up to one step higher.
+    is_beneath = limb.center.y < nearest.y - 0.01
+    expect not is_beneath or nearest.distance_to(limb.center) > limb.radius() + 0.14
   }
 }
 

@@ -2,7 +2,8 @@ import ./aim { Aim }
 import ./attempt { Attempt, Bridge }
 import ./boughs { bough_to }
 import ./crossing { road_middle }
-import ./limb { Bend, Limb }
+import ./forest { Forest, Thicket }
+import ./limb { Bend, Kilograms, Limb, Turn }
 import ./plain_cord { expect_bends }
 import ./point { at }
 import ./span { expect_sound_line }
@@ -117,8 +118,6 @@ test "no monkey goes near a bridge that they refuse" {
 test "they cross a bridge that bends counterclockwise" {
   (position, aim) = each(
     (158, Aim { weight: :pebble, angle: 38, power: 90 }),
-    (180, Aim { weight: :pebble, angle: 81, power: 97 }),
-    (180, Aim { weight: :mango, angle: 60, power: 99 }),
     (362, Aim { weight: :lime, angle: 56, power: 97 }),
     (380, Aim { weight: :mango, angle: 61, power: 98 }),
   )
@@ -129,6 +128,22 @@ test "they cross a bridge that bends counterclockwise" {
 
 fn sound_limb(x: F64, y: F64) -> Limb {
   Limb { center: at(x, y), holds: 20, bark: :smooth, side: if x < 20.0 { :near } else { :far } }
+}
+
+test "they cross a bridge that curls back under its last limb" {
+  limbs = [
+    (16.96, 16.5, 11), (23.78, 13.39, 9), (24.62, 10.13, 8), (27.11, 14.76, 3), (23.78, 17.59, 1),
+    (16.96, 20.7, 6), (27.47, 19.01, 8), (5.08, 17.15, 1), (15.09, 10.37, 3), (32.7, 11.18, 3),
+  ].map(((x, y, holds)) => Limb { ..sound_limb(x, y), holds: Kilograms(holds) })
+  forest = Forest { limbs, thickets: [Thicket { center: at(13.1, 15.26), radius: 1.88 }] }
+  aim = each(
+    Aim { weight: :pebble, angle: 81, power: 97 },
+    Aim { weight: :mango, angle: 60, power: 99 },
+  )
+  attempt = Attempt(forest, :howler, aim)
+  expect attempt.is_crossed()
+  expect attempt.bends.map(bend => bend.turn) == [Turn.clockwise, :clockwise, :counterclockwise]
+  expect_sound_bridge(attempt)
 }
 
 fn trusted(limbs: [Limb], degrees: [u16]) -> Span {

@@ -2,10 +2,11 @@
 // its arc, and weak ones go wherever a worse throw would find them.
 import random { Rng }
 import ./aim { Aim, aim_at }
+import ./cord { stretch_between }
 import ./crossing { Crossing, Sky, road_middle, trunk_x }
 import ./flight { fly }
 import ./forest { Forest, Thicket }
-import ./limb { Bark, Kilograms, Limb, Side }
+import ./limb { Bark, Kilograms, Limb, Side, Turn }
 import ./monkeys { Species }
 import ./point { Point, at }
 import ./trail { trail }
@@ -16,6 +17,10 @@ const places: List<Text> = ["Gap", "Cutting", "Creek", "Rise", "Gully", "Pass", 
 
 // The lightest monkeys are left out, since hardly any limb is too weak for them.
 const troops = [Species.capuchin, Species.howler, Species.spider_monkey, Species.muriqui]
+
+// A bridge is drawn with thick rope, so it seems to rest on a limb that it clears by less than
+// this.
+const least_clearance = 0.2
 
 pub fn crossing_at(position: Size) -> Crossing {
   if position < trail.size { trail[position] } else { wild_crossing(position) }
@@ -60,6 +65,10 @@ fn propose(edit rng: Rng, position: Size) -> Crossing {
 
   arc = fly(forest, solution).frames.map(frame => frame.cord.end)
   grow_limbs(edit rng, edit forest, arc, species)
+
+  // The monkeys mustn't be seen to cross a bridge that seems to rest on a weak limb.
+  sound = forest.limbs.filter(limb => not species.is_too_heavy_for(limb))
+  forest.limbs.retain(limb => not (species.is_too_heavy_for(limb) and is_skimmed(limb, sound)))
   Crossing {
     name: "{adjectives[position % adjectives.size]} {places[position % places.size]}",
     brief: "Nobody has surveyed this stretch of road. Read the limbs, and choose your weight.",
@@ -100,6 +109,25 @@ fn grow(edit rng: Rng, edit forest: Forest, center: Point, holds: Int) {
     bark: Bark.all[rng.below(Bark.all.size)],
     side,
   })
+}
+
+// Whether a bridge between two of these supports could pass just above the limb, without bending.
+fn is_skimmed(limb: Limb, supports: [Limb]) -> Bool {
+  ends = supports.flat_map(support => Turn.all.map(turn => (support, turn)))
+  for (left, leaving) in ends {
+    for (right, arriving) in ends {
+      if left == right { continue }
+      (from, to) = stretch_between(left, leaving, right, arriving)
+      if from.x > to.x { continue }
+      is_beneath = (limb.center - from).dot((to - from).turned_left()) < 0.0
+
+      // A cord can dip a hair into a limb without catching.
+      clearance = limb.center.distance_to_segment(from, to) - limb.radius()
+      if is_beneath and -0.001 < clearance < least_clearance { return true }
+    }
+  }
+
+  false
 }
 
 fn between(edit rng: Rng, low: F64, high: F64) -> F64 { low + (high - low) * rng.float() }
