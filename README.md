@@ -14,11 +14,28 @@ do the same, and so do the keys: 1 to 4, the arrows, and T. Stars are saved in t
 
 It's written in Stet, whose pages are experimental. It has only been tried in Chromium.
 
+## Questions for the owner
+
+Each of these is built as it's described, and the brief could be read the other way.
+
+1. **Should friction act before the weight hangs still?** A weight that can't beat its friction still
+   falls freely until it's below the limbs, up to 14 m below its last one, and sinks up to 3 m more as
+   the cord comes taut. It never gets within reach that way. Or friction could act from the first bend.
+2. **Should a weak limb that's pressed from below make them refuse?** It does, though the bridge
+   doesn't rest on it (crossing 49: Lime, 63°, 86%). Or only the limbs beneath a bridge could count.
+3. **Should a limb bear more than one monkey's weight?** One that holds exactly a monkey is crossed,
+   even by the one that carries a baby, and while the next is out on the rope. Or it could need a margin.
+4. **Should a win count before it has been shown?** Reloading or picking another crossing while the
+   monkeys run gives it up. Or it could be saved at the throw, and the map would give the ending away.
+5. **Should starting a crossing again forget its throws?** It does, so a player can learn the chief's
+   aim, pick the same crossing and earn three stars. Or the count could be kept until it's won.
+
 ## Where the brief was open
 
 - **Which branches did the cord "pass over"?** Those that it bends around once it's taut. A limb
-  that it spans without touching adds no friction and bears no monkey. One that it presses against
-  from below counts as any other does.
+  that it spans without touching adds no friction and bears no monkey, and no weak limb grows so
+  close beneath a bridge that it would seem to. One that the cord presses against from below counts
+  as any other does.
 - **When does friction apply?** From when the weight hangs still. Until it has dropped clear of the
   limbs it flies on a slack cord, and then it swings in beneath the last one.
 - **How much friction is there?** A bend gives 0.4, 0.8 or 1.4 g for each degree, on smooth, rough or
@@ -45,8 +62,8 @@ stops.
 - The bridge has exactly the cord's bends: the same limbs, in the same order, on the same sides. Each
   bend has the angle that the cord turns through, to the nearest degree. Working out that angle is
   only tested.
-- The slide begins where the flight left the weight, to the nearest centimeter. That's proved from the
-  ground up to 100 m, and the angles up to some 160 turns. Staying within those is only tested.
+- The slide begins where the flight left the weight, to the nearest centimeter. That this is above
+  the crew's reach is only tested, and so is that the weight is still before a flight's limit of 20 s.
 
 **The slide**
 
@@ -55,9 +72,9 @@ stops.
   2.2 m is only tested.
 - Friction follows the formula above, rounded down to whole grams. A further bend always adds some,
   sliding never eases it, and a heavier weight slides at least as far on the same cord.
-- The slide that's shown never goes back up as time goes on. It hasn't begun while the weight flies,
-  and has ended where the attempt's did before a bridge is hauled or an outcome told. Its pace, and
-  the page's clock, are only tested.
+- The slide that's played back never goes back up as time goes on. It hasn't begun while the weight
+  flies, and has ended where the attempt's did before a bridge is hauled or an outcome told. Its pace,
+  the page's clock and the drawing of it are only tested.
 
 **The bridge and the monkeys**
 
@@ -67,10 +84,11 @@ stops.
   tree that it's said to is only tested.
 - The rule that marks a limb as weak is the one that the monkeys go by, and the rule that colors the
   friction bar is the one that the weight goes by. That the page asks them is only tested.
-- The line that's drawn is the attempt's own bridge, with one arc for each bend, in order and on its
-  side, and no other corner. Where each arc begins and ends is only tested.
+- The line that the painter is given is the attempt's own bridge, with one arc for each bend, in order
+  and on its side, and no other corner. Where each arc begins and ends, and the painting, are only
+  tested. So is that a bridge which they cross isn't drawn resting on a weak limb that it just clears.
 - On a bridge that they cross, the monkeys' trail is that very line from its first limb to its last.
-  On any other, only the leader stirs, and its trail ends where the first bough leaves the trunk.
+  On any other, only the leader stirs, and its trail goes no further than the root of the first bough.
   The way up and down the trees, and finding a place on the trail, are only tested.
 - Two monkeys that are running are over 10 m apart along the trail, for the first eleven days of a
   replay. That this keeps them off the same limb is only tested.
@@ -81,23 +99,28 @@ stops.
 - Recording a win changes the saved progress only for a bridge that was crossed, and only at the
   crossing where it was thrown. It keeps the fewest throws, and never takes away a star.
 - Nothing but `save_win` and the mute button writes to the browser's storage. That `save_win` records
-  the win, and only once it has been shown, is only tested. So are the stars that a count earns.
+  the win, only once it has been shown, and keeps the earlier ones, is only tested. So are the stars
+  that a count earns.
 
 That a generated crossing can be won is **checked on every call**, since the generator tries its own
-solution. That it finds one is tested for the first sixty, and for others drawn at random.
+solution. That it finds one is tested for the first sixty, and for others drawn at random. That a
+weight hangs between the ground and 100 m, and that a bend is from 0 to 65,535 degrees, are checked
+on every throw.
 
 What's **only tested** is tested like this:
 
 - All 13,664 aims are thrown at each of the nine crossings, and drawn aims in generated canopies. The
   taut cord is held against a plain count of the limbs that the weight flew over, must cut through
-  none, and has its bends measured by a plain protractor.
+  none, and has its bends measured by a plain protractor. So is a cord that's swung across limbs which
+  are nearly in line, meeting and leaving several at once.
 - Every different bridge that those nine can raise gets the same checks, and is shown to the monkeys.
   They run along it by every limb in order, one to a limb, or else keep away. So it goes too for aims
   near a generated crossing's solution, and for five winning bridges that bend counterclockwise.
 - Each of the nine crossings can be won, even by a throw that's one degree or one percent off.
 - What the page shows: its captions and figures, a limb that holds exactly one monkey, a tie with
   friction, and sample pixels of the guide, cord, weight, cracks, bridge and monkeys. Tests also cover
-  what's saved and when, interrupted drags, double clicks, keys, two tabs and small screens.
+  what's saved and when, a full disk, interrupted drags, double presses, keys, two tabs and small
+  screens. After every event, they check that no drag has outlasted its throw.
 
 Which sound plays when is tested, but nobody has listened to them.
 

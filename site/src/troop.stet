@@ -31,7 +31,7 @@ pub fn seconds_to_decide(span: Span) -> F64 {
   climb = (length_of(span.trail) - seat_of(0)) / running_speed
   if span.bridge.verdict != :crossed { return climb + 0.3 }
 
-  // By then, the last of them is at the fig tree.
+  // By then, the last of them is past the middle of the road.
   climb + seconds_apart(span) * F64(troop_size - 1) - 2.2
 }
 
