@@ -16,10 +16,11 @@ fn track(span: Span, member: Int) -> List<Point> {
 }
 
 // Whether a monkey is within half a meter of the round limb, or stands on the bough that carries
-// it.
-fn is_on(limb: Limb, place: Point) -> Bool {
+// it. One that's on the rope is only passing in front of the bough.
+fn is_on(limb: Limb, place: Point, span: Span) -> Bool {
   place.distance_to(limb.center) < limb.radius() + 0.5
-    or distance_to_path(place - at(0.0, limb.radius()), bough_to(limb)) < 0.02
+    or (distance_to_path(place - at(0.0, limb.radius()), bough_to(limb)) < 0.02
+      and distance_to_path(place, span.line) > 1e-6)
 }
 
 fn distance_to_path(place: Point, path: [Point]) -> F64 {
@@ -37,7 +38,7 @@ fn expect_one_at_a_time(span: Span) {
     var borne = Set<Int>()
     for frame in 0..900 {
       aboard = [0, 1, 2].filter(
-        member => is_on(bend.limb, monkey_at(span, member, F64(frame) / 20.0).place)
+        member => is_on(bend.limb, monkey_at(span, member, F64(frame) / 20.0).place, span)
       )
       expect aboard.size <= 1
       for member in aboard { borne.add(member) }
@@ -156,6 +157,12 @@ fn trusted(limbs: [Limb], degrees: [u16]) -> Span {
 test "even the longest and thickest boughs never bear two monkeys" {
   y = each(9.0, 12.0, 15.0, 18.0, 21.0)
   expect_one_at_a_time(trusted([sound_limb(17.5, y), sound_limb(each(22.5, 37.5), y)], [30, 90]))
+}
+
+test "a bridge may pass in front of its own last bough, while a monkey climbs down that" {
+  attempt = crossing_at(155).attempt(Aim { weight: :pebble, angle: 47, power: 97 })
+  expect attempt.is_crossed()
+  expect_sound_bridge(attempt)
 }
 
 test "over a bridge that comes back to a limb, they follow it round, and still never meet there" {
