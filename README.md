@@ -19,12 +19,14 @@ It's written in Stet, whose pages are experimental. It has only been tried in Ch
 Each of these is built as it's described, and the brief could be read the other way.
 
 1. **Should friction act before the weight hangs still?** A weight that can't beat its friction still
-   falls freely until it's below the limbs, up to 14 m below its last one, and sinks up to 3 m more as
-   the cord comes taut. It never gets within reach that way. Or friction could act from the first bend.
+   falls until it's below the limbs, which can be 14 m below its last one. Up to 3 m of that comes
+   after the cord is checked. It isn't brought within reach that way. Or friction could act from the
+   first bend.
 2. **Should a weak limb that's pressed from below make them refuse?** It does, though the bridge
    doesn't rest on it (crossing 49: Lime, 63°, 86%). Or only the limbs beneath a bridge could count.
 3. **Should a limb bear more than one monkey's weight?** One that holds exactly a monkey is crossed,
-   even by the one that carries a baby, and while the next is out on the rope. Or it could need a margin.
+   even by the one that carries a baby, and while the next is out on the rope. Or it could need a
+   margin.
 4. **Should a win count before it has been shown?** Reloading or picking another crossing while the
    monkeys run gives it up. Or it could be saved at the throw, and the map would give the ending away.
 5. **Should starting a crossing again forget its throws?** It does, so a player can learn the chief's
