@@ -14,44 +14,46 @@ do the same, and so do the keys: 1 to 4, the arrows, and T. Stars are saved in t
 
 It's written in Stet, whose pages are experimental. It has only been tried in Chromium.
 
-## Questions for the owner
+## The rules
 
-Each of these is built as it's described, and the brief could be read the other way.
+They apply to a tug just as they do to a throw.
 
-1. **Should friction act before the weight hangs still?** A weight that can't beat its friction still
-   falls until it's below the limbs, which can be 14 m below its last one. Up to 3 m of that comes
-   after the cord is checked. It isn't brought within reach that way. Or friction could act from the
-   first bend.
-2. **Should a weak limb that's pressed from below make them refuse?** It does, though the bridge
-   doesn't rest on it (crossing 49: Lime, 63°, 86%). Or only the limbs beneath a bridge could count.
-3. **Should a limb bear more than one monkey's weight?** One that holds exactly a monkey is crossed,
-   even by the one that carries a baby, and while the next is out on the rope. Or it could need a
-   margin.
-4. **Should a win count before it has been shown?** Reloading or picking another crossing while the
-   monkeys run gives it up. Or it could be saved at the throw, and the map would give the ending away.
-5. **Should starting a crossing again forget its throws?** It does, so a player can learn the chief's
-   aim, pick the same crossing and earn three stars. Or the count could be kept until it's won.
+- **The cord's limbs** are those that it bends around once it's taut, along the weight's whole journey
+  since it was thrown. A limb that it spans without touching adds no friction and bears no monkey, and
+  no weak limb grows so close beneath a bridge that it would seem to. One that the cord presses against
+  from below counts as any other does, so if it's weak, the monkeys refuse (crossing 49: Lime, 63°, 86%).
+- **Friction acts once the weight hangs still.** Until it has dropped clear of the limbs it falls freely,
+  and then it swings in beneath the last one. So a weight that can't beat its friction may hang 14 m
+  below its last limb, but it's never brought within reach that way.
+- **A bend gives** 0.4, 0.8 or 1.4 g for each degree, on smooth, rough or mossy bark, and touching a limb
+  adds 25 degrees. The total grows by a twentieth for each meter that slides, so a weight can stall
+  partway. A tie doesn't move. The crew reaches up to 2.2 m.
+- **A limb is too weak** if it holds less than one monkey of the troop weighs, and it needs no margin.
+  They cross far enough apart that no two are on one limb, or on the bough that carries it. One that's
+  out on the rope isn't counted against either limb, and nor is a baby that rides along.
+- **A bridge wins** if they accept it, and its first limb is in the left tree and its last in the right.
+  A win counts once it has been shown, so reloading or leaving before then gives it up.
+- **Two throws or fewer earn three stars,** and five or fewer earn two. After five misses, the crew's
+  chief offers an aim that works. Starting a crossing again forgets its throws.
 
-## Where the brief was open
+### Tugging
 
-- **Which branches did the cord "pass over"?** Those that it bends around once it's taut. A limb
-  that it spans without touching adds no friction and bears no monkey, and no weak limb grows so
-  close beneath a bridge that it would seem to. One that the cord presses against from below counts
-  as any other does.
-- **When does friction apply?** From when the weight hangs still. Until it has dropped clear of the
-  limbs it flies on a slack cord, and then it swings in beneath the last one.
-- **How much friction is there?** A bend gives 0.4, 0.8 or 1.4 g for each degree, on smooth, rough or
-  mossy bark, and touching a limb adds 25 degrees. The total grows by a twentieth for each meter that
-  slides, so a weight can stall partway. A tie doesn't move. The crew reaches up to 2.2 m.
-- **What's too weak?** A limb that holds less than one monkey of the troop weighs. They cross far
-  enough apart that no two are on one limb, or on the bough that carries it. One that's out on the
-  rope isn't counted against either limb, and nor is a baby that rides along.
-- **What wins?** A bridge that they accept, whose first limb is in the left tree and last in the right.
+- **A tug is on offer** whenever a miss leaves the cord around a limb, and its last limb is then marked.
+  Changing the angle or the power reels the cord in, which ends the offer. There's no tug during a
+  throw or a tug, or after a win.
+- **The crew** lowers any bridge, draws the weight up the cord and over that limb, and lets it go from
+  rest, just clear of the other side. It falls as a thrown weight does, through the same wind and
+  leaves. The cord may settle on other limbs or come free, and no sawing in is carried over.
+- **The weight on the cord changes only while the crew holds it.** Then a tug first ties on the chosen
+  one. If it dangles, it goes up as it is, and the choice waits. Choosing is free, and leaves the cord
+  where it is.
+- **A tug counts as a throw,** in the count, the stars and the chief's offer.
+- **Three lessons** teach it, under their own heading on the map and with their own stars. Each can be
+  won by a throw and a tug, and the last only by changing the weight. "Next crossing" leads through
+  them, and then to the first numbered crossing that isn't bridged.
+- **The numbered crossings** keep their numbers, their limbs, the outcome of each throw and their stars.
 
-Two throws or fewer earn three stars, and five or fewer earn two. After five misses, the crew's chief
-offers an aim that works. A win counts once it has been shown, so leaving in mid-throw gives it up.
-
-## The rules, and how they're checked
+## How the rules are checked
 
 A throw is worked out in full as an `Attempt` (site/src/attempt.stet), and the page only plays it
 back. Each rule below is **proved** for every call that returns, and is followed by where its proof
