@@ -81,3 +81,45 @@ test "in any wild crossing, no bridge that they'd trust seems to rest on a weak 
     }
   }
 }
+
+// A number that changes with a crossing's name or limbs, or with the outcome of any of these
+// throws.
+fn fingerprint(crossing: Crossing, stride: Int) -> Int {
+  var facts = "{crossing.name} {crossing.species.name}"
+  for limb in crossing.forest.limbs {
+    facts.add(
+      " {limb.center.x.to_fixed(3)} {limb.center.y.to_fixed(3)} {limb.holds} {limb.bark.name}"
+    )
+  }
+
+  for weight in Weight.all {
+    for angle in 30..=85 {
+      for power in 40..=100 {
+        if (angle + power) % stride != 0 { continue }
+        attempt = crossing.attempt(Aim { weight, angle, power })
+        facts.add(" {attempt.height} {attempt.slid} {attempt.is_crossed()}")
+        for bend in attempt.bends {
+          facts.add(" {bend.limb.holds} {bend.turn.name} {bend.degrees}")
+        }
+      }
+    }
+  }
+
+  var hash = 0
+  for byte in facts.bytes { hash = (hash * 257 + Int(byte)) % 1_000_000_007 }
+  hash
+}
+
+// These were worked out by the game as it was before there were tugs. Saved stars rely on them.
+const old_fingerprints = [
+  722498525, 558584894, 70855199, 486513012, 865177652, 719479983, 374221129, 441589806, 877280229,
+  449816998, 415071309, 286126755, 538614174, 129300696, 894919703, 280787387, 411346007, 723413760,
+  285171676, 808440517,
+]
+
+test "a numbered crossing keeps its limbs, and the outcome of each throw" {
+  set_time_limit(120s)
+  position = each(0..old_fingerprints.size)
+  stride = if position < trail.size { 1 } else { 5 }
+  expect fingerprint(crossing_at(position), stride) == old_fingerprints[position]
+}
