@@ -1,11 +1,15 @@
 // A throw, from the hand until the weight hangs still. The weight flies on a slack cord until it
 // has dropped clear of the limbs. Then the thrower checks the cord, and the weight swings in to
-// hang beneath the last limb.
+// hang beneath the last limb. A tug ends in the same way, once the crew has drawn the weight back
+// over that limb and let it go.
+import math { pi }
 import ./aim { Aim, gravity }
-import ./cord { Cord }
+import ./cord { Cord, Wrap }
 import ./forest { Forest, forest_width, hand }
 import ./limb { Limb }
-import ./point { Point, at }
+import ./path { spaced_along }
+import ./point { Point, at, toward }
+import ./weight { Weight }
 
 pub const frames_a_second = 60
 pub const bag_radius = 0.2
@@ -24,7 +28,17 @@ const bounciness = 0.3
 const leaf_drag = 190.0
 const wind_push = 14.0
 
-pub data Frame { cord: Cord, is_checked: Bool, is_in_leaves: Bool, has_knocked: Bool }
+// The crew draws a weight up the cord and eases it over a limb at these speeds, in meters a second.
+const drawing_speed = 7.0
+const easing_speed = 2.5
+
+// A weight that's drawn over a limb clears it by this much.
+const clearance = 0.05
+
+// The weight is being drawn by the crew, or is loose in the air, or is swinging in.
+pub type Motion = drawn | loose | checked
+
+pub data Frame { cord: Cord, motion: Motion, is_in_leaves: Bool, has_knocked: Bool }
 
 pub data Flight { frames: List<Frame> } where 0 < frames.size <= most_frames
 
@@ -36,13 +50,56 @@ pub fn fly(forest: Forest, aim: Aim) -> Flight {
     identical(frame.cord.start, hand) and frame.cord.touches_only(forest.limbs)
   }
 
-  var bag = Bag(aim)
-  var cord = Cord(hand)
+  let_go(forest, Bag(aim), Cord(hand), [])
+}
+
+// Draws the weight up from `place`, which is straight below the cord's end, and over the last limb.
+pub fn tug(forest: Forest, weight: Weight, hanging: Cord, place: Point) -> Flight {
+  require hanging.wraps.size > 0
+
+  // It's still the same cord, and it catches on no limbs but this forest's.
+  claim every frame in result.frames {
+    identical(frame.cord.start, hanging.start)
+      and if hanging.touches_only(forest.limbs) { frame.cord.touches_only(forest.limbs) }
+  }
+
+  var cord = hanging
   var frames = List<Frame>()
+  for step, next in way_over(hanging.wraps[hanging.wraps.size - 1], place) {
+    cord.follow(next, forest.limbs)
+    if step % steps_a_frame != 0 { continue }
+    is_in_leaves = forest.has_leaves_at(next)
+    frames.push(Frame { cord, motion: :drawn, is_in_leaves, has_knocked: false })
+  }
+
+  bag = Bag { grams: F64(weight.grams), velocity: at(0.0, 0.0), place: cord.end }
+  let_go(forest, bag, cord, frames)
+}
+
+// Where the weight is at each step, until it's level with the limb on the other side.
+fn way_over(wrap: Wrap, place: Point) -> List<Point> {
+  orbit = wrap.limb.radius() + bag_radius + clearance
+  hanging_side = if wrap.turn == :clockwise { 1.0 } else { -1.0 }
+
+  // The weight meets the limb this many radians below its middle, and rolls around it from there.
+  meeting = (wrap.limb.radius() / orbit).acos()
+  steps = (orbit * (meeting + pi) / (easing_speed * step_seconds)).to_int()
+    else panic("a limb has a size")
+  around = List.filled_by(steps + 1, step => {
+    outward = toward((meeting + pi) * F64(step) / F64(steps) - meeting) * orbit
+    wrap.limb.center + at(hanging_side * outward.x, outward.y)
+  })
+
+  spaced_along([place, around[0]], drawing_speed * step_seconds) + around
+}
+
+// Adds frames to those that there are, until the weight is still.
+fn let_go(forest: Forest, released: Bag, take cord: Cord, take frames: List<Frame>) -> Flight {
+  var bag = released
   loop {
     frames.push(Frame {
       cord,
-      is_checked: bag.is_checked,
+      motion: if bag.is_checked { :checked } else { :loose },
       is_in_leaves: forest.has_leaves_at(bag.place),
       has_knocked: replace(edit bag.has_knocked, false),
     })

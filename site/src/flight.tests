@@ -51,12 +51,46 @@ test "a weight that strikes a limb from below drops back without its cord catchi
   expect climb(forest, heavy_lob).all(place => place.y < 12.0)
 }
 
+fn tugged(forest: Forest, weight: Weight, flight: Flight) -> Flight {
+  tug(forest, weight, flight.cord(), flight.cord().end)
+}
+
+test "each tug takes the cord off its last limb, until the weight falls to the ground" {
+  forest = Forest { limbs: [limb_at(10.0, 12.0), limb_at(20.0, 13.0)] }
+  once = tugged(forest, :coconut, fly(forest, heavy_lob))
+  expect once.cord().bends().map(bend => bend.limb.center.x) == [10.0]
+  expect once.cord().end.x.is_near(10.458, 1e-9)
+
+  // It drops straight down from 5 cm clear of the limb, whose radius is 45.8 cm.
+  twice = tugged(forest, :coconut, once)
+  expect twice.cord().wraps.is_empty() and twice.cord().end.distance_to(at(9.292, 0.2)) < 1e-9
+}
+
+test "a weight that's let go is blown as a thrown one is, and a light one further" {
+  limbs = [limb_at(10.0, 12.0)]
+  thrown = fly(Forest { limbs }, heavy_lob)
+
+  // It falls for 1.55 s, while the wind speeds it up by 140 m/s² over its grams.
+  (weight, drift) = each((Weight.pebble, 1.124), (Weight.coconut, 0.337))
+  expect tugged(Forest { limbs, wind: -10 }, weight, thrown)
+    .cord().end.x
+    .is_near(9.292 - drift, 0.01)
+}
+
+pub fn places_of(flight: Flight) -> List<Point> { flight.frames.map(frame => frame.cord.end) }
+
 pub fn expect_sound_flight(forest: Forest, aim: Aim) { expect_sound(fly(forest, aim), forest) }
 
 // The checks that every throw has to pass, whatever it hits on the way.
-pub fn expect_sound(flight: Flight, forest: Forest, frame_limit: Int = most_frames / 2) {
+// For a tug, `earlier` is the weight's journey until then.
+pub fn expect_sound(
+  flight: Flight,
+  forest: Forest,
+  frame_limit: Int = most_frames / 2,
+  earlier: [Point] = [],
+) {
   cord = flight.cord()
-  flown = flight.frames.map(frame => frame.cord.end)
+  flown = earlier + places_of(flight)
   expect flight.frames.size < frame_limit
   expect limbs_passed_over(cord.points(), forest.limbs) == limbs_passed_over(flown, forest.limbs)
   expect stays_clear(cord.points(), forest.limbs)
@@ -94,10 +128,39 @@ fn expect_sound_in_canopy(spots: [(u8, u8)], wind: Wind, aim: Aim) {
   }
 
   forest = Forest { limbs, wind }
-  expect_sound(fly(forest, aim), forest, frame_limit: most_frames)
+  var flight = fly(forest, aim), journey = List<Point>()
+  expect_sound(flight, forest, frame_limit: most_frames)
+
+  // Some cords can be tugged to and fro over one limb for ever.
+  for _ in 0..6 {
+    hanging = copy flight.cord()
+    if hanging.wraps.is_empty() { return }
+    journey.extend(places_of(flight))
+    flight = tug(forest, aim.weight, hanging, at(hanging.end.x, 2.2))
+    expect_drawn_over(flight, hanging)
+    expect_sound(flight, forest, frame_limit: most_frames, earlier: journey)
+  }
 }
 
-test "in any canopy, the cord follows the weight, which ends with a clear drop" (
+// A tug takes the weight up the cord and over the last limb, never faster than the crew can pull,
+// and lets it go from rest within 10 cm of that limb's other side.
+pub fn expect_drawn_over(flight: Flight, hanging: Cord) {
+  limb = hanging.wraps[hanging.wraps.size - 1].limb
+  places = places_of(flight)
+  release = flight.frames.count(frame => frame.motion == :drawn)
+  for i in 1..=release {
+    expect places[i].distance_to(places[i - 1]) < 0.12
+    gap = places[i].distance_to(limb.center) - limb.radius() - bag_radius
+    expect gap > 0.0 and (gap < 0.1 or places[i].x.is_near(hanging.end.x, 1e-9))
+  }
+
+  is_rightward = hanging.end.x < limb.center.x
+  expect limbs_passed_over(places[..=release], [limb]) == [(0, is_rightward)]
+  expect places[release].y.is_near(limb.center.y, 1e-9)
+  expect places[release + 1].distance_to(places[release]) < 0.003
+}
+
+test "in any canopy, the cord follows the weight through a throw and its tugs, to a clear drop" (
   spots: List<(u8, u8)>,
   wind: Wind,
   aim: Aim,

@@ -44,7 +44,7 @@ pub fn draw_cord(brush: Brush, replay: Replay, seconds: F64) {
   var taut = frames[frames.size - 1].cord.points()
   taut[taut.size - 1] = replay.weight_place(seconds)
 
-  slack_frames = replay.attempt.flight.frames.count(frame => not frame.is_checked)
+  slack_frames = replay.attempt.flight.frames.count(frame => frame.motion == :loose)
   checked_at = F64(slack_frames) / F64(frames_a_second)
   tightness =
     0.25 * eased(seconds, 0.0, checked_at) + 0.75 * eased(seconds, checked_at, checked_at + 0.4)
@@ -78,7 +78,7 @@ pub fn draw_guide(brush: Brush, climb: [Point]) {
 // The flight of the last throw stays faintly in the air, for the player to correct from.
 pub fn draw_last_flight(brush: Brush, replay: Replay) {
   flown =
-    replay.attempt.flight.frames.filter(frame => not frame.is_checked).map(frame => frame.cord.end)
+    replay.attempt.flight.frames.filter(frame => frame.motion == :loose).map(frame => frame.cord.end)
   for dot in spaced_along(flown, 0.4) {
     brush.disc(dot, 0.085, black.faded(0.18))
     brush.disc(dot, 0.055, color_of(replay.attempt.aim.weight).faded(0.85))
