@@ -1,18 +1,25 @@
-// One throw and all that follows from it. The page works this out at once, and then plays it back,
-// so the claims on this type hold for every throw that a player sees.
+// One throw or tug, and all that follows from it. The page works this out at once, and then plays
+// it back, so the claims on this type hold for every one that a player sees.
 import ./aim { Aim }
-import ./flight { Flight, fly }
+import ./flight { Flight, fly, tug }
 import ./forest { Forest }
 import ./friction { Centimeters, friction, reach, slide }
 import ./limb { Bend, is_among }
 import ./monkeys { Species, Verdict, try_bridge }
+import ./point { Point, at }
+import ./weight { Weight }
 
 pub data Bridge { bends: List<Bend>, verdict: Verdict }
 
 pub type Attempt {
   pub readonly forest: Forest,
+  // How the cord was thrown, however often it has been tugged since.
   pub readonly aim: Aim,
   pub readonly species: Species,
+  // The attempt that this one was tugged back from. It's none for a throw.
+  pub readonly before: Frozen<Attempt>?,
+  // The weight that's on the cord.
+  pub readonly weight: Weight,
   pub readonly flight: Flight,
   pub readonly bends: List<Bend>,
   // How high the weight hung before it began to slide, and how far it slid.
@@ -20,9 +27,36 @@ pub type Attempt {
   pub readonly slid: Centimeters,
   pub readonly bridge: Bridge?,
 }
-  // The flight is the one that this aim makes in this forest, and every limb is one of the
-  // forest's.
-  claim identical(@flight, fly(@forest, @aim))
+  // A throw's flight is the one that its aim makes in this forest.
+  claim if @before is none {
+    identical(@flight, fly(@forest, @aim)) and @weight == @aim.weight
+  }
+
+  // A tug carries on from a miss, with the cord and the weight just where that left them. So the
+  // flights join up into one journey, all the way back to the throw.
+  claim if @before is some(before) {
+    identical(before.forest, @forest)
+      and before.species == @species
+      and before.aim == @aim
+      and before.flight.cord().wraps.size > 0
+      and before.bridge?.verdict != some(Verdict.crossed)
+      and identical(
+        @flight,
+        tug(
+          @forest,
+          @weight,
+          before.flight.cord(),
+          before.flight.cord().end - at(0.0, F64(before.slid) / 100.0),
+        ),
+      )
+  }
+
+  // Nobody unties a weight that they can't reach.
+  claim if @before is some(before) and before.weight != @weight {
+    before.height - before.slid <= 220
+  }
+
+  // Every limb is one of the forest's.
   claim every bend in @bends { is_among(bend.limb, @forest.limbs) }
 
   // The slide begins where the flight left the weight, to the nearest centimeter.
@@ -33,8 +67,8 @@ pub type Attempt {
   claim if @bridge is some(bridge) { identical(bridge.bends, @bends) }
 
   // The weight descends only while its pull exceeds that friction, and it doesn't stop any sooner.
-  claim every run in 0..@slid { @aim.weight.grams > friction(@bends, run) }
-  claim @height - @slid <= reach or @aim.weight.grams <= friction(@bends, @slid)
+  claim every run in 0..@slid { @weight.grams > friction(@bends, run) }
+  claim @height - @slid <= reach or @weight.grams <= friction(@bends, @slid)
 
   // It never slides past the crew's hands, and so never into the ground.
   claim @slid == 0 or @height - @slid >= reach
@@ -56,12 +90,35 @@ pub type Attempt {
 
 pub fn Attempt.new(forest: Forest, species: Species, aim: Aim) -> Attempt {
   claim identical(result.forest, forest) and result.aim == aim and result.species == species
+  claim result.before is none
 
-  flight = fly(forest, aim)
+  settle(forest, species, aim, aim.weight, fly(forest, aim), none)
+}
+
+// The crew draws the weight back over the last limb, having tied on the chosen one if it can.
+pub fn Attempt.tugged(self, chosen: Weight) -> Attempt {
+  require @can_be_tugged()
+  claim result.before is some(before) and identical(before.value, self)
+  claim result.weight == if @height - @slid <= reach { chosen } else { @weight }
+
+  weight = @weight_to_tug(chosen)
+  flight = tug(@forest, weight, @flight.cord(), @resting_place())
+  settle(@forest, @species, @aim, weight, flight, Frozen.of(self))
+}
+
+// The slide, the bridge and the verdict that follow from a flight, however it began.
+fn settle(
+  forest: Forest,
+  species: Species,
+  aim: Aim,
+  weight: Weight,
+  take flight: Flight,
+  take before: Frozen<Attempt>?,
+) -> Attempt {
   bends = flight.cord().bends()
   height =
     Centimeters((flight.cord().end.y * 100.0).round().to_int() else panic("a weight has a height"))
-  slid = slide(aim.weight, bends, height)
+  slid = slide(weight, bends, height)
   is_retrieved = bends.size > 0 and height - slid <= reach
   bridge = if is_retrieved {
     some(Bridge { bends, verdict: try_bridge(species, bends) })
@@ -69,8 +126,22 @@ pub fn Attempt.new(forest: Forest, species: Species, aim: Aim) -> Attempt {
     none
   }
 
-  Attempt { forest, aim, species, flight, bends, height, slid, bridge }
+  Attempt { forest, aim, species, before, weight, flight, bends, height, slid, bridge }
 }
+
+pub fn Attempt.can_be_tugged(self) -> Bool {
+  claim result == (@flight.cord().wraps.size > 0 and not @is_crossed())
+
+  not @bends.is_empty() and not @is_crossed()
+}
+
+// The tug and the page both ask this, so they can't disagree about which weight will go up.
+pub fn Attempt.weight_to_tug(self, chosen: Weight) -> Weight {
+  if @bridge is none { @weight } else { chosen }
+}
+
+// Where the weight is once it has slid.
+pub fn Attempt.resting_place(self) -> Point { @flight.cord().end - at(0.0, F64(@slid) / 100.0) }
 
 pub fn Attempt.is_crossed(self) -> Bool {
   claim result == (@bridge?.verdict == some(Verdict.crossed))

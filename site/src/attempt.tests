@@ -1,5 +1,6 @@
+import ./flight { expect_drawn_over, expect_sound, places_of }
 import ./limb { Bark, Limb }
-import ./point { at }
+import ./trail { trail }
 
 fn two_limbs(bark: Bark) -> Forest {
   Forest {
@@ -36,4 +37,54 @@ test "heavier monkeys refuse the same bridge" {
 test "a cord that caught nothing raises no bridge" {
   attempt = Attempt(two_limbs(:smooth), :capuchin, Aim { weight: :lime, angle: 30, power: 40 })
   expect attempt.bends.is_empty() and attempt.slid == 0 and attempt.bridge is none
+}
+
+// Everywhere that the weight has been, from the thrower's hand and through every tug.
+pub fn journey_of(attempt: Attempt) -> List<Point> {
+  before = attempt.before else return places_of(attempt.flight)
+  journey_of(before.value) + places_of(attempt.flight)
+}
+
+// The checks that every tug has to pass.
+pub fn expect_sound_tug(attempt: Attempt) {
+  before = attempt.before else panic("it's a throw")
+  start = attempt.flight.frames[0].cord
+  expect start.bends() == before.bends
+  expect (100.0 * start.end.y).is_near(F64(before.height - before.slid), 0.501)
+  expect_drawn_over(attempt.flight, before.flight.cord())
+  expect_sound(attempt.flight, attempt.forest, earlier: journey_of(before.value))
+}
+
+fn bends_of(attempt: Attempt) -> List<Text> {
+  attempt.bends.map(bend => "{bend.limb.holds} kg {bend.degrees}°")
+}
+
+test "a tugged cord settles on limbs that it had spanned, and can be tugged off the weak one" {
+  thrown = trail[2].attempt(Aim { weight: :lime, angle: 62, power: 100 })
+  expect thrown.bends.map(bend => bend.limb.holds) == [11, 3]
+
+  once = thrown.tugged(:lime)
+  expect bends_of(once) == ["11 kg 46°", "9 kg 16°", "2 kg 74°"]
+  expect once.bridge?.verdict == some(:refused(2))
+
+  twice = once.tugged(:lime)
+  expect bends_of(twice) == ["11 kg 46°", "9 kg 90°"]
+  expect twice.is_crossed() and not twice.can_be_tugged()
+  for attempt in [once, twice] { expect_sound_tug(attempt) }
+}
+
+test "the chosen weight is tied on if the crew holds the cord's end, and not if that dangles" {
+  thrown = trail[2].attempt(Aim { weight: :pebble, angle: 62, power: 96 })
+  heavier = thrown.tugged(:mango)
+  expect heavier.weight == :mango and heavier.bridge?.verdict == some(:refused(2))
+
+  dangling = thrown.tugged(:pebble)
+  expect friction(dangling.bends, 0) == 151 and dangling.slid == 0 and dangling.bridge is none
+  expect dangling.tugged(:coconut).weight == :pebble and dangling.tugged(:coconut).is_crossed()
+}
+
+test "a cord that's tugged off its only limb comes free, and can't be tugged again" {
+  freed = trail[0].attempt(Aim { weight: :lime, angle: 60, power: 80 }).tugged(:lime)
+  expect freed.bends.is_empty() and freed.bridge is none and not freed.can_be_tugged()
+  expect_sound_tug(freed)
 }

@@ -17,7 +17,7 @@ pub fn caption_for(attempt: Attempt, stage: Stage) -> Caption {
   claim (result.mood == :glad) == (stage == :over and attempt.is_crossed())
   claim (result.mood == :calm) == (stage != :over)
 
-  weight = attempt.aim.weight
+  weight = attempt.weight
   match stage {
     :flying => Caption { headline: "The {weight.label} is away…" }
     :sliding => Caption {
@@ -39,7 +39,7 @@ fn outcome_of(attempt: Attempt) -> Caption {
     )
   }
 
-  weight = attempt.aim.weight
+  weight = attempt.weight
   advice = if weight == :coconut { "Try" } else { "Try a heavier weight, or" }
   sorry(
     "The {weight.label} dangles {distance(attempt.height - attempt.slid - reach)} out of reach.",

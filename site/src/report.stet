@@ -19,7 +19,7 @@ pub view Report() {
 }
 
 view Ledger(attempt: Attempt, slid: Centimeters) {
-  live pull = attempt.aim.weight.grams
+  live pull = attempt.weight.grams
   live total = friction(attempt.bends, slid)
   live scale = max(full_bar, @total)
 
@@ -27,7 +27,7 @@ view Ledger(attempt: Attempt, slid: Centimeters) {
   <Bar
     label="Friction"
     kind={
-      if beats_friction(attempt.aim.weight, attempt.bends, slid) { "losing" } else { "holding" }
+      if beats_friction(attempt.weight, attempt.bends, slid) { "losing" } else { "holding" }
     }
     grams={@total}
     scale={@scale}

@@ -1,5 +1,5 @@
 import ./aim { Aim }
-import ./attempt { Attempt }
+import ./attempt { Attempt, journey_of }
 import ./limb { Turn }
 import ./path { point_along, spaced_along }
 import ./plain_cord { expect_bends, limbs_passed_over, stays_clear }
@@ -8,7 +8,7 @@ import ./trail { trail }
 // The checks that the line of every bridge has to pass.
 pub fn expect_sound_line(span: Span, attempt: Attempt) {
   limbs = attempt.forest.limbs
-  flown = attempt.flight.frames.map(frame => frame.cord.end)
+  flown = journey_of(attempt)
   expect limbs_passed_over(span.line, limbs) == limbs_passed_over(flown, limbs)
   expect stays_clear(span.line, limbs)
   expect_bends(span.line, attempt.bends, limbs)

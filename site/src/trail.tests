@@ -1,5 +1,5 @@
 import ./aim { highest_angle, least_power, lowest_angle }
-import ./attempt { Attempt }
+import ./attempt { Attempt, expect_sound_tug }
 import ./flight { expect_sound, expect_sound_flight }
 import ./troop { expect_sound_bridge }
 import ./weight { Weight }
@@ -39,10 +39,13 @@ test "the heavier weights can't bridge The Giants" {
 
 // Drawn aims seldom win or bounce back, and there are only 13,664, so this tries them all. Throws
 // with the same bends raise the same bridge, which is walked just once.
-test "every throw that can be made on the trail has a sound flight, and a sound bridge or none" {
+test "every throw and tug that can be made on the trail has a sound flight, and a sound bridge or none" {
   set_time_limit(120s)
-  crossing = trail[each(0..trail.size)]
-  var routes = Set<Text>(), wins = 0
+  expect_sound_throughout(trail[each(0..trail.size)])
+}
+
+pub fn expect_sound_throughout(crossing: Crossing) {
+  var routes = Set<Text>(), tugged = Set<Text>(), wins = 0
   for weight in Weight.all {
     for angle in lowest_angle..=highest_angle {
       for power in least_power..=100 {
@@ -52,11 +55,26 @@ test "every throw that can be made on the trail has a sound flight, and a sound 
         if attempt.bridge is not none and routes.add(route_of(attempt)) {
           expect_sound_bridge(attempt)
         }
+
+        expect_sound_tugs(attempt, edit tugged)
       }
     }
   }
 
   expect wins >= 5 and routes.size >= 5
+}
+
+// Follows every run of tugs, with every weight that could go up. A tug's outcome depends only on
+// the bends and that weight, so each such pair is tried once.
+pub fn expect_sound_tugs(attempt: Attempt, edit tried: Set<Text>) {
+  if not attempt.can_be_tugged() { return }
+  for chosen in Weight.all {
+    if not tried.add("{attempt.weight_to_tug(chosen).name} {route_of(attempt)}") { continue }
+    next = attempt.tugged(chosen)
+    expect_sound_tug(next)
+    if next.bridge is not none { expect_sound_bridge(next) }
+    expect_sound_tugs(next, edit tried)
+  }
 }
 
 fn route_of(attempt: Attempt) -> Text {

@@ -2,6 +2,7 @@ import ./cord { draped }
 import ./limb { Bend, Turn }
 import ./flight { expect_sound_flight }
 import ./plain_cord { stays_clear }
+import ./trail { expect_sound_tugs }
 import ./span { Span, expect_no_weak_limb_beneath }
 
 // A win depends on which tree a limb is said to be in, and the monkeys' spacing on its length.
@@ -79,6 +80,20 @@ test "in any wild crossing, no bridge that they'd trust seems to rest on a weak 
         expect_no_weak_limb_beneath(rope, limbs, kilograms)
       }
     }
+  }
+}
+
+test "in any wild crossing, any run of tugs leaves a sound cord, and a sound bridge or none" (
+  beyond: u16,
+  aim: Aim,
+) {
+  set_time_limit(120s)
+  crossing = crossing_at(trail.size + Int(beyond))
+  var tried = Set<Text>()
+
+  // Most drawn aims catch nothing, but one that's harder than the chief's goes too far.
+  for thrown in [aim, Aim { ..crossing.solution, power: 100 }] {
+    expect_sound_tugs(crossing.attempt(thrown), edit tried)
   }
 }
 

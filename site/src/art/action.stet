@@ -52,7 +52,7 @@ pub fn draw_throw(brush: Brush, crossing: Crossing, replay: Replay, seconds: F64
   }
 
   draw_debris(brush, replay, seconds)
-  draw_weight(brush, replay.attempt.aim.weight, replay.weight_place(seconds))
+  draw_weight(brush, replay.attempt.weight, replay.weight_place(seconds))
 }
 
 fn draw_troop(brush: Brush, species: Species, clock: F64, find: fn(Int) -> Monkey) {

@@ -81,6 +81,6 @@ pub fn draw_last_flight(brush: Brush, replay: Replay) {
     replay.attempt.flight.frames.filter(frame => frame.motion == :loose).map(frame => frame.cord.end)
   for dot in spaced_along(flown, 0.4) {
     brush.disc(dot, 0.085, black.faded(0.18))
-    brush.disc(dot, 0.055, color_of(replay.attempt.aim.weight).faded(0.85))
+    brush.disc(dot, 0.055, color_of(replay.attempt.weight).faded(0.85))
   }
 }
