@@ -92,7 +92,7 @@ pub fn Attempt.new(forest: Forest, species: Species, aim: Aim) -> Attempt {
   claim identical(result.forest, forest) and result.aim == aim and result.species == species
   claim result.before is none
 
-  settle(forest, species, aim, aim.weight, fly(forest, aim), none)
+  work_out(forest, species, aim, none, aim.weight)
 }
 
 // The crew draws the weight back over the last limb, having tied on the chosen one if it can.
@@ -101,23 +101,32 @@ pub fn Attempt.tugged(self, chosen: Weight) -> Attempt {
   claim result.before is some(before) and identical(before.value, self)
   claim result.weight == if @height - @slid <= reach { chosen } else { @weight }
 
-  weight = @weight_to_tug(chosen)
-  flight = tug(@forest, weight, @flight.cord(), @resting_place())
-  settle(@forest, @species, @aim, weight, flight, Frozen.of(self))
+  work_out(@forest, @species, @aim, Frozen.of(self), chosen)
 }
 
-// The slide, the bridge and the verdict that follow from a flight, however it began.
-fn settle(
+fn work_out(
   forest: Forest,
   species: Species,
   aim: Aim,
-  weight: Weight,
-  take flight: Flight,
   take before: Frozen<Attempt>?,
+  chosen: Weight,
 ) -> Attempt {
+  proved require match before {
+    none => chosen == aim.weight
+    some(miss) => miss.can_be_tugged()
+      and identical(miss.forest, forest)
+      and miss.species == species
+      and miss.aim == aim
+  }
+
+  weight = if before is some(miss) { miss.weight_to_tug(chosen) } else { chosen }
+  flight = match before {
+    none => fly(forest, aim)
+    some(miss) => tug(forest, weight, miss.flight.cord(), miss.resting_place())
+  }
+
   bends = flight.cord().bends()
-  height =
-    Centimeters((flight.cord().end.y * 100.0).round().to_int() else panic("a weight has a height"))
+  height = to_centimeters(flight.cord().end.y)
   slid = slide(weight, bends, height)
   is_retrieved = bends.size > 0 and height - slid <= reach
   bridge = if is_retrieved {
@@ -129,10 +138,16 @@ fn settle(
   Attempt { forest, aim, species, before, weight, flight, bends, height, slid, bridge }
 }
 
+fn to_centimeters(meters: F64) -> Centimeters {
+  claim (F64(result) - 100.0 * meters).abs() <= 0.5 + 1e-9
+
+  Centimeters((meters * 100.0).round().to_int() else panic("a weight has a height"))
+}
+
 pub fn Attempt.can_be_tugged(self) -> Bool {
   claim result == (@flight.cord().wraps.size > 0 and not @is_crossed())
 
-  not @bends.is_empty() and not @is_crossed()
+  not @flight.cord().wraps.is_empty() and not @is_crossed()
 }
 
 // The tug and the page both ask this, so they can't disagree about which weight will go up.

@@ -26,9 +26,7 @@ view Ledger(attempt: Attempt, slid: Centimeters) {
   <Bar label="Pull" kind="pull" grams={@pull} scale={@scale}/>
   <Bar
     label="Friction"
-    kind={
-      if beats_friction(attempt.weight, attempt.bends, slid) { "losing" } else { "holding" }
-    }
+    kind={if beats_friction(attempt.weight, attempt.bends, slid) { "losing" } else { "holding" }}
     grams={@total}
     scale={@scale}
   />

@@ -77,8 +77,9 @@ pub fn draw_guide(brush: Brush, climb: [Point]) {
 
 // The flight of the last throw stays faintly in the air, for the player to correct from.
 pub fn draw_last_flight(brush: Brush, replay: Replay) {
-  flown =
-    replay.attempt.flight.frames.filter(frame => frame.motion == :loose).map(frame => frame.cord.end)
+  flown = replay.attempt.flight.frames
+    .filter(frame => frame.motion == :loose)
+    .map(frame => frame.cord.end)
   for dot in spaced_along(flown, 0.4) {
     brush.disc(dot, 0.085, black.faded(0.18))
     brush.disc(dot, 0.055, color_of(replay.attempt.weight).faded(0.85))
