@@ -1,6 +1,6 @@
 import ./aim { Aim }
 import ./attempt { Attempt, Bridge }
-import ./boughs { bough_to }
+import ./boughs { bough_to, on_trunk }
 import ./crossing { road_middle }
 import ./forest { Forest, Thicket }
 import ./limb { Bend, Kilograms, Limb, Turn }
@@ -16,11 +16,13 @@ fn track(span: Span, member: Int) -> List<Point> {
 }
 
 // Whether a monkey is within half a meter of the round limb, or stands on the bough that carries
-// it. One that's on the rope is only passing in front of the bough.
+// it. One that's on the rope is only passing in front of the bough, and one that's within 10 cm of
+// the middle of the trunk is only passing its root.
 fn is_on(limb: Limb, place: Point, span: Span) -> Bool {
   place.distance_to(limb.center) < limb.radius() + 0.5
     or (distance_to_path(place - at(0.0, limb.radius()), bough_to(limb)) < 0.02
-      and distance_to_path(place, span.line) > 1e-6)
+      and distance_to_path(place, span.line) > 1e-6
+      and place.distance_to(on_trunk(limb.side, place.y)) > 0.1)
 }
 
 fn distance_to_path(place: Point, path: [Point]) -> F64 {
@@ -161,6 +163,12 @@ test "even the longest and thickest boughs never bear two monkeys" {
 
 test "a bridge may pass in front of its own last bough, while a monkey climbs down that" {
   attempt = crossing_at(155).attempt(Aim { weight: :pebble, angle: 47, power: 97 })
+  expect attempt.is_crossed()
+  expect_sound_bridge(attempt)
+}
+
+test "a monkey may climb down the trunk past the root of a bough that the next is crossing" {
+  attempt = crossing_at(98).attempt(Aim { weight: :mango, angle: 55, power: 100 }).tugged(:coconut)
   expect attempt.is_crossed()
   expect_sound_bridge(attempt)
 }
