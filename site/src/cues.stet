@@ -6,6 +6,9 @@ pub type Cue = whoosh | knock | rustle | creak | caught | groan | chatter | fanf
 // The cord creaks each time that this many centimeters run over the bark.
 const creak_gap = 45
 
+// While the crew draws it back, it creaks once in this many frames.
+const creak_frames = 12
+
 // The sounds after `from` and up to `to`. If the player skips ahead, they only hear the ending.
 pub fn cues_between(replay: Replay, from: F64, to: F64) -> List<Cue> {
   claim result.has(:fanfare)
@@ -22,6 +25,10 @@ pub fn cues_between(replay: Replay, from: F64, to: F64) -> List<Cue> {
   if fresh.any(frame => frame.has_knocked) { cues.push(:knock) }
   if fresh.any(frame => frame.is_in_leaves) { cues.push(:rustle) }
   if replay.slid(from) / creak_gap != replay.slid(to) / creak_gap { cues.push(:creak) }
+  if after == :drawing and seen.size / creak_frames != frames.size / creak_frames {
+    cues.push(:creak)
+  }
+
   if after == :hauling and before != :hauling { cues.push(:caught) }
   cues
 }

@@ -24,3 +24,9 @@ test "a weight that never moves doesn't creak, and a refused bridge gets no fanf
   refused = all_cues(Replay(trail[2].attempt(Aim { weight: :lime, angle: 64, power: 84 })))
   expect refused.last() == some(:chatter)
 }
+
+test "a tugged cord creaks as it's drawn back, and groans if it comes free" {
+  cues =
+    all_cues(Replay(trail[0].attempt(Aim { weight: :lime, angle: 60, power: 80 }).tugged(:lime)))
+  expect cues.filter(cue => cue != :creak) == [Cue.groan] and cues.size > 5
+}

@@ -1,4 +1,4 @@
-// The words that go with each moment of a throw.
+// The words that go with each moment of a throw or a tug.
 import ./attempt { Attempt, Bridge }
 import ./friction { friction, reach }
 import ./replay { Stage }
@@ -19,6 +19,10 @@ pub fn caption_for(attempt: Attempt, stage: Stage) -> Caption {
 
   weight = attempt.weight
   match stage {
+    :lowering => Caption { headline: "The crew lowers the bridge." }
+    :tying => Caption { headline: "The crew ties on the {weight.label}." }
+    :drawing => Caption { headline: "The crew draws the {weight.label} back over the limb…" }
+    :flying if attempt.before is not none => Caption { headline: "The {weight.label} drops…" }
     :flying => Caption { headline: "The {weight.label} is away…" }
     :sliding => Caption {
       headline: "The cord is around {attempt.bends.size.with_noun("limb", "limbs")}.",
@@ -33,6 +37,10 @@ pub fn caption_for(attempt: Attempt, stage: Stage) -> Caption {
 fn outcome_of(attempt: Attempt) -> Caption {
   if attempt.bridge is some(bridge) { return verdict_on(bridge, attempt) }
   if attempt.bends.is_empty() {
+    if attempt.before is not none {
+      return sorry("The cord came free.", "It isn't on any limb now, so it has to be thrown again.")
+    }
+
     return sorry(
       "The cord caught nothing.",
       "The weight has to pass above a limb and drop beyond it.",

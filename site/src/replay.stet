@@ -6,18 +6,26 @@ import ./friction { Centimeters }
 import ./point { Point, at }
 import ./span { Span }
 import ./troop { seconds_to_decide }
+import ./weight { Weight }
 
-pub type Stage = flying | sliding | hauling | trying | over
+// Only a tug has the first three.
+pub type Stage = lowering | tying | drawing | flying | sliding | hauling | trying | over
 
 // The weight hangs for a moment before it slides.
 const suspense = 0.35
 
+const lowering_seconds = 1.2
+const tying_seconds = 1.0
 const hauling_seconds = 2.0
 
-// Each moment is in seconds since the throw. The monkeys play on after the end.
+// Each moment is in seconds since the throw or the tug began. The monkeys play on after the end.
 pub type Replay {
   pub readonly attempt: Attempt,
   pub readonly span: Span?,
+  // The bridge that a tug begins by lowering.
+  pub readonly old_span: Span?,
+  pub readonly lowered_at: F64,
+  pub readonly moves_at: F64,
   pub readonly hangs_at: F64,
   pub readonly stops_at: F64,
   pub readonly raised_at: F64,
@@ -27,18 +35,23 @@ pub type Replay {
   claim identical(@span?.bridge, @attempt.bridge)
 
   // The whole flight is shown before the weight hangs, and the slide begins after that.
-  claim @hangs_at == F64(@attempt.flight.frames.size) / F64(frames_a_second)
+  claim 0.0 <= @lowered_at <= @moves_at <= 3.0
+  claim @hangs_at == @moves_at + F64(@attempt.flight.frames.size) / F64(frames_a_second)
   claim 0.1 <= @stops_at - (@hangs_at + suspense) <= 60.0
 
 pub fn Replay.new(take attempt: Attempt) -> Replay {
   claim identical(result.attempt, attempt)
 
   span = attempt.bridge.map(bridge => Span(bridge))
-  hangs_at = F64(attempt.flight.frames.size) / F64(frames_a_second)
+  old_span = attempt.before?.bridge.map(bridge => Span(bridge))
+  lowered_at = if old_span is none { 0.0 } else { lowering_seconds }
+  is_retied = attempt.before is some(before) and before.weight != attempt.weight
+  moves_at = lowered_at + (if is_retied { tying_seconds } else { 0.0 })
+  hangs_at = moves_at + F64(attempt.flight.frames.size) / F64(frames_a_second)
   stops_at = hangs_at + suspense + 0.5 + F64(attempt.slid) / 550.0
   raised_at = stops_at + (if span is none { 0.0 } else { hauling_seconds })
   ends_at = raised_at + (span.map(it => seconds_to_decide(it)) else 0.0)
-  Replay { attempt, span, hangs_at, stops_at, raised_at, ends_at }
+  Replay { attempt, span, old_span, lowered_at, moves_at, hangs_at, stops_at, raised_at, ends_at }
 }
 
 pub fn Replay.stage(self, seconds: F64) -> Stage {
@@ -47,13 +60,30 @@ pub fn Replay.stage(self, seconds: F64) -> Stage {
     return if seconds >= @raised_at { :trying } else { :hauling }
   }
 
-  if seconds < @hangs_at or @attempt.bends.is_empty() { :flying } else { :sliding }
+  if seconds < @moves_at {
+    return if seconds < @lowered_at { :lowering } else { :tying }
+  }
+
+  if seconds >= @hangs_at and not @attempt.bends.is_empty() { return :sliding }
+  if @frames(seconds).last()?.motion == some(:drawn) { :drawing } else { :flying }
+}
+
+// The old weight stays on the cord until the old bridge is down.
+pub fn Replay.weight(self, seconds: F64) -> Weight {
+  claim if seconds >= @moves_at { result == @attempt.weight }
+
+  if seconds < @lowered_at and @attempt.before is some(before) {
+    before.weight
+  } else {
+    @attempt.weight
+  }
 }
 
 // The frames of the flight so far, of which there's always at least one.
 pub fn Replay.frames(self, seconds: F64) -> [Frame] {
   frames = @attempt.flight.frames
-  frames[..(seconds * F64(frames_a_second)).to_int_clamped(0, frames.size - 1) + 1]
+  if seconds >= @hangs_at { return frames }
+  frames[..((seconds - @moves_at) * F64(frames_a_second)).to_int_clamped(0, frames.size - 1) + 1]
 }
 
 pub fn Replay.slid(self, seconds: F64) -> Centimeters {

@@ -36,3 +36,44 @@ test "a weight that stalls is shown where it stalled, for good" {
     expect replay.stage(seconds) == :over and replay.weight_place(seconds).y.is_near(8.79, 0.005)
   }
 }
+
+// Each stage in turn, with the weight that's shown on the cord.
+fn story_of(replay: Replay) -> Text {
+  var story = List<Text>()
+  for tick in 0..600 {
+    seconds = F64(tick) / 20.0
+    part = "{replay.stage(seconds).name} {replay.weight(seconds).name}"
+    if story.last() != some(part) { story.push(part) }
+  }
+
+  story.join(", ")
+}
+
+const pebble_too_far = Aim { weight: :pebble, angle: 62, power: 96 }
+
+test "a tug lowers a bridge only if there's one, and ties on a weight only if it's another" {
+  thrown = trail[2].attempt(pebble_too_far)
+  expect story_of(Replay(thrown.tugged(:mango)))
+    == "lowering pebble, tying mango, drawing mango, "
+      + "flying mango, sliding mango, hauling mango, trying mango, over mango"
+
+  dangling = thrown.tugged(:pebble)
+  expect story_of(Replay(dangling))
+    == "lowering pebble, drawing pebble, flying pebble, sliding pebble, over pebble"
+  expect story_of(Replay(dangling.tugged(:coconut))).starts_with("drawing pebble, flying pebble, ")
+}
+
+test "a tug takes the weight from just where it was last shown, and it never jumps" {
+  aim = each(pebble_too_far, Aim { weight: :lime, angle: 62, power: 100 })
+  var replay = Replay(trail[2].attempt(aim))
+  while replay.attempt.can_be_tugged() {
+    var place = replay.weight_place(replay.ends_at)
+    replay = Replay(replay.attempt.tugged(:pebble))
+    expect replay.weight_place(0.0) == place and replay.weight_place(replay.moves_at) == place
+    for tick in 0..2000 {
+      next = replay.weight_place(F64(tick) / 100.0)
+      expect next.distance_to(place) < 0.3
+      place = next
+    }
+  }
+}
