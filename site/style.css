@@ -13,6 +13,7 @@
   --gold: #f7cf4f;
   --good: #a5dc62;
   --bad: #ff9678;
+  --tug: #7df3ff;
   background: var(--night);
 }
 
@@ -78,7 +79,14 @@ main { display: grid; grid-template-columns: minmax(0, 1fr) var(--panel-width); 
 .slider { display: grid; grid-template-columns: 3rem 1fr 2.6rem; gap: 0.4rem; align-items: center; }
 .slider input { width: 100%; min-width: 0; accent-color: var(--gold); }
 .slider b { text-align: right; font-variant-numeric: tabular-nums; }
-.throw { min-height: 2.5rem; font-size: 1rem; font-weight: 700; }
+.moves { display: flex; gap: 0.5rem; }
+.moves button { flex: 1 1 0; min-height: 2.5rem; font-size: 1rem; font-weight: 700; }
+.moves .tug { color: var(--night); background: var(--tug); }
+.moves .tug:hover { filter: brightness(1.1); }
+.tug-plan { display: grid; grid-template-columns: 1.5rem 1fr; gap: 0.4rem; align-items: center; font-size: 0.85rem; line-height: 1.3; }
+.tug-plan .bag { justify-self: center; }
+.tug-plan p { display: grid; color: var(--faint); }
+.tug-plan b { color: var(--tug); }
 
 .tags { position: absolute; inset: 0; pointer-events: none; }
 .tags li {

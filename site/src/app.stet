@@ -1,7 +1,7 @@
 // A game about throwing a line over a road, so that monkeys can cross it.
 import icons { Icon }
 import widgets/shortcuts
-import ./controls { Controls, choose, nudge, throw_or_skip }
+import ./controls { Controls, nudge, throw_or_skip }
 import ./game
 import ./help { Help }
 import ./keys { commands }
@@ -16,8 +16,9 @@ import ./visit { Visit }
 // Nothing writes to the browser's storage but a win and the mute button.
 claim never uses Storage.set except [game.save_win, sound.toggle]
 
-// Every throw is the player's, so a visit can't be won by any other.
+// Every throw and tug is the player's, so a visit can't be won by any other.
 claim never uses Visit.throw except [game.throw]
+claim never uses Visit.tug except [game.tug]
 
 // No throw leaves a drag behind it.
 claim never uses game.throw except [scene.let_fly]
@@ -35,13 +36,14 @@ fn show(wanted: Overlay) {
 fn obey(event: KeyEvent) {
   order = @listener.press(event, commands) else return
   match order {
-    // A key that's held down mustn't spend one throw after another.
+    // A key that's held down mustn't spend one throw or tug after another.
     :throw => if not event.repeat { throw_or_skip() }
+    :tug => if not event.repeat { game.tug() }
     :raise => nudge(degrees: 1)
     :lower => nudge(degrees: -1)
     :harder => nudge(percent: 1)
     :softer => nudge(percent: -1)
-    :choose(weight) => choose(weight)
+    :choose(weight) => game.choose(weight)
     :call_off => cancel_drag()
     :show_map => show(:map)
     :show_help => show(:help)

@@ -86,6 +86,9 @@ test "the weight is drawn where it lands, until the player aims again" {
   expect color_at(tab, 12.35, 0.15) == TestColor { r: 0xb5, g: 0xe3, b: 0x36, a: 255 }
   tab.click("Mango, 350 g")
   wait(500ms)
+  expect color_at(tab, 12.35, 0.15) == TestColor { r: 0xb5, g: 0xe3, b: 0x36, a: 255 }
+  tab.press("up")
+  wait(500ms)
   expect color_at(tab, 12.45, 0.35).a == 0
   expect color_at(tab, 2.68, 1.92) == TestColor { r: 0xff, g: 0x9d, b: 0x2e, a: 255 }
 }

@@ -1,13 +1,14 @@
-// The choice of weight, the aim, and the button that throws.
-import ./aim { Aim, highest_angle, least_power, lowest_angle }
+// The choice of weight, the aim, and the buttons that throw and tug.
+import ./aim { highest_angle, least_power, lowest_angle }
 import ./game
+import ./narration { tug_plan }
 import ./scene { let_fly }
 import ./weight { Weight }
 
-pub fn choose(weight: Weight) { game.take_aim(Aim { ..game.aim, weight }) }
-
+// A nudge past the end of a slider changes nothing, so it mustn't reel the cord in.
 pub fn nudge(degrees: Int = 0, percent: Int = 0) {
-  game.take_aim(game.aim.nudged(degrees: degrees, percent: percent))
+  aim = game.aim.nudged(degrees: degrees, percent: percent)
+  if aim != game.aim { game.take_aim(aim) }
 }
 
 pub fn throw_or_skip() {
@@ -23,7 +24,7 @@ pub view Controls() {
           aria-label="{weight.label}, {weight.grams} g"
           aria-pressed={weight == game.aim.weight}
           disabled={not game.can_aim}
-          on.click={choose(weight)}
+          on.click={game.choose(weight)}
         >
           <span class="bag bag-{weight.name}"></span>
           <b>"{weight.grams} g"</b>
@@ -47,14 +48,27 @@ pub view Controls() {
       most={100}
       on.nudge={nudge(percent: value)}
     />
-    <button
-      class="throw"
-      class.primary={game.can_aim}
-      disabled={game.is_won}
-      on.click={throw_or_skip()}
-    >
-      if game.is_watching { "Skip ahead" } else { "Throw" }
-    </button>
+    // The offer adds nothing above this row, or a double press could land on a slider.
+    <div class="moves">
+      <button
+        class="throw"
+        class.primary={game.can_aim}
+        disabled={game.is_won}
+        on.click={throw_or_skip()}
+      >
+        if game.is_watching { "Skip ahead" } else { "Throw" }
+      </button>
+      if game.offers_tug {
+        <button class="tug" aria-describedby="tug-plan" on.click={game.tug()}>"Tug back"</button>
+      }
+    </div>
+    if game.offers_tug and game.replay is some(replay) {
+      plan = tug_plan(replay.attempt, game.aim.weight)
+      <div class="tug-plan" id="tug-plan" aria-live="polite">
+        <span class="bag bag-{replay.attempt.weight_to_tug(game.aim.weight).name}"></span>
+        <p><b>{plan.headline}</b><span>{plan.detail}</span></p>
+      </div>
+    }
   </section>
 }
 

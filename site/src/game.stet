@@ -6,6 +6,7 @@ import ./progress { Progress }
 import ./replay { Stage }
 import ./sound
 import ./visit { Visit }
+import ./weight { Weight }
 
 // Whatever skips a throw has another job before and after it, so it rests for this long when its
 // job changes. Otherwise a double press would skip the throw that it had just made, or clear away
@@ -24,11 +25,11 @@ pub live crossing = @visit.crossing
 pub live throws = @visit.throws
 pub var aim = first_aim
 
-// The latest throw, and how much of it has been shown.
+// The latest throw or tug, and how much of it has been shown.
 pub live replay = @visit.replay
 pub var seconds = 0.0
 
-// A cord that failed stays in the trees until the player takes aim again.
+// A cord that failed stays in the trees until the player changes the angle or the power.
 var is_reeled_in = true
 
 // This is none while the player is aiming.
@@ -37,6 +38,9 @@ pub live is_watching = @stage is some(stage) and stage != :over
 pub live is_won = @stage == some(:over) and @visit.is_bridged()
 pub live has_landed = @replay is some(replay) and @seconds >= replay.hangs_at
 pub live can_aim = not @is_watching and not @is_won
+
+pub live offers_tug =
+  @stage == some(:over) and @replay is some(replay) and replay.attempt.can_be_tugged()
 
 pub live offers_hint = @can_aim and @throws >= throws_before_hint
 
@@ -52,6 +56,11 @@ pub fn take_aim(aim: Aim) {
   @is_reeled_in = true
 }
 
+// This leaves the cord where it is, so that the weight can be tied on for a tug.
+pub fn choose(weight: Weight) {
+  if @can_aim { @aim.weight = weight }
+}
+
 pub live has_just_ended =
   @stage == some(:over) and @replay is some(replay) and @seconds < replay.ends_at + resting_seconds
 
@@ -61,6 +70,12 @@ pub fn throw() {
   @seconds = 0.0
   @is_reeled_in = false
   sound.play(:whoosh)
+}
+
+pub fn tug() {
+  if not @offers_tug or @has_just_ended { return }
+  @visit.tug(@aim.weight)
+  @seconds = 0.0
 }
 
 pub fn skip_ahead() {

@@ -4,6 +4,7 @@ import ./weight { Weight }
 
 pub type Order =
   | throw
+  | tug
   | raise
   | lower
   | harder
@@ -15,6 +16,7 @@ pub type Order =
 
 pub const commands: List<Command<Order>> = [
   Command { id: :throw, label: "Throw, or skip ahead", keys: "t" },
+  Command { id: :tug, label: "Tug back", keys: "b" },
   Command { id: :call_off, label: "Call off a drag", keys: "escape" },
   Command { id: :raise, label: "Aim higher", keys: "up" },
   Command { id: :lower, label: "Aim lower", keys: "down" },

@@ -2,6 +2,7 @@
 import ./attempt { Attempt, Bridge }
 import ./friction { friction, reach }
 import ./replay { Stage }
+import ./weight { Weight }
 
 pub type Mood = calm | glad | sorry
 
@@ -72,6 +73,22 @@ fn verdict_on(bridge: Bridge, attempt: Attempt) -> Caption {
       "It has to begin in the left tree and end in the right one.",
     )
   }
+}
+
+// What a tug would do, now that the player has chosen this weight.
+pub fn tug_plan(miss: Attempt, chosen: Weight) -> Caption {
+  rising = miss.weight_to_tug(chosen)
+  detail = if rising != chosen {
+    "It's out of reach, so the {chosen.label} has to wait."
+  } else if rising != miss.weight {
+    "The crew will tie it on in place of the {miss.weight.label}."
+  } else if miss.bridge is none {
+    "It's out of reach, so it can't be changed."
+  } else {
+    "The crew has it, so you can choose another."
+  }
+
+  Caption { headline: "The {rising.label} will go up, over limb {miss.bends.size}.", detail }
 }
 
 fn sorry(take headline: Text, take detail: Text) -> Caption {

@@ -23,6 +23,16 @@ pub fn set_aim(tab: BrowserTab, aim: Aim) {
 pub fn play(tab: BrowserTab, aim: Aim) {
   set_aim(tab, aim)
   tab.click("Throw")
+  skip_to_end(tab)
+}
+
+// Makes a tug, and skips to its end.
+pub fn tug_back(tab: BrowserTab) {
+  tab.click("Tug back")
+  skip_to_end(tab)
+}
+
+pub fn skip_to_end(tab: BrowserTab) {
   wait(1s)
   tab.click("Skip ahead")
   wait(500ms)

@@ -82,6 +82,7 @@ test "a bridge in one tree leads nowhere, and its report stays while the player 
   expect tab.is_visible("That bridge doesn't lead to the figs.")
   expect tab.count(css(".tags .order")) == 1
   tab.click("Mango, 350 g")
+  tab.press("up")
   expect not tab.is_visible("That bridge doesn't lead to the figs.")
   expect tab.count(css(".tags .order")) == 0 and tab.count(css(".bends li")) == 1
   expect tab.texts(css(".pull b")) == ["250 g"]

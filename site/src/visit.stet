@@ -3,18 +3,20 @@
 import ./aim { Aim }
 import ./crossing { Crossing }
 import ./replay { Replay }
+import ./weight { Weight }
 import ./wild { crossing_at }
 
 pub type Visit {
   pub readonly position: Size,
   pub readonly crossing: Crossing,
+  // A tug counts as a throw.
   pub readonly throws: Int = 0,
   pub readonly replay: Replay? = none,
 }
   claim identical(@crossing, crossing_at(@position))
   claim @throws >= 0 and (@replay is none) == (@throws == 0)
 
-  // The latest throw was made in this crossing's forest, and judged by its monkeys.
+  // The latest throw or tug was made in this crossing's forest, and judged by its monkeys.
   claim if @replay is some(replay) {
     identical(replay.attempt.forest, @crossing.forest)
       and replay.attempt.species == @crossing.species
@@ -38,9 +40,21 @@ pub fn Visit.go_to(edit self, position: Size) {
 
 pub fn Visit.throw(edit self, aim: Aim) {
   claim @position == old @position and @throws == old @throws + 1
-  claim @replay is some(replay) and replay.attempt.aim == aim
+  claim @replay is some(replay) and replay.attempt.aim == aim and replay.attempt.before is none
 
   @replay = Replay(@crossing.attempt(aim))
+  @throws += 1
+}
+
+pub fn Visit.tug(edit self, chosen: Weight) {
+  require @replay is some(replay) and replay.attempt.can_be_tugged()
+  claim @position == old @position and @throws == old @throws + 1
+  claim @replay is some(replay) and old @replay is some(miss)
+    and replay.attempt.before is some(before) and identical(before.value, miss.attempt)
+    and replay.attempt.weight == miss.attempt.weight_to_tug(chosen)
+
+  miss = @replay else panic("there's a throw to tug")
+  @replay = Replay(miss.attempt.tugged(chosen))
   @throws += 1
 }
 

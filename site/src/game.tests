@@ -1,0 +1,242 @@
+// Tugging, as a player meets it.
+import test_tabs { BrowserTab, becomes_true, css, role, wait }
+import ./playing {
+  open_game, picture, play, set_aim, shows_throws, skip_to_end, tug_back, visit_crossing,
+}
+
+with test_tabs
+
+// These are thrown at Deadwood Bend.
+const one_too_far = Aim { weight: :lime, angle: 60, power: 96 }
+const two_too_far = Aim { weight: :lime, angle: 62, power: 100 }
+const light_and_far = Aim { weight: :pebble, angle: 62, power: 96 }
+
+const two_sound_bends: List<Text> = [
+  "1", "Rough, 46° bend, holds 11 kg", "56 g",
+  "2", "Smooth, 90° bend, holds 9 kg", "46 g",
+]
+
+const refusing_limb_3: List<Text> = [
+  "The howler monkeys won't set foot on it.",
+  "Limb 3 holds 2 kg, and they weigh 7 kg each.",
+]
+
+fn after_throw(name: Str, aim: Aim) -> BrowserTab {
+  tab = open_game()
+  visit_crossing(tab, name)
+  play(tab, aim)
+  tab
+}
+
+fn caption(tab: BrowserTab) -> List<Text> { tab.texts(css(".narrator p > *")) }
+fn plan(tab: BrowserTab) -> List<Text> { tab.texts(css(".tug-plan p > *")) }
+
+fn expect_no_tug(tab: BrowserTab) {
+  expect not tab.is_visible("Tug back") and plan(tab) == []
+  shown = tab.screen()
+  tab.press("b")
+  expect tab.screen() == shown
+}
+
+test "a tug takes the cord off the weak limb, and wins in two throws" {
+  tab = after_throw("Deadwood Bend", one_too_far)
+  expect caption(tab) == refusing_limb_3
+  expect plan(tab)
+    == ["The Lime will go up, over limb 3.", "The crew has it, so you can choose another."]
+  tug_back(tab)
+  expect tab.texts(css(".bends li > *")) == two_sound_bends
+  expect tab.is_visible("The howler monkeys are across!") and shows_throws(tab, "2 throws")
+  expect tab.is_visible(role(:img, "3 of 3 stars"))
+  expect_no_tug(tab)
+
+  tab.reload()
+  tab.click("Crossings")
+  expect tab.has_text(css(".map button", showing: "Deadwood Bend"), "★★★")
+  expect tab.texts(css(".map .earned")).filter(stars => not stars.is_empty()) == ["★★★"]
+}
+
+test "a tugged cord settles on limbs that it had spanned, and a second tug wins two stars" {
+  tab = after_throw("Deadwood Bend", two_too_far)
+  expect tab.texts(css(".tags li")) == ["1 11 kg", "3 kg", "4 kg", "9 kg", "2 kg", "2 3 kg"]
+  tab.press("b")
+  skip_to_end(tab)
+  expect tab.texts(css(".bends span:not(.order)")) == [
+    "Rough, 46° bend, holds 11 kg",
+    "Smooth, 16° bend, holds 9 kg",
+    "Rough, 74° bend, holds 2 kg",
+  ]
+  expect tab.texts(css(".tags li")) == ["1 11 kg", "3 kg", "4 kg", "2 9 kg", "3 2 kg", "3 kg"]
+  expect caption(tab) == refusing_limb_3
+  tug_back(tab)
+  expect tab.texts(css(".bends li > *")) == two_sound_bends
+  expect shows_throws(tab, "3 throws") and tab.is_visible(role(:img, "2 of 3 stars"))
+}
+
+test "a weight that dangles goes up as it is, and the choice waits" {
+  tab = after_throw("Deadwood Bend", light_and_far)
+  expect caption(tab)[1] == "Limb 2 holds 3 kg, and they weigh 7 kg each."
+  tug_back(tab)
+  expect tab.texts(css(".bar b")) == ["150 g", "151 g"]
+  expect tab.texts(css(".sawing > *")) == ["Sawing in, after 0 cm", "0 g"]
+  expect plan(tab)
+    == ["The Pebble will go up, over limb 3.", "It's out of reach, so it can't be changed."]
+
+  dangling = caption(tab)
+  tab.click("Coconut, 500 g")
+  expect caption(tab) == dangling and tab.count(css(".tug-plan .bag-pebble")) == 1
+  expect plan(tab)
+    == ["The Pebble will go up, over limb 3.", "It's out of reach, so the Coconut has to wait."]
+  tug_back(tab)
+  expect tab.texts(css(".pull b")) == ["150 g"] and tab.is_visible("The howler monkeys are across!")
+  expect tab.texts(css("[aria-pressed=true] small")) == ["Coconut"]
+}
+
+test "a weight that the crew holds is changed for the chosen one, which is free" {
+  tab = after_throw("Deadwood Bend", light_and_far)
+  if each(true, false) { tab.click("Mango, 350 g") } else { tab.press("3") }
+  expect tab.count(css(".tags .order")) == 2 and shows_throws(tab, "1 throw")
+  expect tab.texts(css(".pull b")) == ["150 g"] and tab.count(css(".tug-plan .bag-mango")) == 1
+  expect plan(tab)
+    == ["The Mango will go up, over limb 2.", "The crew will tie it on in place of the Pebble."]
+  tug_back(tab)
+  expect tab.texts(css(".pull b")) == ["350 g"]
+  expect tab.texts(css(".bends b")) == ["56 g", "16 g", "79 g"] and caption(tab) == refusing_limb_3
+}
+
+test "a tug frees a weight that has stalled, and the sawing in starts from nothing" {
+  tab = after_throw("Moss Hollow", Aim { weight: :mango, angle: 55, power: 100 })
+  expect tab.is_visible("The Mango dangles 2.2 m out of reach.")
+    and tab.count(css(".bends li")) == 4
+  tab.click("Tug back")
+  expect becomes_true(10s, () => tab.is_visible("The cord is around 3 limbs."))
+  expect tab.texts(css(".bends li > *")) == [
+    "1", "Rough, 17° bend, holds 9 kg", "33 g",
+    "2", "Mossy, 32° bend, holds 7 kg", "79 g",
+    "3", "Mossy, 83° bend, holds 8 kg", "151 g",
+  ]
+  expect tab.texts(css(".sawing > *")) == ["Sawing in, after 0 cm", "0 g"]
+  expect tab.texts(css(".bar b")) == ["350 g", "263 g"]
+  wait(15s)
+  expect tab.is_visible("The capuchins are across!")
+}
+
+test "a cord that's tugged off its only limb comes free" {
+  tab = after_throw("First Light", Aim { weight: :lime, angle: 60, power: 80 })
+  expect tab.is_visible("That bridge doesn't lead to the figs.")
+  tug_back(tab)
+  expect tab.is_visible("The cord came free.") and shows_throws(tab, "2 throws")
+  expect_no_tug(tab)
+}
+
+test "there's no tug before a throw, during one, or once the cord is reeled in" {
+  tab = open_game()
+  visit_crossing(tab, "Deadwood Bend")
+  expect_no_tug(tab)
+  set_aim(tab, one_too_far)
+  tab.click("Throw")
+  wait(1s)
+  expect_no_tug(tab)
+  wait(15s)
+  expect caption(tab) == refusing_limb_3 and tab.is_visible("Tug back")
+  tab.press(each("up", "left"))
+  expect tab.count(css(".tags .order")) == 0 and shows_throws(tab, "1 throw")
+  expect_no_tug(tab)
+}
+
+test "asking for more than full power changes nothing, and leaves the tug on offer" {
+  tab = after_throw("Deadwood Bend", two_too_far)
+  tab.press("right")
+  expect tab.is_visible("Tug back")
+}
+
+test "the page tells the story of a tug, during which there's no other tug or choice" {
+  tab = after_throw("Deadwood Bend", one_too_far)
+  tab.click("Mango, 350 g")
+  tab.click("Tug back")
+  expect tab.count(css(".bends")) == 0 and tab.count(css(".order")) == 0
+
+  var story = List<Text>()
+  while tab.is_visible("Skip ahead") {
+    if not story.has(caption(tab)[0]) {
+      story.push(caption(tab)[0])
+      tab.press("1")
+      expect_no_tug(tab)
+    }
+
+    expect tab.stored(:local, "progress") is none
+    wait(250ms)
+  }
+
+  expect story == [
+    "The crew lowers the bridge.",
+    "The crew ties on the Mango.",
+    "The crew draws the Mango back over the limb…",
+    "The Mango drops…",
+    "The cord is around 2 limbs.",
+    "Caught it!",
+    "The howler monkeys take a look…",
+  ]
+  expect tab.texts(css("[aria-pressed=true] small")) == ["Mango"]
+  expect tab.stored(:local, "progress") is not none
+}
+
+fn press_twice_on(tab: BrowserTab, target: Str) {
+  tab.hover(target)
+  for _ in 0..2 {
+    tab.pointer_down()
+    tab.pointer_up()
+    wait(250ms)
+  }
+}
+
+test "a double press makes one tug, and doesn't skip it" {
+  tab = after_throw("Deadwood Bend", two_too_far)
+  match each("b", "enter", "click") {
+    "click" => press_twice_on(tab, "Tug back")
+    key => {
+      tab.press_in("Tug back", key)
+      tab.press(key)
+    }
+  }
+
+  expect shows_throws(tab, "2 throws") and tab.is_visible("The crew lowers the bridge.")
+}
+
+test "a double press that skips a tug leaves its outcome, though the next tug appears beneath it" {
+  tab = after_throw("Deadwood Bend", two_too_far)
+  (width, height) = each((1280, 800), (360, 740))
+  tab.resize(width, height)
+  offer = tab.bounding_box("Tug back")
+  tab.click("Tug back")
+  wait(1s)
+  button = tab.bounding_box("Skip ahead")
+  expect button.y == offer.y
+  tab.point_at("Skip ahead", offer.x - button.x + 20.0, 20.0)
+  for _ in 0..2 {
+    tab.pointer_down()
+    tab.pointer_up()
+  }
+
+  wait(1s)
+  expect shows_throws(tab, "2 throws") and caption(tab) == refusing_limb_3
+}
+
+test "a tug is skipped by T or on the picture too, and holding B down makes just one" {
+  tab = after_throw("Deadwood Bend", two_too_far)
+  tab.key_down("b")
+  wait(1s)
+  if each(true, false) { tab.press("t") } else { press_twice_on(tab, css(picture)) }
+  wait(1s)
+  tab.key_repeat("b")
+  expect shows_throws(tab, "2 throws") and caption(tab) == refusing_limb_3
+}
+
+test "tugs count toward the chief's offer" {
+  tab = after_throw("Deadwood Bend", two_too_far)
+  tug_back(tab)
+  play(tab, two_too_far)
+  play(tab, two_too_far)
+  expect not tab.is_visible("Let the chief aim")
+  tug_back(tab)
+  expect shows_throws(tab, "5 throws") and tab.is_visible("Let the chief aim")
+}
