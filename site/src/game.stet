@@ -29,6 +29,10 @@ pub var aim = first_aim
 pub live replay = @visit.replay
 pub var seconds = 0.0
 
+// How long the bridge that a tug lowers had been up. The monkey that looked at it may not be home
+// yet.
+pub var old_bridge_age = 0.0
+
 // A cord that failed stays in the trees until the player changes the angle or the power.
 var is_reeled_in = true
 
@@ -74,6 +78,7 @@ pub fn throw() {
 
 pub fn tug() {
   if not @offers_tug or @has_just_ended { return }
+  if @replay is some(miss) { @old_bridge_age = @seconds - miss.raised_at }
   @visit.tug(@aim.weight)
   @seconds = 0.0
 }

@@ -1,7 +1,7 @@
 // Tugging, as a player meets it.
-import test_tabs { BrowserTab, becomes_true, css, role, wait }
+import test_tabs { BrowserTab, TestColor, becomes_true, css, role, wait }
 import ./playing {
-  open_game, picture, play, set_aim, shows_throws, skip_to_end, tug_back, visit_crossing,
+  color_at, open_game, picture, play, set_aim, shows_throws, skip_to_end, tug_back, visit_crossing,
 }
 
 with test_tabs
@@ -239,4 +239,54 @@ test "tugs count toward the chief's offer" {
   expect not tab.is_visible("Let the chief aim")
   tug_back(tab)
   expect shows_throws(tab, "5 throws") and tab.is_visible("Let the chief aim")
+}
+
+const mark = TestColor { r: 0x7d, g: 0xf3, b: 0xff, a: 255 }
+
+// An arrow passes 1.15 m above a marked limb. These are the two that are furthest right.
+fn marked_limbs(tab: BrowserTab) -> List<F64> {
+  [(32.8, 12.95), (35.0, 17.48)].filter(((x, y)) => color_at(tab, x, y) == mark).map(((x, _)) => x)
+}
+
+test "the limb that a tug would go over is marked for as long as that's on offer" {
+  set_time_limit(120s)
+  tab = after_throw("Deadwood Bend", two_too_far)
+  expect marked_limbs(tab) == [35.0]
+
+  // The arrow's head is on the left.
+  expect color_at(tab, 33.66, 17.0) == mark and color_at(tab, 36.34, 17.0) != mark
+  tab.click("Tug back")
+  wait(500ms)
+  expect marked_limbs(tab) == []
+  skip_to_end(tab)
+  expect marked_limbs(tab) == [32.8]
+  tab.press("up")
+  wait(500ms)
+  expect marked_limbs(tab) == []
+}
+
+test "a tug is drawn from the old bridge and weight, through to the new ones" {
+  set_time_limit(120s)
+  tab = after_throw("Deadwood Bend", one_too_far)
+  (rope, cord) = (
+    TestColor { r: 0xe3, g: 0xc0, b: 0x8a, a: 255 },
+    TestColor { r: 0xff, g: 0xe9, b: 0x4a, a: 255 },
+  )
+  (lime, mango) = (
+    TestColor { r: 0xb5, g: 0xe3, b: 0x36, a: 255 },
+    TestColor { r: 0xff, g: 0x9d, b: 0x2e, a: 255 },
+  )
+  tab.click("Mango, 350 g")
+  tab.click("Tug back")
+  wait(500ms)
+  expect color_at(tab, 16.0, 13.495) == rope and color_at(tab, 33.15, 2.12) == lime
+  wait(1250ms)
+  expect color_at(tab, 16.0, 13.495) == cord and color_at(tab, 33.15, 2.12) == mango
+
+  // The weight has gone from the crew's hands, and the cord from below it.
+  wait(1500ms)
+  expect color_at(tab, 33.15, 2.4).a == 0 and color_at(tab, 33.1, 4.0).a == 0
+  skip_to_end(tab)
+  expect color_at(tab, 16.0, 13.495) == rope and color_at(tab, 27.5, 2.12) == mango
+  expect color_at(tab, 30.0, 12.6).a == 0
 }

@@ -49,8 +49,10 @@ pub fn Visit.throw(edit self, aim: Aim) {
 pub fn Visit.tug(edit self, chosen: Weight) {
   require @replay is some(replay) and replay.attempt.can_be_tugged()
   claim @position == old @position and @throws == old @throws + 1
-  claim @replay is some(replay) and old @replay is some(miss)
-    and replay.attempt.before is some(before) and identical(before.value, miss.attempt)
+  claim @replay is some(replay)
+    and old @replay is some(miss)
+    and replay.attempt.before is some(before)
+    and identical(before.value, miss.attempt)
     and replay.attempt.weight == miss.attempt.weight_to_tug(chosen)
 
   miss = @replay else panic("there's a throw to tug")

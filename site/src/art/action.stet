@@ -12,7 +12,7 @@ import ./brush { Brush }
 import ./color { palette_of }
 import ./crew { draw_waiting_crew, draw_working_crew }
 import ./ladder { draw_bridge, draw_weak_limb }
-import ./rigging { draw_cord, draw_guide, draw_last_flight, draw_weight }
+import ./rigging { draw_cord, draw_guide, draw_last_flight, draw_tug_mark, draw_weight }
 import ./traffic { draw_traffic }
 import ./weather { draw_debris, draw_weather }
 
@@ -21,12 +21,19 @@ pub fn draw_aiming(brush: Brush, crossing: Crossing, aim: Aim, last_throw: Repla
   draw_traffic(brush, palette_of(crossing.sky), open_for: none)
   draw_troop(brush, crossing.species, clock, waiting)
   draw_waiting_crew(brush)
-  if last_throw is some(replay) { draw_last_flight(brush, replay) }
+  if last_throw is some(replay) { draw_last_flight(brush, replay.attempt) }
   draw_guide(brush, climb(crossing.forest, aim))
   draw_weight(brush, aim.weight, hand)
 }
 
-pub fn draw_throw(brush: Brush, crossing: Crossing, replay: Replay, seconds: F64, clock: F64) {
+pub fn draw_throw(
+  brush: Brush,
+  crossing: Crossing,
+  replay: Replay,
+  seconds: F64,
+  old_bridge_age: F64,
+  clock: F64,
+) {
   is_over = replay.stage(seconds) == :over
   is_open = is_over and replay.attempt.is_crossed()
   draw_weather(brush, crossing, clock)
@@ -36,7 +43,7 @@ pub fn draw_throw(brush: Brush, crossing: Crossing, replay: Replay, seconds: F64
     if is_open { some(seconds - replay.ends_at) } else { none },
   )
   draw_working_crew(brush, replay, seconds)
-  if is_over and not is_open { draw_last_flight(brush, replay) }
+  if is_over and not is_open { draw_last_flight(brush, replay.attempt) }
   draw_cord(brush, replay, seconds)
   if replay.span is some(span) and seconds > replay.stops_at {
     draw_bridge(brush, span, eased(seconds, replay.stops_at, replay.raised_at))
@@ -47,12 +54,27 @@ pub fn draw_throw(brush: Brush, crossing: Crossing, replay: Replay, seconds: F64
       clock,
       member => monkey_at(span, member, seconds - replay.raised_at),
     )
+  } else if replay.old_span is some(span) and seconds < replay.hangs_at {
+    if seconds < replay.lowered_at {
+      draw_bridge(brush, span, 1.0 - eased(seconds, 0.0, replay.lowered_at))
+    }
+
+    draw_troop(
+      brush,
+      crossing.species,
+      clock,
+      member => monkey_at(span, member, old_bridge_age + seconds),
+    )
   } else {
     draw_troop(brush, crossing.species, clock, waiting)
   }
 
+  if is_over and replay.attempt.can_be_tugged() {
+    draw_tug_mark(brush, replay.attempt.bends[replay.attempt.bends.size - 1])
+  }
+
   draw_debris(brush, replay, seconds)
-  draw_weight(brush, replay.attempt.weight, replay.weight_place(seconds))
+  draw_weight(brush, replay.weight(seconds), replay.weight_place(seconds))
 }
 
 fn draw_troop(brush: Brush, species: Species, clock: F64, find: fn(Int) -> Monkey) {

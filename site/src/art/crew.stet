@@ -1,4 +1,5 @@
 // The conservation crew: a thrower, and a catcher on each side of the road.
+import ../attempt { Attempt }
 import ../crossing { road_middle }
 import ../forest { hand }
 import ../limb { Side }
@@ -41,25 +42,57 @@ pub fn draw_waiting_crew(brush: Brush) {
 pub fn draw_working_crew(brush: Brush, replay: Replay, seconds: F64) {
   draw_bucket(brush)
   is_cheering = seconds >= replay.ends_at and replay.attempt.is_crossed()
-  for person in [thrower, catching(:near, replay, seconds), catching(:far, replay, seconds)] {
+  for person in [
+    throwing(replay, seconds),
+    catching(:near, replay, seconds),
+    catching(:far, replay, seconds),
+  ] {
     wave = at(-0.45 + 0.15 * (9.0 * seconds + person.x).sin(), 2.15)
     draw_person(brush, if is_cheering { Person { ..person, back_hand: wave } } else { person })
   }
 }
 
-// The catcher on the weight's side of the road runs to stand beneath it, and reaches up.
+// The thrower draws a tugged cord in, hand over hand.
+fn throwing(replay: Replay, seconds: F64) -> Person {
+  if replay.stage(seconds) != :drawing { return thrower }
+  Person { ..thrower, back_hand: at(0.35, 1.6) + at(0.2, 0.3) * (12.0 * seconds).sin() }
+}
+
+// Where the catcher on this side has to stand to be beneath the weight, if it hangs on that side.
+fn post_for(side: Side, attempt: Attempt) -> F64? {
+  target = attempt.flight.cord().end.x
+  if attempt.bends.is_empty() or (target < road_middle) != (side == :near) { return none }
+  target - 0.42 * catcher_on(side).facing
+}
+
+// The catcher on the weight's side of the road runs to stand beneath it, and reaches up. In a tug,
+// each starts from where the last attempt left them.
 fn catching(side: Side, replay: Replay, seconds: F64) -> Person {
   var person = catcher_on(side)
-  target = replay.attempt.flight.cord().end.x
-  if replay.attempt.bends.is_empty() or (target < road_middle) != (side == :near) { return person }
+  old_post = if replay.attempt.before is some(before) { post_for(side, before.value) } else { none }
+  post = post_for(side, replay.attempt)
+  (start, end) = (old_post else person.x, post else person.x)
 
-  run = (target - 0.42 * person.facing - person.x)
-    * eased(seconds, replay.hangs_at - 1.2, replay.hangs_at + 0.5)
-  person.x += run
+  run = (end - start) * eased(seconds, replay.hangs_at - 1.2, replay.hangs_at + 0.5)
+  person.x = start + run
   if seconds < replay.hangs_at + 0.5 { person.stride += 3.0 * run }
-  reaching = eased(seconds, replay.hangs_at, replay.hangs_at + 0.5)
+  var reaching = 0.0
+  if old_post is not none {
+    reaching += 1.0 - eased(seconds, replay.moves_at, replay.moves_at + 0.5)
+  }
+
+  if post is not none {
+    reaching += eased(seconds, replay.hangs_at, replay.hangs_at + 0.5)
+  }
+
   person.front_hand = person.front_hand.mixed_with(at(0.42, 2.05), reaching)
-  if replay.stage(seconds) == :hauling {
+  is_working = match replay.stage(seconds) {
+    :lowering | :tying => old_post is not none
+    :hauling => post is not none
+    else => false
+  }
+
+  if is_working {
     person.back_hand = at(0.42, 1.45 + 0.4 * (12.0 * seconds).sin())
   }
 

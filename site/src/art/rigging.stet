@@ -1,7 +1,9 @@
 // The cord and its weight, and the marks that help with aiming.
+import ../attempt { Attempt }
 import ../flight { frames_a_second }
+import ../limb { Bend }
 import ../path { length_of, spaced_along }
-import ../point { Point, at }
+import ../point { Point, at, toward }
 import ../replay { Replay, eased }
 import ../weight { Weight }
 import ./brush { Brush, view_top }
@@ -9,6 +11,8 @@ import ./color { Color, black, rgb, white }
 
 const cord_color = rgb(0xffe94a)
 const outline = black.faded(0.4)
+const tug_color = rgb(0x7df3ff)
+const dark_edge = rgb(0x0c1f1a)
 
 table color_of(weight: Weight) -> Color {
   :pebble  => rgb(0x9fd4f5)
@@ -39,6 +43,7 @@ pub fn draw_rope(brush: Brush, points: [Point]) {
 }
 
 // The cord trails the weight in flight, and falls onto its limbs when the thrower checks it.
+// In a tug, the crew keeps it taut.
 pub fn draw_cord(brush: Brush, replay: Replay, seconds: F64) {
   frames = replay.frames(seconds)
   var taut = frames[frames.size - 1].cord.points()
@@ -48,7 +53,7 @@ pub fn draw_cord(brush: Brush, replay: Replay, seconds: F64) {
   checked_at = F64(slack_frames) / F64(frames_a_second)
   tightness =
     0.25 * eased(seconds, 0.0, checked_at) + 0.75 * eased(seconds, checked_at, checked_at + 0.4)
-  if tightness >= 1.0 or frames.size < 2 {
+  if tightness >= 1.0 or frames.size < 2 or replay.attempt.before is not none {
     draw_rope(brush, taut)
   } else {
     draw_rope(brush, blend(frames.map(frame => frame.cord.end), taut, tightness))
@@ -75,13 +80,30 @@ pub fn draw_guide(brush: Brush, climb: [Point]) {
   brush.ring(peak, 0.42, 0.09, white)
 }
 
-// The flight of the last throw stays faintly in the air, for the player to correct from.
-pub fn draw_last_flight(brush: Brush, replay: Replay) {
-  flown = replay.attempt.flight.frames
-    .filter(frame => frame.motion == :loose)
-    .map(frame => frame.cord.end)
+// An arrow over the limb of this bend, which points the way that a tug would take the weight.
+pub fn draw_tug_mark(brush: Brush, bend: Bend) {
+  facing = if bend.turn == :clockwise { 1.0 } else { -1.0 }
+
+  // It stands clear of the bridge, and of the ring around a weak limb.
+  radius = bend.limb.radius() + 1.15
+  shaft = List.filled_by(14, i => toward(0.1 + 0.18 * F64(i)) * radius)
+  (neck, outward) = (shaft[13], shaft[13] / radius)
+  head = [neck + outward * 0.36, neck + outward.turned_left() * 0.62, neck - outward * 0.36]
+  brush.placed(bend.limb.center, 1.0, facing: facing, () => {
+    brush.line(shaft, 0.4, dark_edge)
+    brush.line(head + [head[0]], 0.18, dark_edge)
+    brush.line(shaft, 0.22, tug_color)
+    brush.shape(head, tug_color)
+  })
+}
+
+// The flight of the last throw stays faintly in the air, for the player to correct from. A tug
+// doesn't replace it.
+pub fn draw_last_flight(brush: Brush, attempt: Attempt) {
+  if attempt.before is some(before) { return draw_last_flight(brush, before.value) }
+  flown = attempt.flight.frames.filter(frame => frame.motion == :loose).map(frame => frame.cord.end)
   for dot in spaced_along(flown, 0.4) {
     brush.disc(dot, 0.085, black.faded(0.18))
-    brush.disc(dot, 0.055, color_of(replay.attempt.weight).faded(0.85))
+    brush.disc(dot, 0.055, color_of(attempt.weight).faded(0.85))
   }
 }

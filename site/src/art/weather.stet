@@ -58,7 +58,7 @@ fn draw_firefly(brush: Brush, index: Int, clock: F64) {
 // Sparks where the weight has just struck a limb, and leaves that it has torn loose.
 pub fn draw_debris(brush: Brush, replay: Replay, seconds: F64) {
   for i, frame in replay.frames(seconds) {
-    age = seconds - F64(i) / F64(frames_a_second)
+    age = seconds - replay.moves_at - F64(i) / F64(frames_a_second)
     if frame.has_knocked and age < spark_seconds {
       draw_sparks(brush, frame.cord.end, age / spark_seconds)
     }
