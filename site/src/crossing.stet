@@ -4,6 +4,7 @@ import ./attempt { Attempt }
 import ./forest { Forest }
 import ./limb { Side }
 import ./monkeys { Species }
+import ./weight { Weight }
 
 pub type Sky = dawn | noon | mist | dusk | night
 
@@ -17,6 +18,8 @@ pub data Crossing {
   forest: Forest,
   // A throw that works, which the crew's chief shows to a player who's stuck.
   solution: Aim,
+  // If that throw needs a tug to finish it, the weight that has to go up.
+  then_tug: Weight? = none,
 }
 
 pub fn Crossing.attempt(self, aim: Aim) -> Attempt { Attempt(@forest, @species, aim) }

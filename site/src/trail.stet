@@ -5,7 +5,7 @@ import ./forest { Forest, Thicket }
 import ./limb { Bark, Kilograms, Limb }
 import ./point { at }
 
-fn limb(x: F64, y: F64, holds: Kilograms, bark: Bark) -> Limb {
+pub fn limb(x: F64, y: F64, holds: Kilograms, bark: Bark) -> Limb {
   Limb { center: at(x, y), holds, bark, side: if x < road_middle { :near } else { :far } }
 }
 

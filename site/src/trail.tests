@@ -41,10 +41,12 @@ test "the heavier weights can't bridge The Giants" {
 // with the same bends raise the same bridge, which is walked just once.
 test "every throw and tug that can be made on the trail has a sound flight, and a sound bridge or none" {
   set_time_limit(120s)
-  expect_sound_throughout(trail[each(0..trail.size)])
+  (wins, routes) = expect_sound_throughout(trail[each(0..trail.size)])
+  expect wins >= 5 and routes >= 5
 }
 
-pub fn expect_sound_throughout(crossing: Crossing) {
+// Returns how many throws win, and how many different bridges they raise.
+pub fn expect_sound_throughout(crossing: Crossing) -> (Int, Int) {
   var routes = Set<Text>(), tugged = Set<Text>(), wins = 0
   for weight in Weight.all {
     for angle in lowest_angle..=highest_angle {
@@ -61,7 +63,7 @@ pub fn expect_sound_throughout(crossing: Crossing) {
     }
   }
 
-  expect wins >= 5 and routes.size >= 5
+  (wins, routes.size)
 }
 
 // Follows every run of tugs, with every weight that could go up. A tug's outcome depends only on
@@ -77,7 +79,7 @@ pub fn expect_sound_tugs(attempt: Attempt, edit tried: Set<Text>) {
   }
 }
 
-fn route_of(attempt: Attempt) -> Text {
+pub fn route_of(attempt: Attempt) -> Text {
   attempt.bends
     .map(bend => {
       "{bend.limb.center.x} {bend.limb.center.y} {bend.turn.name} {bend.degrees}"

@@ -6,7 +6,7 @@ import ./trail { expect_sound_tugs }
 import ./span { Span, expect_no_weak_limb_beneath }
 
 // A win depends on which tree a limb is said to be in, and the monkeys' spacing on its length.
-fn expect_limbs_on_their_trees(crossing: Crossing) {
+pub fn expect_limbs_on_their_trees(crossing: Crossing) {
   for limb in crossing.forest.limbs {
     trunk = if limb.side == :near { 10.0 } else { 30.0 }
     expect (limb.center.x - trunk).abs() <= 7.5
