@@ -154,6 +154,7 @@ main { display: grid; grid-template-columns: minmax(0, 1fr) var(--panel-width); 
 .notebook { width: min(42rem, 100vw - 1rem); max-width: none; color: var(--ink); background: var(--panel); border: 1px solid var(--edge); border-radius: 16px; }
 .notebook header { display: flex; align-items: center; justify-content: space-between; }
 .notebook h2 { font-size: 1.4rem; }
+.notebook h3 { font-size: 1.1rem; }
 .notebook > * + * { margin-top: 0.8rem; }
 .steps { display: grid; gap: 0.5rem; padding-left: 1.3rem; color: var(--faint); list-style: decimal; }
 .steps b { color: var(--gold); }

@@ -94,7 +94,7 @@ view Masthead() {
 
 view Brief() {
   <section class="brief">
-    <h2><span class="number">"{game.position + 1} "</span><span>{game.crossing.name}</span></h2>
+    <h2><span class="number">"{game.stop.label()} "</span><span>{game.crossing.name}</span></h2>
     <p>{game.crossing.brief}</p>
     <ul class="facts">
       <li>"{game.crossing.species.kilograms} kg {game.crossing.species.label}"</li>
@@ -117,11 +117,11 @@ view Narrator() {
     <p role="status"><strong>{@caption.headline}</strong><span>{@caption.detail}</span></p>
     if game.is_won {
       <Stars count={stars_for(Throws(game.throws))}/>
-      <button on.click={game.go_to(game.position)}>"Play again"</button>
+      <button on.click={game.go_to(game.stop)}>"Play again"</button>
       <button
         class="primary"
         autofocus={not game.has_just_ended}
-        on.click={game.go_to(game.position + 1)}
+        on.click={game.go_to(game.progress.stop_after(game.stop))}
       >
         "Next crossing"
       </button>

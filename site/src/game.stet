@@ -5,6 +5,7 @@ import ./cues { cues_between }
 import ./progress { Progress }
 import ./replay { Stage }
 import ./sound
+import ./stop { Stop }
 import ./visit { Visit }
 import ./weight { Weight }
 
@@ -19,8 +20,8 @@ const first_aim = Aim { weight: :lime, angle: 60, power: 75 }
 live saved = storage.slot("progress", Progress())
 pub live progress = @saved.value
 
-var visit = Visit(@progress.first_unbridged())
-pub live position = @visit.position
+var visit = Visit(:numbered(@progress.first_unbridged()))
+pub live stop = @visit.stop
 pub live crossing = @visit.crossing
 pub live throws = @visit.throws
 pub var aim = first_aim
@@ -48,8 +49,8 @@ pub live offers_tug =
 
 pub live offers_hint = @can_aim and @throws >= throws_before_hint
 
-pub fn go_to(new_position: Size) {
-  @visit.go_to(new_position)
+pub fn go_to(stop: Stop) {
+  @visit.go_to(stop)
   @aim = first_aim
   @is_reeled_in = true
 }

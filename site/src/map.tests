@@ -1,6 +1,6 @@
 import test_tabs { BrowserTab, role, wait, css }
 import ./aim { Aim }
-import ./playing { open_game, play, set_aim, shows_throws, visit_crossing }
+import ./playing { open_game, play, set_aim, shows_throws, tug_back, visit_crossing }
 import ./wild { crossing_at }
 
 with test_tabs
@@ -65,12 +65,12 @@ test "only a crossed bridge is saved, once it has been shown, and only at its ow
     and tab.stored(:local, "progress") is none
   wait(6s)
   expect tab.is_visible("The howler monkeys are across!")
-  expect tab.stored(:local, "progress") == some(`{"fewest_throws":[[2,4]]}`)
+  expect tab.stored(:local, "progress") == some(saved_as(["[2,4]"]))
 
   // Moving on doesn't take the win along.
   tab.click("Next crossing")
   play(tab, feeble)
-  expect tab.stored(:local, "progress") == some(`{"fewest_throws":[[2,4]]}`)
+  expect tab.stored(:local, "progress") == some(saved_as(["[2,4]"]))
 }
 
 test "after five misses, the chief offers an aim that works" {
@@ -115,7 +115,9 @@ test "saved progress that makes no sense is ignored" {
   expect tab.is_visible("First Light") and stars_on_map(tab) == []
 }
 
-fn saved_as(wins: [Text]) -> Text { `{"fewest_throws":[` + wins.join(",") + `]}` }
+fn saved_as(wins: [Text], lesson_wins: Str = "") -> Text {
+  `{"fewest_throws":[` + wins.join(",") + `],"lesson_throws":[` + lesson_wins + `]}`
+}
 
 test "a win far into the wild keeps every earlier one, and one that another tab saved unheard" {
   set_time_limit(120s)
@@ -159,4 +161,55 @@ test "every crossing on the trail can be played through, and the last leads into
   expect tab.is_visible("The road goes on for ever. You've bridged 1 out there.")
   tab.click(css(".wild button"))
   expect tab.texts(css(".brief h2")) == ["11 Sloth Creek"]
+}
+
+fn win_lesson(tab: BrowserTab, lesson: Crossing) {
+  play(tab, lesson.solution)
+  weight = lesson.then_tug else panic("the chief has no tug")
+  tab.click("{weight.label}, {weight.grams} g")
+  tug_back(tab)
+}
+
+test "stars from before there were lessons stay where they were, and a lesson has its own" {
+  set_time_limit(120s)
+  tab = open_game()
+  earlier = List.filled_by(10, position => "[{position},{1 + position % 7}]")
+  tab.store(:local, "progress", `{"fewest_throws":[` + earlier.join(",") + `]}`)
+  tab.reload()
+  expect tab.texts(css(".brief h2")) == ["11 Sloth Creek"]
+  old_stars = stars_on_map(tab)
+  expect old_stars == ["★★★", "★★★", "★★", "★★", "★★", "★", "★", "★★★", "★★★"]
+
+  visit_crossing(tab, "One Too Far")
+  win_lesson(tab, lessons[0])
+  expect tab.stored(:local, "progress") == some(saved_as(earlier, lesson_wins: "[0,2]"))
+  tab.reload()
+  expect tab.texts(css(".brief h2")) == ["11 Sloth Creek"]
+    and stars_on_map(tab) == old_stars + ["★★★"]
+  tab.click("Crossings")
+  expect tab.count(css(`.lessons li:first-child [aria-label="3 of 3 stars"]`)) == 1
+  expect tab.is_visible("The road goes on for ever. You've bridged 1 out there.")
+}
+
+test "the lessons have their own heading, and lead on to the first crossing that isn't bridged" {
+  set_time_limit(120s)
+  tab = open_game()
+  tab.store(:local, "progress", saved_as(["[0,1]", "[1,1]", "[3,1]"]))
+  tab.click("Crossings")
+  expect tab.is_visible(role(:heading, "Learning to tug"))
+  expect tab.texts(css(".lessons b"))
+    == ["T1. One Too Far", "T2. Left Dangling", "T3. The Changeover"]
+  tab.click(css(".lessons li:first-child button"))
+  for index, lesson in lessons {
+    expect tab.texts(css(".brief h2")) == ["T{index + 1} {lesson.name}"]
+    tab.click("Crossings")
+    expect tab.texts(css(".map [aria-current=true] b")) == ["T{index + 1}. {lesson.name}"]
+    tab.click("Close")
+    win_lesson(tab, lesson)
+    tab.click("Next crossing")
+  }
+
+  expect tab.texts(css(".brief h2")) == ["3 Deadwood Bend"]
+  expect tab.stored(:local, "progress")
+    == some(saved_as(["[0,1]", "[1,1]", "[3,1]"], lesson_wins: "[0,2],[1,2],[2,2]"))
 }

@@ -88,7 +88,7 @@ pub view Scene() {
   <div class="scene">
     <canvas
       class="scenery"
-      key={game.position}
+      key={game.stop.label()}
       width={canvas_width}
       height={canvas_height}
       aria-hidden="true"

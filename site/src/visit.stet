@@ -3,17 +3,17 @@
 import ./aim { Aim }
 import ./crossing { Crossing }
 import ./replay { Replay }
+import ./stop { Stop }
 import ./weight { Weight }
-import ./wild { crossing_at }
 
 pub type Visit {
-  pub readonly position: Size,
+  pub readonly stop: Stop,
   pub readonly crossing: Crossing,
   // A tug counts as a throw.
   pub readonly throws: Int = 0,
   pub readonly replay: Replay? = none,
 }
-  claim identical(@crossing, crossing_at(@position))
+  claim identical(@crossing, @stop.crossing())
   claim @throws >= 0 and (@replay is none) == (@throws == 0)
 
   // The latest throw or tug was made in this crossing's forest, and judged by its monkeys.
@@ -22,24 +22,24 @@ pub type Visit {
       and replay.attempt.species == @crossing.species
   }
 
-pub fn Visit.new(position: Size) -> Visit {
-  claim result.position == position and result.throws == 0
+pub fn Visit.new(stop: Stop) -> Visit {
+  claim result.stop == stop and result.throws == 0
 
-  Visit { position, crossing: crossing_at(position) }
+  Visit { stop, crossing: stop.crossing() }
 }
 
-pub fn Visit.go_to(edit self, position: Size) {
-  claim @position == position and @throws == 0
+pub fn Visit.go_to(edit self, stop: Stop) {
+  claim @stop == stop and @throws == 0
 
   // A wild crossing takes a while to grow, so one that's played again is kept.
-  if position != @position { @crossing = crossing_at(position) }
-  @position = position
+  if stop != @stop { @crossing = stop.crossing() }
+  @stop = stop
   @throws = 0
   @replay = none
 }
 
 pub fn Visit.throw(edit self, aim: Aim) {
-  claim @position == old @position and @throws == old @throws + 1
+  claim @stop == old @stop and @throws == old @throws + 1
   claim @replay is some(replay) and replay.attempt.aim == aim and replay.attempt.before is none
 
   @replay = Replay(@crossing.attempt(aim))
@@ -48,7 +48,7 @@ pub fn Visit.throw(edit self, aim: Aim) {
 
 pub fn Visit.tug(edit self, chosen: Weight) {
   require @replay is some(replay) and replay.attempt.can_be_tugged()
-  claim @position == old @position and @throws == old @throws + 1
+  claim @stop == old @stop and @throws == old @throws + 1
   claim @replay is some(replay)
     and old @replay is some(miss)
     and replay.attempt.before is some(before)
