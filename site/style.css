@@ -122,6 +122,7 @@ main { display: grid; grid-template-columns: minmax(0, 1fr) var(--panel-width); 
 .narrator p { display: grid; flex: 1 1 18rem; }
 .narrator strong { font-size: 1.1rem; }
 .narrator p span { color: var(--faint); }
+.narrator p .advice { color: var(--gold); }
 .narrator.glad strong { color: var(--good); }
 .narrator.sorry strong { color: var(--bad); }
 

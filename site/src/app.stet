@@ -6,7 +6,7 @@ import ./game
 import ./help { Help }
 import ./keys { commands }
 import ./map { Stars, TrailMap }
-import ./narration { aiming, caption_for, wind_report }
+import ./narration { advice, aiming, caption_for, wind_report }
 import ./progress { Throws, stars_for }
 import ./report { Report }
 import ./scene { Scene, cancel_drag }
@@ -114,7 +114,13 @@ view Narrator() {
   }
 
   <div class="narrator {@caption.mood.name}">
-    <p role="status"><strong>{@caption.headline}</strong><span>{@caption.detail}</span></p>
+    <p role="status">
+      <strong>{@caption.headline}</strong>
+      <span>{@caption.detail}</span>
+      if game.has_asked_chief and not game.is_won and game.crossing.then_tug is some(weight) {
+        <span class="advice">{advice(game.crossing.solution, weight)}</span>
+      }
+    </p>
     if game.is_won {
       <Stars count={stars_for(Throws(game.throws))}/>
       <button on.click={game.go_to(game.stop)}>"Play again"</button>
@@ -126,7 +132,7 @@ view Narrator() {
         "Next crossing"
       </button>
     } else if game.offers_hint {
-      <button on.click={game.take_aim(game.crossing.solution)}>"Let the chief aim"</button>
+      <button on.click={game.ask_chief()}>"Let the chief aim"</button>
     }
   </div>
 }

@@ -48,10 +48,12 @@ pub live offers_tug =
   @stage == some(:over) and @replay is some(replay) and replay.attempt.can_be_tugged()
 
 pub live offers_hint = @can_aim and @throws >= throws_before_hint
+pub var has_asked_chief = false
 
 pub fn go_to(stop: Stop) {
   @visit.go_to(stop)
   @aim = first_aim
+  @has_asked_chief = false
   @is_reeled_in = true
 }
 
@@ -59,6 +61,11 @@ pub fn take_aim(aim: Aim) {
   if not @can_aim { return }
   @aim = aim
   @is_reeled_in = true
+}
+
+pub fn ask_chief() {
+  take_aim(@crossing.solution)
+  @has_asked_chief = true
 }
 
 // This leaves the cord where it is, so that the weight can be tied on for a tug.

@@ -290,3 +290,9 @@ test "a tug is drawn from the old bridge and weight, through to the new ones" {
   expect color_at(tab, 16.0, 13.495) == rope and color_at(tab, 27.5, 2.12) == mango
   expect color_at(tab, 30.0, 12.6).a == 0
 }
+
+test "How to play explains the tug, and lists its key" {
+  tab = open_game()
+  tab.click("How to play")
+  expect tab.is_visible("Tug back after a miss.") and tab.has_text(css(".shortcuts"), "Tug back")
+}

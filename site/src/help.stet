@@ -28,6 +28,13 @@ pub view Help(on.close) {
         "The bridge takes exactly the cord's path. It has to lead from the left tree to the right "
         "one, and they'll refuse it if it touches a limb that's too weak for them."
       </li>
+      <li>
+        <b>"Tug back after a miss. "</b>
+        "The crew draws the weight back over the last limb, which has the blue arrow, and lets it "
+        "drop. If they're holding it, they first tie on the weight that you've chosen. If it dangles, "
+        "it goes up as it is. A tug counts as a throw, and changing the angle or the power reels the "
+        "cord in. Three crossings on the map teach this."
+      </li>
     </ol>
     <shortcuts.Sheet commands={commands}/>
   </Dialog>

@@ -1,6 +1,6 @@
 import test_tabs { BrowserTab, role, wait, css }
 import ./aim { Aim }
-import ./playing { open_game, play, set_aim, shows_throws, tug_back, visit_crossing }
+import ./playing { open_game, play, set_aim, shows_throws, skip_to_end, tug_back, visit_crossing }
 import ./wild { crossing_at }
 
 with test_tabs
@@ -81,6 +81,7 @@ test "after five misses, the chief offers an aim that works" {
   }
 
   tab.click("Let the chief aim")
+  expect tab.count(css(".advice")) == 0
   tab.click("Throw")
   wait(20s)
   expect tab.is_visible(role(:img, "1 of 3 stars"))
@@ -212,4 +213,25 @@ test "the lessons have their own heading, and lead on to the first crossing that
   expect tab.texts(css(".brief h2")) == ["3 Deadwood Bend"]
   expect tab.stored(:local, "progress")
     == some(saved_as(["[0,1]", "[1,1]", "[3,1]"], lesson_wins: "[0,2],[1,2],[2,2]"))
+}
+
+test "in a lesson, the chief's advice names the tug and its weight, and stays until it has worked" {
+  set_time_limit(120s)
+  tab = open_game()
+  (name, advice, key) = each(
+    ("One Too Far", "throw the Lime at 60° and 90%. Then keep the Lime", "2"),
+    ("The Changeover", "throw the Pebble at 69° and 96%. Then choose the Mango", "3"),
+  )
+  visit_crossing(tab, name)
+  for _ in 0..5 { play(tab, feeble) }
+  expect tab.count(css(".advice")) == 0
+  tab.click("Let the chief aim")
+  tab.click("Throw")
+  skip_to_end(tab)
+  expect tab.texts(css(".advice")) == ["The chief says: {advice}, and tug back."]
+  tab.press(key)
+  tug_back(tab)
+  expect tab.is_visible(role(:img, "1 of 3 stars")) and tab.count(css(".advice")) == 0
+  tab.click("Play again")
+  expect tab.count(css(".advice")) == 0
 }

@@ -1,4 +1,5 @@
 // The words that go with each moment of a throw or a tug.
+import ./aim { Aim }
 import ./attempt { Attempt, Bridge }
 import ./friction { friction, reach }
 import ./replay { Stage }
@@ -89,6 +90,12 @@ pub fn tug_plan(miss: Attempt, chosen: Weight) -> Caption {
   }
 
   Caption { headline: "The {rising.label} will go up, over limb {miss.bends.size}.", detail }
+}
+
+// The chief can set the aim, but has to tell the player about the tug that follows it.
+pub fn advice(aim: Aim, then_tug: Weight) -> Text {
+  verb = if then_tug == aim.weight { "keep" } else { "choose" }
+  "The chief says: throw the {aim.weight.label} at {aim.angle}° and {aim.power}%. Then {verb} the {then_tug.label}, and tug back."
 }
 
 fn sorry(take headline: Text, take detail: Text) -> Caption {
