@@ -99,11 +99,14 @@ main { display: grid; grid-template-columns: minmax(0, 1fr) var(--panel-width); 
   font-weight: 700;
   line-height: 1.3;
   white-space: nowrap;
-  background: #0c1f1acc;
+  background: var(--night);
   border-radius: 1em;
   translate: -50% 0;
 }
-.tags .weak { color: #ffd9cc; background: #8c2413dd; }
+.tags .weak { color: #ffd9cc; background: #8c2413; }
+/* A tag steps aside, just as far as it has to, so as not to hide a dangling weight. */
+.tags .keeps-left { translate: min(-50%, var(--room) - 100%) 0; }
+.tags .keeps-right { translate: max(-50%, -1 * var(--room)) 0; }
 .tags li:has(.order) { padding-left: 0.1em; }
 @container (max-width: 34rem) { .tags .unit { display: none; } }
 .order {

@@ -1,7 +1,7 @@
-import test_tabs { TestColor, css, wait }
+import test_tabs { BoundingBox, TestColor, css, wait }
 import ./aim { Aim }
 import ./playing {
-  color_at, is_cracked_at, open_game, picture, pixels_of, play, set_aim, visit_crossing,
+  color_at, is_cracked_at, open_game, picture, pixels_of, play, set_aim, tug_back, visit_crossing,
 }
 import ./wild { crossing_at }
 
@@ -170,4 +170,36 @@ test "each tag hangs just beneath its own limb" {
   tag = tab.bounding_box(css(".tags li", text: "8 kg"))
   expect (tag.x + tag.width / 2.0 - scene.x).is_near(across, 1.0)
   expect (tag.y - scene.y).is_near(down, 1.0)
+}
+
+test "the tags are in front of the bridge, the cord and the ring" {
+  tab = open_game()
+  visit_crossing(tab, "Deadwood Bend")
+  play(tab, Aim { weight: :lime, angle: 60, power: 96 })
+  expect tab.count(css("{picture} ~ .tags")) == 1 and tab.count(css(".tags ~ *")) == 0
+}
+
+test "a tag steps aside from a weight that dangles behind it, and covers no other tag" {
+  set_time_limit(120s)
+  tab = open_game()
+  visit_crossing(tab, "Deadwood Bend")
+  play(tab, Aim { weight: :pebble, angle: 62, power: 96 })
+  tug_back(tab)
+  (width, height) = each((360, 740), (844, 390), (1280, 800))
+  tab.resize(width, height)
+
+  // The Pebble hangs from the right of the limb at 32.8 m, and is drawn 0.58 m across.
+  place = crossing_at(2)
+    .attempt(Aim { weight: :pebble, angle: 62, power: 96 })
+    .tugged(:pebble)
+    .resting_place()
+  scene = tab.bounding_box(css(picture))
+  (left, top) = pixels_of(tab, place.x - 0.29, place.y + 0.29)
+  size = 0.58 * scene.width / 40.0
+  weight = BoundingBox { x: scene.x + left, y: scene.y + top, width: size, height: size }
+  tags = tab.bounding_boxes(css(".tags li"))
+  expect place.x.is_near(33.104, 1e-9) and tags.size == 6
+  for tag in tags {
+    expect not tag.overlaps(weight) and tags.count(other => other.overlaps(tag)) == 1
+  }
 }

@@ -94,8 +94,6 @@ pub view Scene() {
       aria-hidden="true"
       on.mount={if brush_for(element) is some(brush) { paint_scenery(brush, game.crossing) }}
     ></canvas>
-    // The tags go behind the action, so that they can't hide a dangling weight.
-    <Tags/>
     <canvas
       class="action"
       width={canvas_width}
@@ -108,5 +106,7 @@ pub view Scene() {
       on.pointerup={release(event)}
       on.pointercancel={cancel_drag()}
     ></canvas>
+    // The tags go in front, so that nothing that's drawn can cover them.
+    <Tags/>
   </div>
 }
