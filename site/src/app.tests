@@ -121,6 +121,12 @@ test "a bridge that bends counterclockwise is drawn up the limb's right, and dow
   expect color_at(tab, 6.68, 14.36) == bridge_rope and color_at(tab, 6.13, 14.36) == bridge_rope
   expect color_at(tab, 6.13, 8.0) == TestColor { r: 0xff, g: 0xe9, b: 0x4a, a: 255 }
   expect color_at(tab, 6.87, 8.0).a == 0
+
+  // The ladder's other rope is 0.42 m further out, and nothing is drawn over the limb's face.
+  expect color_at(tab, 6.5, 15.79) == bridge_rope and color_at(tab, 5.71, 15.0) == bridge_rope
+  for (x, y) in [(6.5, 15.0), (6.35, 15.0), (6.65, 15.0), (6.5, 15.15), (6.5, 14.85)] {
+    expect color_at(tab, x, y).a == 0
+  }
 }
 
 test "once they've crossed, the monkeys are drawn among the figs and not on their perch" {

@@ -1,7 +1,9 @@
 // The rope bridge.
 import ../attempt { Bridge }
+import ../cord { arc_of }
 import ../path { first_part, length_of, point_along }
 import ../point { Point }
+import ../replay { eased }
 import ../span { Span }
 import ./brush { Brush }
 import ./color { rgb }
@@ -21,6 +23,7 @@ pub fn draw_bridge(brush: Brush, span: Span, hauled: F64) {
   front = (span.deck_end + overhang) * hauled
   brush.line(first_part(span.line, front), 0.1, rope_color)
 
+  leanings = leanings_of(span)
   var lower = List<Point>(), upper = List<Point>()
   rungs = (length / rung_gap).to_int_clamped(1, 1000)
   for step in 0..=3 * rungs {
@@ -29,7 +32,9 @@ pub fn draw_bridge(brush: Brush, span: Span, hauled: F64) {
     along = point_along(span.line, distance + 0.25) - point_along(span.line, distance - 0.25)
     place = point_along(span.line, distance)
     lower.push(place)
-    upper.push(place + along.turned_left() * (deck_width / along.length()))
+    upper.push(
+      place + along.turned_left() * (lean_at(leanings, distance) * deck_width / along.length())
+    )
   }
 
   for i in 0..lower.size by 3 {
@@ -41,6 +46,31 @@ pub fn draw_bridge(brush: Brush, span: Span, hauled: F64) {
     brush.line(rope, 0.2, outline)
     brush.line(rope, 0.13, rope_color)
   }
+}
+
+// At this distance along the line, the rungs point to its left if `lean` is 1, or its right if -1.
+data Leaning { distance: F64, lean: F64 }
+
+// The rungs point away from each limb, from where the line meets it until it leaves.
+fn leanings_of(span: Span) -> List<Leaning> {
+  var leanings = List<Leaning>(), points = 1
+  for wrap in span.rope.wraps {
+    lean = if wrap.turn == :clockwise { 1.0 } else { -1.0 }
+    leanings.push(Leaning { distance: length_of(span.line[..points + 1]), lean })
+    points += arc_of(wrap).size
+    leanings.push(Leaning { distance: length_of(span.line[..points]), lean })
+  }
+
+  leanings
+}
+
+// Between two bends that turn opposite ways, the ladder has half a twist.
+fn lean_at(leanings: [Leaning], distance: F64) -> F64 {
+  next =
+    leanings.find_where(it => it.distance > distance) else return leanings[leanings.size - 1].lean
+  if next == 0 { return leanings[0].lean }
+  (from, to) = (leanings[next - 1], leanings[next])
+  from.lean + (to.lean - from.lean) * eased(distance, from.distance, to.distance)
 }
 
 // Ripples around the limb that the monkeys objected to.
