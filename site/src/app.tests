@@ -332,3 +332,18 @@ test "pressing T in the middle of a drag makes one throw, and letting go doesn't
   tab.pointer_up()
   expect shows_throws(tab, "1 throw") and tab.is_visible("The cord caught nothing.")
 }
+
+test "a weight that's above the picture is shown in a pin beneath it" {
+  tab = open_game()
+  (white, lime) =
+    (TestColor { r: 255, g: 255, b: 255, a: 255 }, TestColor { r: 0xb5, g: 0xe3, b: 0x36, a: 255 })
+  set_aim(tab, Aim { weight: :lime, angle: 85, power: 100 })
+  tab.click("Throw")
+
+  // It's above the picture from 1.3 s until 3.3 s, and drifts from 5.2 m across to 9.2 m.
+  wait(2500ms)
+  row = List.filled_by(25, i => color_at(tab, 4.5 + 0.2 * F64(i), 21.9))
+  expect row.count(color => color == lime) >= 3 and row.count(color => color == white) >= 2
+  wait(2s)
+  expect not List.filled_by(25, i => color_at(tab, 8.0 + 0.2 * F64(i), 21.9)).has(white)
+}

@@ -1,6 +1,7 @@
 // The cord and its weight, and the marks that help with aiming.
 import ../attempt { Attempt }
 import ../flight { frames_a_second }
+import ../forest { forest_width }
 import ../limb { Bend }
 import ../path { length_of, spaced_along }
 import ../point { Point, at, toward }
@@ -22,14 +23,22 @@ table color_of(weight: Weight) -> Color {
 }
 
 pub fn draw_weight(brush: Brush, weight: Weight, place: Point) {
-  color = color_of(weight)
-  if place.y > view_top {
-    // An arrow shows where it is while it's above the picture.
-    tip = at(place.x, view_top - 0.15)
-    brush.shape([tip, tip + at(0.35, -0.55), tip + at(-0.35, -0.55)], color)
-    return
+  if place.y <= view_top { return draw_bag(brush, weight, place) }
+
+  // While it's above the picture, it's shown in a pin that points up at it. That has to stand out
+  // from leaves and sky alike, on a phone too.
+  center = at(place.x.clamp(1.0, forest_width - 1.0), view_top - 1.5)
+  for (spread, color) in [(0.12, dark_edge), (0.0, white)] {
+    tip = at(place.x, view_top - 0.25 + 1.5 * spread)
+    brush.shape([tip, center + at(0.55 + spread, 0.55), center + at(-0.55 - spread, 0.55)], color)
+    brush.disc(center, 0.8 + spread, color)
   }
 
+  brush.placed(center, 1.5, () => draw_bag(brush, weight, at(0.0, 0.0)))
+}
+
+fn draw_bag(brush: Brush, weight: Weight, place: Point) {
+  color = color_of(weight)
   brush.placed(place, 0.2 + F64(weight.grams) / 3500.0, () => {
     brush.disc(at(0.0, 0.0), 1.2, color.mixed_with(black, 0.7))
     brush.disc(at(0.0, 0.0), 1.0, color)
