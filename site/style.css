@@ -186,13 +186,19 @@ main { display: grid; grid-template-columns: minmax(0, 1fr) var(--panel-width); 
 .sky-dusk { --zenith: #45417e; --haze: #e07f52; }
 .sky-night { --zenith: #08122b; --haze: #2d527a; }
 
-/* On a phone that's held upright, the controls come straight after the picture. */
+/* On a phone that's held upright, only the name and the facts come between the caption and the
+   controls, so that Throw stays on the screen. */
 @media (max-width: 46rem) and (orientation: portrait) {
   .game { max-width: none; padding-inline: 0.5rem; }
   h1 { font-size: 1.15rem; }
   main { grid-template-columns: minmax(0, 1fr); gap: 0.6rem; }
   .narrator { min-height: 6.5rem; }
   .narrator strong { font-size: 0.95rem; }
+  .panel { gap: 0.4rem; }
+  .panel .brief { display: contents; }
+  .brief > * { padding-inline: 0.9rem; }
+  .brief h2 { order: -2; font-size: 1.1rem; line-height: 1.2; }
+  .facts { order: -2; }
   .controls { order: -1; }
 }
 

@@ -347,3 +347,22 @@ test "a weight that's above the picture is shown in a pin beneath it" {
   wait(2s)
   expect not List.filled_by(25, i => color_at(tab, 8.0 + 0.2 * F64(i), 21.9)).has(white)
 }
+
+test "on an upright phone, the name and the monkeys' weight are above the controls, which still fit" {
+  set_time_limit(120s)
+  tab = open_game()
+  tab.resize(360, 740)
+  (name, aim) = each(
+    ("First Light", Aim { weight: :lime, angle: 60, power: 80 }),
+    ("Windy Ridge", Aim { weight: :pebble, angle: 40, power: 99 }),
+  )
+  visit_crossing(tab, name)
+  play(tab, aim)
+  controls = tab.bounding_box(css(".controls"))
+  for box in [tab.bounding_box(css(".brief h2")), tab.bounding_box(css(".facts li:first-child"))] {
+    expect 0.0 < box.y and box.y + box.height <= controls.y
+  }
+
+  plan = tab.bounding_box(css(".tug-plan"))
+  expect plan.y + plan.height <= 740.0 and not tab.overflows_horizontally(css("html"))
+}
