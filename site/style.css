@@ -78,6 +78,8 @@ main { display: grid; grid-template-columns: minmax(0, 1fr) var(--panel-width); 
 
 .slider { display: grid; grid-template-columns: 3rem 1fr 2.6rem; gap: 0.4rem; align-items: center; }
 .slider input { width: 100%; min-width: 0; accent-color: var(--gold); }
+/* On a phone, a long caption can push a slider under the second half of a double press on Skip. */
+.slider.resting { pointer-events: none; }
 .slider b { text-align: right; font-variant-numeric: tabular-nums; }
 .moves { display: flex; gap: 0.5rem; }
 .moves button { flex: 1 1 0; min-height: 2.5rem; font-size: 1rem; font-weight: 700; }

@@ -48,7 +48,6 @@ pub view Controls() {
       most={100}
       on.nudge={nudge(percent: value)}
     />
-    // The offer adds nothing above this row, or a double press could land on a slider.
     <div class="moves">
       <button
         class="throw"
@@ -74,7 +73,7 @@ pub view Controls() {
 
 // A slider that has the focus keeps the arrow keys for itself.
 view Slider(label: Str, unit: Str, amount: Int, least: Int, most: Int, on.nudge: Int) {
-  <div class="slider">
+  <div class="slider" class.resting={game.has_just_ended}>
     <span>{label}</span>
     <input
       type="range"

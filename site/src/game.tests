@@ -296,3 +296,24 @@ test "How to play explains the tug, and lists its key" {
   tab.click("How to play")
   expect tab.is_visible("Tug back after a miss.") and tab.has_text(css(".shortcuts"), "Tug back")
 }
+
+test "on a phone, a double press that skips leaves the outcome, though that pushes a slider beneath it" {
+  set_time_limit(120s)
+  tab = after_throw("The Changeover", light_and_far)
+  for _ in 0..4 { play(tab, light_and_far) }
+  tab.resize(360, 740)
+  tab.click("Let the chief aim")
+  tab.click("Throw")
+  wait(1s)
+  button = tab.bounding_box("Skip ahead")
+  tab.point_at("Skip ahead", 100.0, 14.0)
+  for _ in 0..2 {
+    tab.pointer_down()
+    tab.pointer_up()
+    wait(250ms)
+  }
+
+  slider = tab.bounding_box("Power")
+  expect tab.texts(css(".slider b")) == ["69°", "96%"] and tab.is_visible("Tug back")
+  expect slider.y < button.y + 14.0 < slider.y + slider.height
+}
