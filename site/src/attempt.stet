@@ -2,7 +2,7 @@
 // it back, so the claims on this type hold for every one that a player sees.
 import ./aim { Aim }
 import ./flight { Flight, fly, tug }
-import ./forest { Forest }
+import ./forest { Forest, hand }
 import ./friction { Centimeters, friction, reach, slide }
 import ./limb { Bend, is_among }
 import ./monkeys { Species, Verdict, try_bridge }
@@ -56,14 +56,15 @@ pub type Attempt {
     before.height - before.slid <= 220
   }
 
-  // Every limb is one of the forest's.
+  // The cord still runs from the thrower's hand, and every limb is one of the forest's.
+  claim identical(@flight.cord().start, hand) and @flight.cord().touches_only(@forest.limbs)
   claim every bend in @bends { is_among(bend.limb, @forest.limbs) }
 
   // The slide begins where the flight left the weight, to the nearest centimeter.
   claim (F64(@height) - 100.0 * @flight.cord().end.y).abs() <= 0.5 + 1e-9
 
   // The friction comes from the bends that the cord was left with, and the bridge takes just those.
-  claim identical(@bends, @flight.cord().bends())
+  claim identical(@bends, @flight.cord().bends()) and @flight.cord().takes(@bends)
   claim if @bridge is some(bridge) { identical(bridge.bends, @bends) }
 
   // The weight descends only while its pull exceeds that friction, and it doesn't stop any sooner.
