@@ -88,3 +88,15 @@ test "a cord that's tugged off its only limb comes free, and can't be tugged aga
   expect freed.bends.is_empty() and freed.bridge is none and not freed.can_be_tugged()
   expect_sound_tug(freed)
 }
+
+// At The Two Forks, the limb at (13.5, 12.5) stands in the way of a cord that hangs from (13,
+// 16.2).
+test "where one limb stands right below another, each tug takes the cord to its other side" {
+  var attempt = trail[3].attempt(Aim { weight: :pebble, angle: 61, power: 98 })
+  for count in 0..20 {
+    attempt = attempt.tugged(:pebble)
+    expect bends_of(attempt)
+      == if count % 2 == 0 { ["2 kg 135°", "8 kg 10°"] } else { ["2 kg 149°", "8 kg 4°"] }
+    expect_sound_tug(attempt)
+  }
+}
