@@ -1,11 +1,13 @@
 # A Line for the Monkeys
 
 A game on a 2D canvas. Lob a weighted cord through the forks of two tall trees, see whether the
-weight slides down to your crew, and raise a rope bridge that the monkeys will trust. There are nine
-crossings that were laid out by hand, and endless generated ones after them.
+weight slides down to your crew, and raise a rope bridge that the monkeys will trust. If it goes a
+limb too far, tug it back. There are nine crossings that were laid out by hand, endless generated
+ones after them, and three lessons in tugging.
 
 Choose a weight. Drag in the picture to place the top of your arc, and let go to throw. The sliders
-do the same, and so do the keys: 1 to 4, the arrows, and T. Stars are saved in the browser.
+do the same, and so do the keys: 1 to 4, the arrows, T to throw and B to tug back. Stars are saved
+in the browser.
 
     stet run --watch    # serves it at http://127.0.0.1:8080, and needs Node 22.15 or later
     stet prove
@@ -18,56 +20,76 @@ It's written in Stet, whose pages are experimental. It has only been tried in Ch
 
 They apply to a tug just as they do to a throw.
 
-- **The cord's limbs** are those that it bends around once it's taut, along the weight's whole journey
-  since it was thrown. A limb that it spans without touching adds no friction and bears no monkey, and
-  no weak limb grows so close beneath a bridge that it would seem to. One that the cord presses against
-  from below counts as any other does, so if it's weak, the monkeys refuse (crossing 49: Lime, 63°, 86%).
-- **Friction acts once the weight hangs still.** Until it has dropped clear of the limbs it falls freely,
-  and then it swings in beneath the last one. So a weight that can't beat its friction may hang 14 m
-  below its last limb, but it's never brought within reach that way.
-- **A bend gives** 0.4, 0.8 or 1.4 g for each degree, on smooth, rough or mossy bark, and touching a limb
-  adds 25 degrees. The total grows by a twentieth for each meter that slides, so a weight can stall
-  partway. A tie doesn't move. The crew reaches up to 2.2 m.
-- **A limb is too weak** if it holds less than one monkey of the troop weighs, and it needs no margin.
-  They cross far enough apart that no two are on one limb, or on the bough that carries it. One that's
-  out on the rope isn't counted against either limb, and nor is a baby that rides along.
-- **A bridge wins** if they accept it, and its first limb is in the left tree and its last in the right.
-  A win counts once it has been shown, so reloading or leaving before then gives it up.
-- **Two throws or fewer earn three stars,** and five or fewer earn two. After five misses, the crew's
-  chief offers an aim that works. Starting a crossing again forgets its throws.
+- **The cord's limbs** are those that it bends around once it's taut, along the weight's whole
+  journey since it was thrown. A limb that it spans without touching adds no friction and bears no
+  monkey, and no weak limb grows so close beneath a bridge that it would seem to. One that the cord
+  presses against from below counts as any other does, so if it's weak, the monkeys refuse.
+- **Friction acts once the weight hangs still.** Until it has dropped clear of the limbs it falls
+  freely, and then it swings in beneath the last one. So a weight that can't beat its friction may
+  hang 14 m below its last limb, but it's never brought within reach that way.
+- **A bend gives** 0.4, 0.8 or 1.4 g for each degree, on smooth, rough or mossy bark, and touching a
+  limb adds 25 degrees. The total grows by a twentieth for each meter that slides, so a weight can
+  stall partway. A tie doesn't move. The crew reaches up to 2.2 m.
+- **A limb is too weak** if it holds less than one monkey of the troop weighs, and it needs no
+  margin. They cross far enough apart that no two are on one limb, or on the bough that carries it.
+  One that's out on the rope isn't counted against either limb, and nor is a baby that rides along.
+- **A bridge wins** if they accept it, and its first limb is in the left tree and its last in the
+  right. A win counts once it has been shown, so reloading or leaving before then gives it up.
+- **Two throws or fewer earn three stars,** and five or fewer earn two. After five misses, the
+  crew's chief offers an aim that works. Starting a crossing again forgets its throws.
 
 ### Tugging
 
-- **A tug is on offer** whenever a miss leaves the cord around a limb, and its last limb is then marked.
-  Changing the angle or the power reels the cord in, which ends the offer. There's no tug during a
-  throw or a tug, or after a win.
-- **The crew** lowers any bridge, draws the weight up the cord and over that limb, and lets it go from
-  rest, just clear of the other side. It falls as a thrown weight does, through the same wind and
-  leaves. The cord may settle on other limbs or come free, and no sawing in is carried over.
-- **The weight on the cord changes only while the crew holds it.** Then a tug first ties on the chosen
-  one. If it dangles, it goes up as it is, and the choice waits. Choosing is free, and leaves the cord
-  where it is.
+- **A tug is on offer** whenever a miss leaves the cord around a limb, and its last limb is then
+  marked. Changing the angle or the power reels the cord in, which ends the offer. So does pressing
+  on the picture, but not an arrow key that can't move its slider any further. There's no tug during
+  a throw or a tug, after a win, or for half a second after an outcome, so that a double press can't
+  clear it.
+- **The crew** lowers any bridge, draws the weight up the cord and over that limb, and lets it go
+  from rest, just clear of the other side. It falls as a thrown weight does, through the same wind
+  and leaves. The cord may settle on other limbs or come free, and no sawing in is carried over.
+  Where one limb stands right below another, each tug may only take the cord to its other side (The
+  Two Forks: Pebble, 61°, 98%).
+- **The weight on the cord changes only while the crew holds it.** Then a tug first ties on the
+  chosen one. If it dangles, it goes up as it is, and the choice waits. Choosing is free, and leaves
+  the cord where it is.
 - **A tug counts as a throw,** in the count, the stars and the chief's offer.
-- **Three lessons** teach it, under their own heading on the map and with their own stars. Each can be
-  won by a throw and a tug, and the last only by changing the weight. "Next crossing" leads through
-  them, and then to the first numbered crossing that isn't bridged.
-- **The numbered crossings** keep their numbers, their limbs, the outcome of each throw and their stars.
+- **Three lessons** teach it, under their own heading on the map and with their own stars. They're
+  T1 to T3. Each can be won by a throw and a tug, and the last only by changing the weight, which
+  the chief's advice then says. "Next crossing" leads through them, and then to the first numbered
+  crossing that isn't bridged.
+- **The numbered crossings** keep their numbers, their limbs, the outcome of each throw and their
+  stars.
 
 ## How the rules are checked
 
-A throw is worked out in full as an `Attempt` (site/src/attempt.stet), and the page only plays it
-back. Each rule below is **proved** for every call that returns, and is followed by where its proof
-stops.
+A throw or a tug is worked out in full as an `Attempt` (site/src/attempt.stet), and the page only
+plays it back. Each rule below is **proved** for every call that returns, and is followed by where
+its proof stops.
 
 **The throw**
 
-- An attempt has the flight that its aim makes in its forest, and the cord catches on no limbs but
+- A throw has the flight that its aim makes in its forest, and the cord catches on no limbs but
   that forest's. The flight itself, and which limbs the cord catches on, are only tested.
-- The bridge has exactly the cord's bends: the same limbs, in the same order, on the same sides. Each
-  bend has the angle that the cord turns through, to the nearest degree. Working out that angle is
-  only tested.
+- The bridge has exactly the cord's bends: the same limbs, in the same order, on the same sides.
+  Each bend has the angle that the cord turns through, to the nearest degree. Working out that angle
+  is only tested.
 - The slide begins where the flight left the weight, to the nearest centimeter. That this is above
-  the crew's reach is only tested, and so is that the weight is still before a flight's limit of 20 s.
+  the crew's reach is only tested, and so is that the weight is still before a flight's limit of 20
+  s.
+
+**The tug**
+
+- A tug follows only a miss that left the cord around a limb. Its flight is worked out from the very
+  cord that the miss left, and from where the weight had slid to. The way over the limb, the fall,
+  and that the cord is then the taut one along the whole journey, are only tested.
+- The weight on the cord changes only if it had come within 2.2 m of the ground, and then it's
+  always the chosen one. That the page passes on the player's choice, and says which will go up, is
+  only tested.
+- A tug adds one to the count of throws. When the page offers one is only tested.
+- What's proved of a throw's limbs and bends, and all that follows here, holds after any number of
+  tugs. It goes by the latest bends and the weight that's on the cord, with the sawing in at
+  nothing.
 
 **The slide**
 
@@ -77,54 +99,65 @@ stops.
 - Friction follows the formula above, rounded down to whole grams. A further bend always adds some,
   sliding never eases it, and a heavier weight slides at least as far on the same cord.
 - The slide that's played back never goes back up as time goes on. It hasn't begun while the weight
-  flies, and has ended where the attempt's did before a bridge is hauled or an outcome told. Its pace,
-  the page's clock and the drawing of it are only tested.
+  flies, and has ended where the attempt's did before a bridge is hauled or an outcome told. Its
+  pace, the page's clock and the drawing of it are only tested.
 
 **The bridge and the monkeys**
 
 - There's a bridge exactly when the cord is around a limb and the weight has come within reach.
 - The monkeys refuse exactly the bridges that rest on a limb that's too weak for them. They cross
-  exactly those others that begin in their tree and end in the fig tree. That each limb stands in the
-  tree that it's said to is only tested.
+  exactly those others that begin in their tree and end in the fig tree. That each limb stands in
+  the tree that it's said to is only tested.
 - The rule that marks a limb as weak is the one that the monkeys go by, and the rule that colors the
   friction bar is the one that the weight goes by. That the page asks them is only tested.
-- The line that the painter is given is the attempt's own bridge, with one arc for each bend, in order
-  and on its side, and no other corner. Where each arc begins and ends, and the painting, are only
-  tested. So is that a bridge which they cross isn't drawn resting on a weak limb that it just clears.
+- The line that the painter is given is the attempt's own bridge, with one arc for each bend, in
+  order and on its side, and no other corner. Where each arc begins and ends, and the painting, are
+  only tested. So is that a bridge which they cross isn't drawn resting on a weak limb that it just
+  clears.
 - On a bridge that they cross, the monkeys' trail is that very line from its first limb to its last.
-  On any other, only the leader stirs, and its trail goes no further than the root of the first bough.
-  The way up and down the trees, and finding a place on the trail, are only tested.
+  On any other, only the leader stirs, and its trail goes no further than the root of the first
+  bough. The way up and down the trees, and finding a place on the trail, are only tested.
 - Two monkeys that are running are over 10 m apart along the trail, for the first eleven days of a
   replay. That this keeps them off the same limb is only tested.
-- The caption is glad, and the fanfare is called for, only at the end of a throw that they cross.
+- The caption is glad, and the fanfare is called for, only at the end of an attempt that they cross.
 
 **Winning**
 
 - Recording a win changes the saved progress only for a bridge that was crossed, and only at the
-  crossing where it was thrown. It keeps the fewest throws, and never takes away a star.
-- Nothing but `save_win` and the mute button writes to the browser's storage. That `save_win` records
-  the win, only once it has been shown, and keeps the earlier ones, is only tested. So are the stars
-  that a count earns.
+  crossing where it was thrown. It keeps the fewest throws, and never takes away a star. A win in a
+  lesson leaves the numbered crossings' record just as it was. Where "Next crossing" leads, and that
+  stars from before the lessons are read back, are only tested.
+- Nothing but `save_win` and the mute button writes to the browser's storage. That `save_win`
+  records the win, only once it has been shown, and keeps the earlier ones, is only tested. So are
+  the stars that a count earns.
 
 That a generated crossing can be won is **checked on every call**, since the generator tries its own
 solution. That it finds one is tested for the first sixty, and for others drawn at random. That a
 weight hangs between the ground and 100 m, and that a bend is from 0 to 65,535 degrees, are checked
-on every throw.
+on every throw and tug.
 
 What's **only tested** is tested like this:
 
-- All 13,664 aims are thrown at each of the nine crossings, and drawn aims in generated canopies. The
-  taut cord is held against a plain count of the limbs that the weight flew over, must cut through
-  none, and has its bends measured by a plain protractor. So is a cord that's swung across limbs which
-  are nearly in line, meeting and leaving several at once.
-- Every different bridge that those nine can raise gets the same checks, and is shown to the monkeys.
-  They run along it by every limb in order, one to a limb, or else keep away. So it goes too for aims
-  near a generated crossing's solution, and for five winning bridges that bend counterclockwise.
-- Each of the nine crossings can be won, even by a throw that's one degree or one percent off.
+- All 13,664 aims are thrown at each of the nine crossings and the three lessons, and drawn aims in
+  generated canopies. The taut cord is held against a plain count of the limbs that the weight flew
+  over, must cut through none, and has its bends measured by a plain protractor. So is a cord that's
+  swung across limbs which are nearly in line, meeting and leaving several at once.
+- Every different run of tugs at those twelve, with every weight that could go up, gets the same
+  checks along the weight's whole journey. So do tugs after drawn aims in generated crossings and
+  canopies.
+- Every different bridge that those twelve can raise gets the same checks, and is shown to the
+  monkeys. They run along it by every limb in order, one to a limb, or else keep away. So it goes
+  too for aims near a generated crossing's solution, and for five winning bridges that bend
+  counterclockwise.
+- Each of the nine crossings can be won, even by a throw that's one degree or one percent off. So
+  can each lesson, with one tug. Over five times as many aims win a lesson with a tug as without,
+  and no aim wins the last with any number of tugs unless the weight is changed.
+- The limbs, and the outcomes of all throws at the nine and a fifth of those at the next eleven, are
+  held to fingerprints that were taken before there were tugs.
 - What the page shows: its captions and figures, a limb that holds exactly one monkey, a tie with
-  friction, and sample pixels of the guide, cord, weight, cracks, bridge and monkeys. Tests also cover
-  what's saved and when, a full disk, interrupted drags, double presses, keys, two tabs and small
-  screens. After every event, they check that no drag has outlasted its throw.
+  friction, and sample pixels of the guide, cord, weight, cracks, bridge, tug mark and monkeys.
+  Tests also cover what's saved and when, a full disk, interrupted drags, double presses, keys, two
+  tabs and small screens. After every event, they check that no drag has outlasted its throw.
 
 Which sound plays when is tested, but nobody has listened to them.
 
@@ -135,7 +168,7 @@ All of it is in site/src.
 | Part | Modules |
 |-|-|
 | The rules | limb, weight, forest, aim, cord, flight, friction, monkeys, attempt, visit, progress |
-| The crossings | crossing, trail, wild |
+| The crossings | crossing, trail, wild, lessons, stop |
 | Playing a throw back | replay, span, troop, boughs, narration, cues |
 | The state | game, sound |
 | The views | app, scene, tags, controls, report, map, help, keys |
@@ -143,7 +176,8 @@ All of it is in site/src.
 
 The page uses Stet's look, icons, dialog and shortcuts. It leaves these parts:
 
-- extra/data_table, since the list of bends is a few lines in the cord's order, and mustn't be sorted.
+- extra/data_table, since the list of bends is a few lines in the cord's order, and mustn't be
+  sorted.
 - toasts, since a throw's outcome has to stay until the next one.
 - tooltips, since a limb's strength has to be in view while aiming, on a touch screen too.
 - tabs, since the panel shows everything at once.
