@@ -75,8 +75,8 @@ its proof stops.
   Each bend has the angle that the cord turns through, to the nearest degree. Working out that angle
   is only tested.
 - The slide begins where the flight left the weight, to the nearest centimeter. That this is above
-  the crew's reach is only tested, and so is that the weight is still before a flight's limit of 20
-  s.
+  the crew's reach is only tested, and so is that the weight is still before a flight's limit of
+  20 s.
 
 **The tug**
 
@@ -88,8 +88,7 @@ its proof stops.
   only tested.
 - A tug adds one to the count of throws. When the page offers one is only tested.
 - What's proved of a throw's limbs and bends, and all that follows here, holds after any number of
-  tugs. It goes by the latest bends and the weight that's on the cord, with the sawing in at
-  nothing.
+  tugs. It goes by the latest bends and the weight that's on the cord, and sawing in starts afresh.
 
 **The slide**
 

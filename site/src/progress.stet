@@ -30,6 +30,9 @@ pub table stars_for(throws: Throws) -> Int {
 }
 
 pub fn Progress.fewest_at(self, stop: Stop) -> Throws? {
+  // A numbered crossing's record is just where it was saved before there were lessons.
+  claim if stop is :numbered(position) { result == @fewest_throws.get(position) }
+
   match stop {
     :numbered(position) => @fewest_throws.get(position)
     :lesson(index) => @lesson_throws.get(index)
