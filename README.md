@@ -2,12 +2,12 @@
 
 A game on a 2D canvas. Lob a weighted cord through the forks of two tall trees, see whether the
 weight slides down to your crew, and raise a rope bridge that the monkeys will trust. If it goes a
-limb too far, tug it back. There are nine crossings that were laid out by hand, endless generated
-ones after them, and three lessons in tugging.
+limb too far, tug it back. Once it's won, call the neighbors to try it too. There are nine crossings
+that were laid out by hand, endless generated ones after them, and three lessons in tugging.
 
 Choose a weight. Drag in the picture to place the top of your arc, and let go to throw. The sliders
-do the same, and so do the keys: 1 to 4, the arrows, T to throw and B to tug back. Stars are saved
-in the browser.
+do the same, and so do the keys: 1 to 4, the arrows, T to throw, B to tug back and N to call the
+neighbors. Stars are saved in the browser.
 
     stet run --watch    # serves it at http://127.0.0.1:8080, and needs Node 22.15 or later
     stet prove
@@ -57,9 +57,26 @@ They apply to a tug just as they do to a throw.
 - **Three lessons** teach it, under their own heading on the map and with their own stars. They're
   T1 to T3. Each can be won by a throw and a tug, and the last only by changing the weight, which
   the chief's advice then says. "Next crossing" leads through them, and then to the first numbered
-  crossing that isn't bridged.
+  crossing that isn't bridged. A win in a tab that still runs the game from before the lessons drops
+  the lessons' stars.
 - **The numbered crossings** keep their numbers, their limbs, the outcome of each throw and their
   stars.
+
+### The neighbors
+
+- **They can be called once for each win,** as soon as it has been shown. The button then stays
+  where it is, disabled, so that a double press finds nothing else beneath it.
+- **They're a troop of three,** of the kind that lives where "Next crossing" leads at the moment of
+  the call, even if that's the same kind. They come to the perch in the left tree, and the first
+  troop moves along the fig bough to make room.
+- **They judge the bridge by their own weight,** as any troop does. So heavier neighbors may refuse
+  a bridge that has won (The Two Forks: Mango, 59°, 91%). Then they stay on the perch, the caption
+  names the limb, and a ring marks it. The cracks, the red tags and the room that's kept beneath a
+  bridge still go by the crossing's own troop.
+- **They keep their distance** from each other and from the first troop, which may still be on its
+  way. They're over once all three sit at the figs.
+- **Calling them never changes** the bridge, the count of throws, the win or any stars, whatever
+  they decide. Nothing about them is saved. Leaving the crossing or playing it again sends them away.
 
 ## How the rules are checked
 
