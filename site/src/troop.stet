@@ -19,6 +19,12 @@ pub type Pose = sitting | running(heading: F64, distance: F64) | alarmed | puzzl
 
 pub data Monkey { place: Point, pose: Pose }
 
+// Where a troop sits at the figs: how far its leader is from the tip of the bough, and how far each
+// of the others is from the one before.
+pub data Seats { first: F64, gap: F64 }
+
+pub const roomy_seats = Seats { first: 1.2, gap: sitting_gap }
+
 // How far from the tip of the perch each one sits. The leader, who is 0, is nearest the trunk.
 fn seat_of(member: Int) -> F64 { 1.2 + sitting_gap * F64(troop_size - 1 - member) }
 
@@ -46,7 +52,10 @@ fn seconds_apart(span: Span) -> F64 {
   F64((length_of(span.trail) / running_speed).ceil().to_int_clamped(2, 1000))
 }
 
-pub fn monkey_at(span: Span, member: Int, seconds: F64) -> Monkey {
+// By then, another troop may follow as closely as these follow each other.
+pub fn seconds_to_make_way(span: Span) -> F64 { seconds_apart(span) * F64(troop_size) + 0.7 }
+
+pub fn monkey_at(span: Span, member: Int, seconds: F64, seats: Seats = roomy_seats) -> Monkey {
   // A monkey that runs is on the trail, as far along it as its pose says.
   claim if result.pose is :running(_, distance) {
     identical(result.place, point_along(span.trail, distance))
@@ -54,7 +63,7 @@ pub fn monkey_at(span: Span, member: Int, seconds: F64) -> Monkey {
 
   // On a bridge that they trust, one that isn't running is in its seat at one end or the other.
   claim if span.bridge.verdict == :crossed and result.pose is not :running(_, _) {
-    identical(result, waiting(member)) or identical(result, feasting(span.trail, member))
+    identical(result, waiting(member)) or identical(result, feasting(span.trail, member, seats))
   }
 
   // If they don't trust it, only the leader stirs, and none gets to the figs.
@@ -64,29 +73,29 @@ pub fn monkey_at(span: Span, member: Int, seconds: F64) -> Monkey {
 
   if seconds <= 0.0 { return waiting(member) }
   match span.bridge.verdict {
-    :crossed => crossing(span.trail, member, seconds - seconds_apart(span) * F64(member))
+    :crossed => crossing(span.trail, member, seconds - seconds_apart(span) * F64(member), seats)
     :refused(_) if member == 0 => inspecting(span.trail, seconds, :alarmed)
     :leads_nowhere if member == 0 => inspecting(span.trail, seconds, :puzzled)
     else => waiting(member)
   }
 }
 
-fn crossing(trail: [Point], member: Int, seconds: F64) -> Monkey {
+fn crossing(trail: [Point], member: Int, seconds: F64, seats: Seats) -> Monkey {
   if seconds <= 0.0 { return waiting(member) }
   distance = distance_run(member, seconds)
-  if distance < new_seat_of(trail, member) { return running(trail, distance, 1.0) }
-  feasting(trail, member)
+  if distance < new_seat_of(trail, member, seats) { return running(trail, distance, 1.0) }
+  feasting(trail, member, seats)
 }
 
 // How far along the trail one is, so many seconds after it left its seat.
 fn distance_run(member: Int, seconds: F64) -> F64 { seat_of(member) + running_speed * seconds }
 
-fn new_seat_of(trail: [Point], member: Int) -> F64 {
-  length_of(trail) - 1.2 - sitting_gap * F64(member)
+fn new_seat_of(trail: [Point], member: Int, seats: Seats) -> F64 {
+  length_of(trail) - seats.first - seats.gap * F64(member)
 }
 
-fn feasting(trail: [Point], member: Int) -> Monkey {
-  Monkey { place: point_along(trail, new_seat_of(trail, member)), pose: :feasting }
+fn feasting(trail: [Point], member: Int, seats: Seats) -> Monkey {
+  Monkey { place: point_along(trail, new_seat_of(trail, member, seats)), pose: :feasting }
 }
 
 // The leader goes to the end of the trail, doesn't like what it sees, and comes back.

@@ -18,7 +18,7 @@ fn track(span: Span, member: Int) -> List<Point> {
 // Whether a monkey is within half a meter of the round limb, or stands on the bough that carries
 // it. One that's on the rope is only passing in front of the bough, and one that's within 10 cm of
 // the middle of the trunk is only passing its root.
-fn is_on(limb: Limb, place: Point, span: Span) -> Bool {
+pub fn is_on(limb: Limb, place: Point, span: Span) -> Bool {
   place.distance_to(limb.center) < limb.radius() + 0.5
     or (distance_to_path(place - at(0.0, limb.radius()), bough_to(limb)) < 0.02
       and distance_to_path(place, span.line) > 1e-6
@@ -129,7 +129,7 @@ test "they cross a bridge that bends counterclockwise" {
   expect_sound_bridge(attempt)
 }
 
-fn sound_limb(x: F64, y: F64) -> Limb {
+pub fn sound_limb(x: F64, y: F64) -> Limb {
   Limb { center: at(x, y), holds: 20, bark: :smooth, side: if x < 20.0 { :near } else { :far } }
 }
 
@@ -149,7 +149,7 @@ test "they cross a bridge that curls back under its last limb" {
   expect_sound_bridge(attempt)
 }
 
-fn trusted(limbs: [Limb], degrees: [u16]) -> Span {
+pub fn trusted(limbs: [Limb], degrees: [u16]) -> Span {
   bends =
     List.filled_by(limbs.size, i => Bend { limb: limbs[i], turn: :clockwise, degrees: degrees[i] })
   Span(Bridge { bends, verdict: :crossed })
