@@ -6,7 +6,7 @@ import ./game
 import ./help { Help }
 import ./keys { commands }
 import ./map { Stars, TrailMap }
-import ./narration { advice, aiming, caption_for, wind_report }
+import ./narration { advice, aiming, caption_for, caption_for_neighbors, wind_report }
 import ./progress { Throws, stars_for }
 import ./report { Report }
 import ./scene { Scene, cancel_drag }
@@ -39,6 +39,7 @@ fn obey(event: KeyEvent) {
     // A key that's held down mustn't spend one throw or tug after another.
     :throw => if not event.repeat { throw_or_skip() }
     :tug => if not event.repeat { game.tug() }
+    :call_neighbors => game.call_neighbors()
     :raise => nudge(degrees: 1)
     :lower => nudge(degrees: -1)
     :harder => nudge(percent: 1)
@@ -107,7 +108,9 @@ view Brief() {
 }
 
 view Narrator() {
-  live caption = if game.stage is some(stage) and game.replay is some(replay) {
+  live caption = if game.neighbors is some(neighbors) {
+    caption_for_neighbors(neighbors, game.have_neighbors_finished)
+  } else if game.stage is some(stage) and game.replay is some(replay) {
     caption_for(replay.attempt, stage)
   } else {
     aiming
@@ -123,11 +126,12 @@ view Narrator() {
     </p>
     if game.is_won {
       <Stars count={stars_for(Throws(game.throws))}/>
+      <button disabled={not game.offers_call} on.click={game.call_neighbors()}>"Call the neighbors"</button>
       <button on.click={game.go_to(game.stop)}>"Play again"</button>
       <button
         class="primary"
         autofocus={not game.has_just_ended}
-        on.click={game.go_to(game.progress.stop_after(game.stop))}
+        on.click={game.go_to(game.next_stop)}
       >
         "Next crossing"
       </button>

@@ -50,6 +50,15 @@ pub live offers_tug =
 pub live offers_hint = @can_aim and @throws >= throws_before_hint
 pub var has_asked_chief = false
 
+// "Next crossing" leads here, and the neighbors come from here.
+pub live next_stop = @progress.stop_after(@stop)
+
+pub live neighbors = @visit.neighbors
+pub live offers_call = @is_won and @neighbors is none
+pub live have_neighbors_finished = @neighbors is some(neighbors)
+  and @replay is some(replay)
+  and neighbors.have_finished(@seconds - replay.raised_at)
+
 pub fn go_to(stop: Stop) {
   @visit.go_to(stop)
   @aim = first_aim
@@ -89,6 +98,10 @@ pub fn tug() {
   if @replay is some(miss) { @old_bridge_age = @seconds - miss.raised_at }
   @visit.tug(@aim.weight)
   @seconds = 0.0
+}
+
+pub fn call_neighbors() {
+  if @offers_call { @visit.call_neighbors(@next_stop, @seconds) }
 }
 
 pub fn skip_ahead() {

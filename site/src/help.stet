@@ -35,6 +35,11 @@ pub view Help(on.close) {
         "it goes up as it is. A tug counts as a throw, and changing the angle or the power reels the "
         "cord in. Three crossings on the map teach this."
       </li>
+      <li>
+        <b>"Call the neighbors after a win. "</b>
+        "The troop from the next crossing comes to try your bridge. Heavier monkeys may refuse it, "
+        "but that costs you nothing."
+      </li>
     </ol>
     <shortcuts.Sheet commands={commands}/>
   </Dialog>

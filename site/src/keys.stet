@@ -5,6 +5,7 @@ import ./weight { Weight }
 pub type Order =
   | throw
   | tug
+  | call_neighbors
   | raise
   | lower
   | harder
@@ -17,6 +18,7 @@ pub type Order =
 pub const commands: List<Command<Order>> = [
   Command { id: :throw, label: "Throw, or skip ahead", keys: "t" },
   Command { id: :tug, label: "Tug back", keys: "b" },
+  Command { id: :call_neighbors, label: "Call the neighbors", keys: "n" },
   Command { id: :call_off, label: "Call off a drag", keys: "escape" },
   Command { id: :raise, label: "Aim higher", keys: "up" },
   Command { id: :lower, label: "Aim lower", keys: "down" },

@@ -2,6 +2,8 @@
 import ./aim { Aim }
 import ./attempt { Attempt, Bridge }
 import ./friction { friction, reach }
+import ./monkeys { Species }
+import ./neighbors { Neighbors }
 import ./replay { Stage }
 import ./weight { Weight }
 
@@ -13,6 +15,8 @@ pub const aiming = Caption {
   headline: "Drag to place the top of your arc. Let go to throw.",
   detail: "The cord has to come down over a round limb in each tree. A tag says what its limb can hold.",
 }
+
+const open_road = "The road is open again, and the figs don't stand a chance."
 
 pub fn caption_for(attempt: Attempt, stage: Stage) -> Caption {
   // It's glad of just those throws that the monkeys cross, and gives no ending away early.
@@ -37,7 +41,7 @@ pub fn caption_for(attempt: Attempt, stage: Stage) -> Caption {
 }
 
 fn outcome_of(attempt: Attempt) -> Caption {
-  if attempt.bridge is some(bridge) { return verdict_on(bridge, attempt) }
+  if attempt.bridge is some(bridge) { return verdict_on(bridge, attempt.species) }
   if attempt.bends.is_empty() {
     if attempt.before is not none {
       return sorry("The cord came free.", "It isn't on any limb now, so it has to be thrown again.")
@@ -57,12 +61,11 @@ fn outcome_of(attempt: Attempt) -> Caption {
   )
 }
 
-fn verdict_on(bridge: Bridge, attempt: Attempt) -> Caption {
-  species = attempt.species
+fn verdict_on(bridge: Bridge, species: Species) -> Caption {
   match bridge.verdict {
     :crossed => Caption {
       headline: "The {species.label} are across!",
-      detail: "The road is open again, and the figs don't stand a chance.",
+      detail: open_road,
       mood: :glad,
     }
     :refused(position) => sorry(
@@ -74,6 +77,20 @@ fn verdict_on(bridge: Bridge, attempt: Attempt) -> Caption {
       "It has to begin in the left tree and end in the right one.",
     )
   }
+}
+
+pub fn caption_for_neighbors(neighbors: Neighbors, have_finished: Bool) -> Caption {
+  (species, bridge) = (neighbors.species, neighbors.span.bridge)
+  if not have_finished {
+    return Caption { headline: "The {species.label} have come to see the bridge…", detail: open_road }
+  }
+
+  if bridge.verdict == :crossed {
+    return Caption { headline: "The {species.label} are using it too!", detail: open_road, mood: :glad }
+  }
+
+  refusal = verdict_on(bridge, species)
+  Caption { ..refusal, detail: "{refusal.detail} Your win stands." }
 }
 
 // What a tug would do, now that the player has chosen this weight.

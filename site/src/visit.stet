@@ -2,6 +2,7 @@
 // throw can't be carried to another crossing.
 import ./aim { Aim }
 import ./crossing { Crossing }
+import ./neighbors { Neighbors }
 import ./replay { Replay }
 import ./stop { Stop }
 import ./weight { Weight }
@@ -12,6 +13,7 @@ pub type Visit {
   // A tug counts as a throw.
   pub readonly throws: Int = 0,
   pub readonly replay: Replay? = none,
+  pub readonly neighbors: Neighbors? = none,
 }
   claim identical(@crossing, @stop.crossing())
   claim @throws >= 0 and (@replay is none) == (@throws == 0)
@@ -36,6 +38,7 @@ pub fn Visit.go_to(edit self, stop: Stop) {
   @stop = stop
   @throws = 0
   @replay = none
+  @neighbors = none
 }
 
 pub fn Visit.throw(edit self, aim: Aim) {
@@ -43,6 +46,7 @@ pub fn Visit.throw(edit self, aim: Aim) {
   claim @replay is some(replay) and replay.attempt.aim == aim and replay.attempt.before is none
 
   @replay = Replay(@crossing.attempt(aim))
+  @neighbors = none
   @throws += 1
 }
 
@@ -58,6 +62,15 @@ pub fn Visit.tug(edit self, chosen: Weight) {
   miss = @replay else panic("there's a throw to tug")
   @replay = Replay(miss.attempt.tugged(chosen))
   @throws += 1
+}
+
+// Calls the kind that lives at `home`, so many seconds into the winning replay.
+pub fn Visit.call_neighbors(edit self, home: Stop, seconds: F64) {
+  require @is_bridged() and @neighbors is none
+
+  win = @replay else panic("there's a win")
+  span = win.span else panic("a win has a bridge")
+  @neighbors = Neighbors(home.crossing().species, span, seconds - win.raised_at)
 }
 
 // Whether the monkeys cross in the end, however little of the throw has been shown.
