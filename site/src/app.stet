@@ -126,7 +126,9 @@ view Narrator() {
     </p>
     if game.is_won {
       <Stars count={stars_for(Throws(game.throws))}/>
-      <button disabled={not game.offers_call} on.click={game.call_neighbors()}>"Call the neighbors"</button>
+      <button disabled={not game.offers_call} on.click={game.call_neighbors()}>
+        "Call the neighbors"
+      </button>
       <button on.click={game.go_to(game.stop)}>"Play again"</button>
       <button
         class="primary"

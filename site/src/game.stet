@@ -55,6 +55,7 @@ pub live next_stop = @progress.stop_after(@stop)
 
 pub live neighbors = @visit.neighbors
 pub live offers_call = @is_won and @neighbors is none
+
 pub live have_neighbors_finished = @neighbors is some(neighbors)
   and @replay is some(replay)
   and neighbors.have_finished(@seconds - replay.raised_at)

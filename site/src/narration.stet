@@ -82,11 +82,18 @@ fn verdict_on(bridge: Bridge, species: Species) -> Caption {
 pub fn caption_for_neighbors(neighbors: Neighbors, have_finished: Bool) -> Caption {
   (species, bridge) = (neighbors.species, neighbors.span.bridge)
   if not have_finished {
-    return Caption { headline: "The {species.label} have come to see the bridge…", detail: open_road }
+    return Caption {
+      headline: "The {species.label} have come to see the bridge…",
+      detail: open_road,
+    }
   }
 
   if bridge.verdict == :crossed {
-    return Caption { headline: "The {species.label} are using it too!", detail: open_road, mood: :glad }
+    return Caption {
+      headline: "The {species.label} are using it too!",
+      detail: open_road,
+      mood: :glad,
+    }
   }
 
   refusal = verdict_on(bridge, species)

@@ -1,4 +1,3 @@
-import ./aim { Aim }
 import ./attempt { Attempt }
 import ./lessons { lessons }
 import ./monkeys { Verdict }

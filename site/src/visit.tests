@@ -1,6 +1,7 @@
 // Calling the neighbors, as a player meets it.
-import test_tabs { BrowserTab, becomes_true, css, role, wait }
-import ./playing { open_game, play, shows_throws, tug_back, visit_crossing }
+import test_tabs { BrowserTab, TestColor, becomes_true, css, role, wait }
+import ./monkeys { Species }
+import ./playing { color_at, open_game, play, shows_throws, tug_back, visit_crossing }
 
 with test_tabs
 
@@ -17,6 +18,37 @@ fn after_throw(name: Str, aim: Aim) -> BrowserTab {
 }
 
 fn headline(tab: BrowserTab) -> Text { tab.texts(css(".narrator strong"))[0] }
+
+// Each kind is known by the color of its belly.
+table kind_with(belly: (Int, Int, Int)) -> Species? {
+  (248, 159, 47)  => :tamarin
+  (180, 152, 117) => :night_monkey
+  (155, 144, 124) => :capuchin
+  (144, 55, 24)   => :howler
+  (49, 43, 50)    => :spider_monkey
+  (230, 208, 164) => :muriqui
+  else            => none
+}
+
+fn kinds_at(tab: BrowserTab, bellies: [(F64, F64)]) -> List<Species> {
+  bellies.filter_map(((x, y)) => {
+    color = color_at(tab, x, y)
+    kind_with((color.r, color.g, color.b))
+  })
+}
+
+// These go from left to right.
+fn on_perch(tab: BrowserTab) -> List<Species> {
+  kinds_at(tab, [(11.5, 5.8), (13.02, 6.0), (14.57, 6.05)])
+}
+
+fn at_figs(tab: BrowserTab) -> List<Species> {
+  kinds_at(tab, [
+    (30.62, 5.45), (31.6, 5.82), (32.65, 6.0), (33.7, 6.05), (34.78, 6.05), (35.85, 6.05),
+  ])
+}
+
+fn three(kind: Species) -> List<Species> { List.filled(3, kind) }
 
 fn expect_no_call(tab: BrowserTab) {
   expect not tab.is_visible(call) or tab.is_disabled(call)
@@ -53,8 +85,29 @@ test "capuchins come to First Light and use the bridge, which changes nothing th
   tab = after_throw("First Light", at_first_light)
   expect story_of_call(tab)
     == ["The capuchins have come to see the bridge…", "The capuchins are using it too!"]
+  expect on_perch(tab) == [] and at_figs(tab) == three(:capuchin) + three(:tamarin)
   expect shows_throws(tab, "1 throw") and tab.is_visible(role(:img, "3 of 3 stars"))
   expect tab.stored(:local, "progress") == some(`{"fewest_throws":[[0,1]],"lesson_throws":[]}`)
+}
+
+test "the neighbors are drawn on the perch, and then running along each stretch of the bridge" {
+  set_time_limit(120s)
+  tab = after_throw("First Light", at_first_light)
+  expect on_perch(tab) == []
+  tab.click(call)
+  wait(1s)
+  expect on_perch(tab) == three(:capuchin)
+
+  // They pass the middle of each of its two stretches a second and a half apart.
+  fur = TestColor { r: 0x2e, g: 0x24, b: 0x20, a: 255 }
+  wait(3s)
+  var seen = List<(Bool, Bool)>()
+  for _ in 0..5 {
+    seen.push((color_at(tab, 20.1, 12.2) == fur, color_at(tab, 30.5, 11.05) == fur))
+    wait(1500ms)
+  }
+
+  expect seen == [(true, false), (true, true), (true, true), (false, true), (false, false)]
 }
 
 test "neighbors that are too heavy refuse the bridge and name the limb, and the win stands" {
@@ -65,6 +118,11 @@ test "neighbors that are too heavy refuse the bridge and name the limb, and the 
     "The spider monkeys won't set foot on it.",
   ]
   expect tab.is_visible("Limb 1 holds 8 kg, and they weigh 9 kg each. Your win stands.")
+  expect on_perch(tab) == three(:spider_monkey) and at_figs(tab) == three(:capuchin)
+
+  // A ring stands 0.6 m out from that limb, and not from the one that holds exactly 9 kg.
+  expect color_at(tab, 13.5, 11.46) == TestColor { r: 0xff, g: 0x4d, b: 0x3a, a: 255 }
+  expect color_at(tab, 26.0, 10.94).a == 0
   expect tab.is_visible(role(:img, "3 of 3 stars")) and not tab.is_visible("Tug back")
   tab.click("Next crossing")
   expect tab.texts(css(".brief h2")) == ["5 The Giants"]
@@ -89,7 +147,8 @@ test "there's no call until a win has been shown, even one that a tug is about t
   tab.press("n")
   expect headline(tab) == "The capuchins have come to see the bridge…"
   expect becomes_true(15s, () => headline(tab) == "The capuchins are using it too!")
-  expect shows_throws(tab, "2 throws")
+  wait(250ms)
+  expect at_figs(tab) == three(:capuchin) + three(:howler) and shows_throws(tab, "2 throws")
 }
 
 test "the neighbors of The Last Muriquis come from the wild, and are muriquis too" {
@@ -97,6 +156,7 @@ test "the neighbors of The Last Muriquis come from the wild, and are muriquis to
   tab = after_throw("The Last Muriquis", Aim { weight: :mango, angle: 65, power: 97 })
   expect story_of_call(tab)
     == ["The muriquis have come to see the bridge…", "The muriquis are using it too!"]
+  expect at_figs(tab) == three(:muriqui) + three(:muriqui)
 }
 
 fn win_changeover(tab: BrowserTab) {
@@ -142,6 +202,7 @@ test "going on to the next crossing sends the neighbors away" {
   wait(1s)
   expect tab.texts(css(".brief h2")) == ["6 Green Curtain"] and shows_throws(tab, "0 throws")
   expect headline(tab) == "Drag to place the top of your arc. Let go to throw."
+  expect on_perch(tab) == three(:howler) and at_figs(tab) == []
   expect_no_call(tab)
   tab.click("Crossings")
   expect tab.has_text(css(".map button", showing: "The Giants"), "★★★")
@@ -153,6 +214,8 @@ test "playing again sends the neighbors away, and the next win may call them aga
   tab.click(call)
   wait(4s)
   tab.click("Play again")
+  wait(10s)
+  expect on_perch(tab) == three(:tamarin) and at_figs(tab) == []
   play(tab, at_first_light)
   expect headline(tab) == "The golden lion tamarins are across!"
   tab.click(call)

@@ -5,8 +5,10 @@ import ../crossing { Crossing }
 import ../flight { climb }
 import ../forest { hand }
 import ../monkeys { Species }
+import ../neighbors { Neighbors }
+import ../point { at }
 import ../replay { Replay, eased }
-import ../troop { Monkey, monkey_at, troop_size, waiting }
+import ../troop { Monkey, monkey_at, roomy_seats, troop_size, waiting }
 import ./animals { draw_monkey }
 import ./brush { Brush }
 import ./color { palette_of }
@@ -15,6 +17,10 @@ import ./ladder { draw_bridge, draw_weak_limb }
 import ./rigging { draw_cord, draw_guide, draw_last_flight, draw_tug_mark, draw_weight }
 import ./traffic { draw_traffic }
 import ./weather { draw_debris, draw_weather }
+
+// The neighbors drop onto the perch from this many meters above it, in this many seconds.
+const drop_height = 1.5
+const drop_seconds = 0.5
 
 pub fn draw_aiming(brush: Brush, crossing: Crossing, aim: Aim, last_throw: Replay?, clock: F64) {
   draw_weather(brush, crossing, clock)
@@ -30,6 +36,7 @@ pub fn draw_throw(
   brush: Brush,
   crossing: Crossing,
   replay: Replay,
+  neighbors: Neighbors?,
   seconds: F64,
   old_bridge_age: F64,
   clock: F64,
@@ -48,12 +55,10 @@ pub fn draw_throw(
   if replay.span is some(span) and seconds > replay.stops_at {
     draw_bridge(brush, span, eased(seconds, replay.stops_at, replay.raised_at))
     if is_over { draw_weak_limb(brush, span.bridge, clock) }
-    draw_troop(
-      brush,
-      crossing.species,
-      clock,
-      member => monkey_at(span, member, seconds - replay.raised_at),
-    )
+    age = seconds - replay.raised_at
+    if neighbors is some(called) { draw_neighbors(brush, called, age, clock) }
+    seats = neighbors.map(called => called.first_troops_seats(age)) else roomy_seats
+    draw_troop(brush, crossing.species, clock, member => monkey_at(span, member, age, seats: seats))
   } else if replay.old_span is some(span) and seconds < replay.hangs_at {
     if seconds < replay.lowered_at {
       draw_bridge(brush, span, 1.0 - eased(seconds, 0.0, replay.lowered_at))
@@ -75,6 +80,18 @@ pub fn draw_throw(
 
   draw_debris(brush, replay, seconds)
   draw_weight(brush, replay.weight(seconds), replay.weight_place(seconds))
+}
+
+fn draw_neighbors(brush: Brush, neighbors: Neighbors, seconds: F64, clock: F64) {
+  if neighbors.have_finished(seconds) { draw_weak_limb(brush, neighbors.span.bridge, clock) }
+  arrived = eased(seconds, neighbors.called_at, neighbors.called_at + drop_seconds)
+  brush.see_through(arrived, () => {
+    // Their clock runs ahead, so that the two troops don't fidget in step.
+    draw_troop(brush, neighbors.species, clock + 5.1, member => {
+      monkey = neighbors.monkey(member, seconds)
+      Monkey { ..monkey, place: monkey.place + at(0.0, drop_height * (1.0 - arrived)) }
+    })
+  })
 }
 
 fn draw_troop(brush: Brush, species: Species, clock: F64, find: fn(Int) -> Monkey) {
