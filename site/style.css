@@ -130,6 +130,10 @@ main { display: grid; grid-template-columns: minmax(0, 1fr) var(--panel-width); 
 .narrator p .advice { color: var(--gold); }
 .narrator.glad strong { color: var(--good); }
 .narrator.sorry strong { color: var(--bad); }
+/* These keep to one row. So if the call's caption moves them up or down, the second half of a double
+   press can't land on another. */
+.onward { display: flex; gap: 0.75rem; }
+.onward button { height: auto; padding-block: 0.3rem; line-height: 1.1; white-space: normal; touch-action: manipulation; }
 
 .report { font-variant-numeric: tabular-nums; }
 .report h3 { font-size: 0.95rem; }
@@ -196,6 +200,9 @@ main { display: grid; grid-template-columns: minmax(0, 1fr) var(--panel-width); 
   main { grid-template-columns: minmax(0, 1fr); gap: 0.6rem; }
   .narrator { min-height: 6.5rem; }
   .narrator strong { font-size: 0.95rem; }
+  .narrator .stars { line-height: 1; }
+  .onward { flex: 1 1 auto; gap: 0.4rem; }
+  .onward button { flex: 1 1 auto; padding-inline: 0.4rem; }
   .panel { gap: 0.4rem; }
   .panel .brief { display: contents; }
   .brief > * { padding-inline: 0.9rem; }
@@ -210,8 +217,15 @@ main { display: grid; grid-template-columns: minmax(0, 1fr) var(--panel-width); 
   .game > header { min-height: 2.5rem; }
   .narrator { min-height: 2.5rem; padding-block: 0.25rem; }
   .narrator p { flex-basis: 6rem; }
-  .narrator.glad p span { display: none; }
+  .narrator.won:not(.sorry) p span { display: none; }
   .narrator .stars { font-size: 1.1rem; }
+  /* A win's buttons get the second line, and any reason for a refusal comes after them. */
+  .narrator.won { gap: 0.15rem 0.5rem; padding: 0.15rem 0.5rem 0.25rem; }
+  .narrator.won p { display: contents; }
+  .narrator.won strong { flex-basis: 100%; font-size: 0.85rem; line-height: 1.2; }
+  .narrator.won p span { order: 1; flex-basis: 100%; }
+  .onward { flex: 1 1 0; gap: 0.4rem; }
+  .onward button { flex: 1 1 auto; min-height: 1.9rem; padding: 0 0.3rem; font-size: 0.8rem; }
   h1 { font-size: 1.15rem; }
   .narrator strong { font-size: 0.95rem; }
   .controls { order: -1; }

@@ -116,7 +116,7 @@ view Narrator() {
     aiming
   }
 
-  <div class="narrator {@caption.mood.name}">
+  <div class="narrator {@caption.mood.name}" class.won={game.is_won}>
     <p role="status">
       <strong>{@caption.headline}</strong>
       <span>{@caption.detail}</span>
@@ -126,17 +126,19 @@ view Narrator() {
     </p>
     if game.is_won {
       <Stars count={stars_for(Throws(game.throws))}/>
-      <button disabled={not game.offers_call} on.click={game.call_neighbors()}>
-        "Call the neighbors"
-      </button>
-      <button on.click={game.go_to(game.stop)}>"Play again"</button>
-      <button
-        class="primary"
-        autofocus={not game.has_just_ended}
-        on.click={game.go_to(game.next_stop)}
-      >
-        "Next crossing"
-      </button>
+      <div class="onward">
+        <button disabled={not game.offers_call} on.click={game.call_neighbors()}>
+          "Call the neighbors"
+        </button>
+        <button on.click={game.go_to(game.stop)}>"Play again"</button>
+        <button
+          class="primary"
+          autofocus={not game.has_just_ended}
+          on.click={game.go_to(game.next_stop)}
+        >
+          "Next crossing"
+        </button>
+      </div>
     } else if game.offers_hint {
       <button on.click={game.ask_chief()}>"Let the chief aim"</button>
     }

@@ -1,5 +1,5 @@
 // Calling the neighbors, as a player meets it.
-import test_tabs { BrowserTab, TestColor, becomes_true, css, role, wait }
+import test_tabs { BrowserTab, TestColor, becomes_true, css, open_blank_tab, role, wait }
 import ./monkeys { Species }
 import ./playing { color_at, open_game, play, shows_throws, tug_back, visit_crossing }
 
@@ -220,6 +220,95 @@ test "playing again sends the neighbors away, and the next win may call them aga
   expect headline(tab) == "The golden lion tamarins are across!"
   tab.click(call)
   expect headline(tab) == "The capuchins have come to see the bridge…"
+}
+
+type Press = click | tap | enter | n
+
+test "a double press calls one troop, and presses nothing else" {
+  set_time_limit(120s)
+  way = each(Press.all)
+  tab = open_blank_tab()
+  if way == :tap { tab.add_touch_screen() }
+  tab.resize(if way == :tap { 390 } else { 1280 }, 800)
+  tab.set_frame_rate(4)
+  tab.visit("/")
+  visit_crossing(tab, "Windy Ridge")
+  play(tab, Aim { weight: :lime, angle: 61, power: 92 })
+  before = standing(tab)
+
+  // Both presses are made at the same place on the screen, whatever is there by then.
+  (button, stage) = (tab.bounding_box(call), tab.bounding_box(css(".stage")))
+  (x, y) = (button.x - stage.x + button.width / 2.0, button.y - stage.y + button.height / 2.0)
+  if way == :enter { tab.focus(call) }
+  for _ in 0..2 {
+    match way {
+      :click => {
+        tab.point_at(css(".stage"), x, y)
+        tab.pointer_down()
+        tab.pointer_up()
+      }
+      :tap => {
+        tab.finger_down(css(".stage"), x, y)
+        tab.finger_up()
+      }
+      else => tab.press(way.name)
+    }
+
+    expect headline(tab) == "The night monkeys have come to see the bridge…"
+    wait(250ms)
+  }
+
+  wait(12s)
+  expect headline(tab) == "The night monkeys are using it too!" and standing(tab) == before
+  expect_no_call(tab)
+  tab.resize(1280, 800)
+  expect on_perch(tab) == [] and at_figs(tab) == three(:night_monkey) + three(:spider_monkey)
+
+  // The keys still work, though the button that had the focus is disabled.
+  tab.press("c")
+  expect tab.is_visible("Learning to tug")
+}
+
+// Nothing in the caption is cut off or overlaps, and the three buttons are in a row on the screen.
+// Returns where each of those begins and ends, from left to right.
+fn expect_fit(tab: BrowserTab, height: Int) -> List<(F64, F64)> {
+  stage = tab.bounding_box(css(".stage"))
+  parts = tab.bounding_boxes(css(".narrator p > *, .narrator .stars, .narrator button"))
+  for part in parts {
+    expect stage.x <= part.x and part.x + part.width <= stage.x + stage.width
+    expect part.y + part.height <= stage.y + stage.height
+    expect parts.count(other => other.overlaps(part)) == 1
+  }
+
+  buttons = [call, "Play again", "Next crossing"].map(label => {
+    expect not tab.overflows_horizontally(label)
+    tab.bounding_box(label)
+  })
+
+  expect buttons.all(box => box.y == buttons[0].y and box.y + box.height <= F64(height))
+  expect not tab.overflows_horizontally(css("html"))
+  buttons.map(box => (box.x, box.x + box.width))
+}
+
+test "the longest captions fit on any screen, and none moves a button to where another was" {
+  set_time_limit(120s)
+  (width, height) = each((320, 640), (360, 740), (390, 800), (844, 390), (800, 700), (1280, 720))
+  tab = open_game()
+  tab.resize(width, height)
+  if each(true, false) {
+    win_changeover(tab)
+  } else {
+    visit_crossing(tab, "The Two Forks")
+    play(tab, at_two_forks)
+  }
+
+  tab.hover("How to play")
+  columns = expect_fit(tab, height)
+  tab.press("n")
+  expect headline(tab).ends_with("have come to see the bridge…")
+  expect expect_fit(tab, height) == columns
+  wait(15s)
+  expect tab.count(css(".glad, .sorry")) == 1 and expect_fit(tab, height) == columns
 }
 
 test "How to play tells of the neighbors and lists their key, which doesn't reach the game behind it" {
