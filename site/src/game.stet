@@ -102,6 +102,8 @@ pub fn tug() {
 }
 
 pub fn call_neighbors() {
+  claim never uses Storage.set
+
   if @offers_call { @visit.call_neighbors(@next_stop, @seconds) }
 }
 

@@ -23,7 +23,7 @@ pub fn Species.is_too_heavy_for(self, limb: Limb) -> Bool {
 pub type Verdict = crossed | refused(Int) | leads_nowhere
 
 // Whether a bridge with these bends leads from the monkeys' tree to the fig tree.
-fn spans_road(bends: [Bend]) -> Bool {
+pub fn spans_road(bends: [Bend]) -> Bool {
   bends.size >= 2 and bends[0].limb.side == :near and bends[bends.size - 1].limb.side == :far
 }
 

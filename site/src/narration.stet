@@ -80,6 +80,9 @@ fn verdict_on(bridge: Bridge, species: Species) -> Caption {
 }
 
 pub fn caption_for_neighbors(neighbors: Neighbors, have_finished: Bool) -> Caption {
+  claim (result.mood == :glad) == (have_finished and neighbors.span.bridge.verdict == :crossed)
+  claim (result.mood == :calm) == not have_finished
+
   (species, bridge) = (neighbors.species, neighbors.span.bridge)
   if not have_finished {
     return Caption {

@@ -1,11 +1,12 @@
 // A second troop, which is called to a bridge that has been won. Each moment here is in seconds
 // since that bridge was raised.
 import ./attempt { Bridge }
-import ./monkeys { Species, try_bridge }
+import ./monkeys { Species, spans_road, try_bridge }
 import ./replay { eased }
 import ./span { Span }
 import ./troop {
   Monkey, Seats, monkey_at, roomy_seats, seconds_to_decide, seconds_to_make_way, troop_size,
+  waiting,
 }
 
 // They sit on the perch for this long before they set off, while the first troop makes room.
@@ -26,8 +27,21 @@ pub type Neighbors {
   pub readonly called_at: F64,
   sets_off_at: F64,
 }
+  // They go by their own weight, and cross exactly when every limb will hold one of them.
+  claim (@span.bridge.verdict == :crossed)
+    == every bend in @span.bridge.bends { bend.limb.holds >= @species.kilograms }
+
+  // Otherwise they refuse, and the limb that they name is one that's too weak.
+  claim if @span.bridge.verdict != :crossed {
+    @span.bridge.verdict is :refused(position)
+      and 0 <= position < @span.bridge.bends.size
+      and @span.bridge.bends[position].limb.holds < @species.kilograms
+  }
 
 pub fn Neighbors.new(species: Species, won: Span, called_at: F64) -> Neighbors {
+  require won.bridge.verdict == :crossed and spans_road(won.bridge.bends)
+  claim result.species == species and identical(result.span.bridge.bends, won.bridge.bends)
+
   bends = won.bridge.bends
   span = Span(Bridge { bends, verdict: try_bridge(species, bends) })
   sets_off_at = max(called_at + settling_seconds, seconds_to_make_way(span))
@@ -35,11 +49,20 @@ pub fn Neighbors.new(species: Species, won: Span, called_at: F64) -> Neighbors {
 }
 
 pub fn Neighbors.monkey(self, member: Int, seconds: F64) -> Monkey {
+  // If any limb is too weak for them, none gets to the figs, and only the leader stirs.
+  claim if any bend in @span.bridge.bends { bend.limb.holds < @species.kilograms } {
+    result.pose is not :feasting and (member == 0 or identical(result, waiting(member)))
+  }
+
   monkey_at(@span, member, seconds - @sets_off_at, seats: inner_seats)
 }
 
 // Whether they're all over, or else it's plain that they won't go.
 pub fn Neighbors.have_finished(self, seconds: F64) -> Bool {
+  claim if @span.bridge.verdict == :crossed {
+    result == every member in 0..troop_size { @monkey(member, seconds).pose == :feasting }
+  }
+
   if @span.bridge.verdict != :crossed { return seconds - @sets_off_at >= seconds_to_decide(@span) }
   for member in 0..troop_size {
     if @monkey(member, seconds).pose != :feasting { return false }

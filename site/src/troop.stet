@@ -123,10 +123,10 @@ fn running(trail: [Point], distance: F64, direction: F64) -> Monkey {
 
 // Two that are running at once are more than a limb's length apart, so it need only hold one. A
 // million seconds is over eleven days.
-pub proof fn run_well_apart(span: Span, ahead: Int, behind: Int, seconds: F64) {
+pub proof fn run_well_apart(span: Span, ahead: Int, behind: Int, seconds: F64, seats: Seats) {
   require 0 <= ahead < behind < troop_size and seconds <= 1e6
-  claim if monkey_at(span, ahead, seconds).pose is :running(_, further)
-      and monkey_at(span, behind, seconds).pose is :running(_, nearer) {
+  claim if monkey_at(span, ahead, seconds, seats: seats).pose is :running(_, further)
+      and monkey_at(span, behind, seconds, seats: seats).pose is :running(_, nearer) {
     further - nearer > longest_limb
   }
 

@@ -24,6 +24,13 @@ pub type Visit {
       and replay.attempt.species == @crossing.species
   }
 
+  // There are neighbors only at a bridge that was crossed, and it's that very bridge that they try.
+  claim if @neighbors is some(neighbors) {
+    @replay is some(replay)
+      and replay.attempt.is_crossed()
+      and identical(neighbors.span.bridge.bends, replay.attempt.bends)
+  }
+
 pub fn Visit.new(stop: Stop) -> Visit {
   claim result.stop == stop and result.throws == 0
 
@@ -31,7 +38,7 @@ pub fn Visit.new(stop: Stop) -> Visit {
 }
 
 pub fn Visit.go_to(edit self, stop: Stop) {
-  claim @stop == stop and @throws == 0
+  claim @stop == stop and @throws == 0 and @neighbors is none
 
   // A wild crossing takes a while to grow, so one that's played again is kept.
   if stop != @stop { @crossing = stop.crossing() }
@@ -67,6 +74,10 @@ pub fn Visit.tug(edit self, chosen: Weight) {
 // Calls the kind that lives at `home`, so many seconds into the winning replay.
 pub fn Visit.call_neighbors(edit self, home: Stop, seconds: F64) {
   require @is_bridged() and @neighbors is none
+  claim @neighbors is some(neighbors) and neighbors.species == home.crossing().species
+
+  // The bridge, the count of throws and the win stay just as they were.
+  claim identical(self, Visit { ..old self, neighbors: @neighbors })
 
   win = @replay else panic("there's a win")
   span = win.span else panic("a win has a bridge")
