@@ -5,8 +5,8 @@ import ./monkeys { Species, spans_road, try_bridge }
 import ./replay { eased }
 import ./span { Span }
 import ./troop {
-  Monkey, Seats, monkey_at, roomy_seats, seconds_to_decide, seconds_to_make_way, troop_size,
-  waiting,
+  Monkey, Seats, monkey_at, roomy_seats, seconds_to_decide, seconds_to_make_way,
+  followers_keep_apart, longest_limb, troop_size, waiting,
 }
 
 // They sit on the perch for this long before they set off, while the first troop makes room.
@@ -25,7 +25,7 @@ pub type Neighbors {
   // The bridge that was won, with their own verdict on it, and the trail that follows from that.
   pub readonly span: Span,
   pub readonly called_at: F64,
-  sets_off_at: F64,
+  pub readonly sets_off_at: F64,
 }
   // They go by their own weight, and cross exactly when every limb will hold one of them.
   claim (@span.bridge.verdict == :crossed)
@@ -39,12 +39,13 @@ pub type Neighbors {
   }
 
 pub fn Neighbors.new(species: Species, won: Span, called_at: F64) -> Neighbors {
-  require won.bridge.verdict == :crossed and spans_road(won.bridge.bends)
+  require won.bridge.verdict == :crossed and spans_road(won.bridge.bends) and called_at >= 0.0
   claim result.species == species and identical(result.span.bridge.bends, won.bridge.bends)
+  claim result.sets_off_at >= seconds_to_make_way(won)
 
   bends = won.bridge.bends
   span = Span(Bridge { bends, verdict: try_bridge(species, bends) })
-  sets_off_at = max(called_at + settling_seconds, seconds_to_make_way(span))
+  sets_off_at = max(called_at + settling_seconds, seconds_to_make_way(won))
   Neighbors { species, span, called_at, sets_off_at }
 }
 
@@ -78,4 +79,34 @@ pub fn Neighbors.first_troops_seats(self, seconds: F64) -> Seats {
     first: roomy_seats.first + (outer_seats.first - roomy_seats.first) * moved,
     gap: roomy_seats.gap + (outer_seats.gap - roomy_seats.gap) * moved,
   }
+}
+
+// However soon they're called, a neighbor runs more than a limb's length behind any of the first
+// troop that's still running.
+pub proof fn keep_behind_first_troop(
+  neighbors: Neighbors,
+  won: Span,
+  ahead: Int,
+  behind: Int,
+  seconds: F64,
+) {
+  require won.bridge.verdict == :crossed and neighbors.span.bridge.verdict == :crossed
+  require neighbors.sets_off_at >= seconds_to_make_way(won)
+  require 0 <= ahead < troop_size and 0 <= behind < troop_size and seconds <= 1e6
+  claim if monkey_at(won, ahead, seconds, seats: neighbors.first_troops_seats(seconds)).pose
+        is :running(_, further)
+      and neighbors.monkey(behind, seconds).pose is :running(_, nearer) {
+    further - nearer > longest_limb
+  }
+
+  followers_keep_apart(
+    won,
+    neighbors.span,
+    ahead,
+    behind,
+    seconds,
+    neighbors.sets_off_at,
+    neighbors.first_troops_seats(seconds),
+    inner_seats,
+  )
 }

@@ -11,8 +11,12 @@ const sitting_gap = 1.55
 const starting_gap = 1.25
 const looking_seconds = 1.0
 
+// The leader of a second troop sits further forward than the last of the first did, so it waits
+// this much longer.
+const extra_gap = 0.7
+
 // No monkey runs further than this on one limb, from the root of its bough until it's clear.
-const longest_limb = 10.0
+pub const longest_limb = 10.0
 
 // A running monkey has a heading, and a distance that sets where its legs are.
 pub type Pose = sitting | running(heading: F64, distance: F64) | alarmed | puzzled | feasting
@@ -53,7 +57,7 @@ fn seconds_apart(span: Span) -> F64 {
 }
 
 // By then, another troop may follow as closely as these follow each other.
-pub fn seconds_to_make_way(span: Span) -> F64 { seconds_apart(span) * F64(troop_size) + 0.7 }
+pub fn seconds_to_make_way(span: Span) -> F64 { seconds_apart(span) * F64(troop_size) + extra_gap }
 
 pub fn monkey_at(span: Span, member: Int, seconds: F64, seats: Seats = roomy_seats) -> Monkey {
   // A monkey that runs is on the trail, as far along it as its pose says.
@@ -143,4 +147,54 @@ proof fn lead_is_kept(ahead: Int, behind: Int, gap: F64, seconds: F64) {
   claim distance_run(ahead, seconds - gap * F64(ahead))
       - distance_run(behind, seconds - gap * F64(behind))
     > longest_limb
+}
+
+// So it is between a troop and another that sets off once the first has made way.
+pub proof fn followers_keep_apart(
+  span: Span,
+  followers_span: Span,
+  ahead: Int,
+  behind: Int,
+  seconds: F64,
+  start: F64,
+  seats: Seats,
+  followers_seats: Seats,
+) {
+  require span.bridge.verdict == :crossed and followers_span.bridge.verdict == :crossed
+  require start >= seconds_to_make_way(span)
+  require 0 <= ahead < troop_size and 0 <= behind < troop_size and seconds <= 1e6
+  claim if monkey_at(span, ahead, seconds, seats: seats).pose is :running(_, further)
+      and monkey_at(followers_span, behind, seconds - start, seats: followers_seats).pose
+        is :running(_, nearer) {
+    further - nearer > longest_limb
+  }
+
+  if seconds - start > 0.0 {
+    way_is_made(ahead, behind, seconds_apart(span), seconds_apart(followers_span), seconds, start)
+  }
+}
+
+proof fn way_is_made(
+  ahead: Int,
+  behind: Int,
+  gap: F64,
+  followers_gap: F64,
+  seconds: F64,
+  start: F64,
+) {
+  require 0 <= ahead < troop_size
+    and 0 <= behind < troop_size
+    and starting_gap <= gap <= 1000.0
+    and starting_gap <= followers_gap <= 1000.0
+    and start >= gap * F64(troop_size) + extra_gap
+    and seconds - start > 0.0
+    and seconds <= 1e6
+  claim distance_run(ahead, seconds - gap * F64(ahead))
+      - distance_run(behind, seconds - start - followers_gap * F64(behind))
+    > longest_limb
+
+  prove 0.0 <= gap * F64(ahead) <= gap * 2.0
+  prove followers_gap * F64(behind) >= 0.0
+  prove seconds - start - followers_gap * F64(behind) <= seconds - start
+  prove (seconds - gap * F64(ahead)) - (seconds - start) > 1.94
 }

@@ -5,6 +5,7 @@ import ./crossing { Crossing }
 import ./neighbors { Neighbors }
 import ./replay { Replay }
 import ./stop { Stop }
+import ./troop { seconds_to_make_way }
 import ./weight { Weight }
 
 pub type Visit {
@@ -29,6 +30,11 @@ pub type Visit {
     @replay is some(replay)
       and replay.attempt.is_crossed()
       and identical(neighbors.span.bridge.bends, replay.attempt.bends)
+  }
+
+  // They let the first troop get well ahead (`keep_behind_first_troop`, in neighbors.stet).
+  claim if @neighbors is some(neighbors) and @replay is some(replay) and replay.span is some(won) {
+    neighbors.sets_off_at >= seconds_to_make_way(won)
   }
 
 pub fn Visit.new(stop: Stop) -> Visit {
