@@ -137,6 +137,25 @@ its proof stops.
   replay. That this keeps them off the same limb is only tested.
 - The caption is glad, and the fanfare is called for, only at the end of an attempt that they cross.
 
+**The neighbors**
+
+- They're only ever at a bridge that was crossed, and they try that bridge's very bends. Going to
+  any crossing, even the same one, sends them away. That they haven't come already is checked on
+  every call, and that the page waits until the win has been shown is only tested.
+- They're of the kind that lives at the crossing that they're called from. That the page calls them
+  from where "Next crossing" leads is only tested.
+- They cross exactly when every limb of the bridge holds one of them. Otherwise the limb that they
+  name is too weak for them, only their leader stirs, and none gets to the figs. What's proved above
+  of a troop's trail and spacing holds for theirs.
+- One that's running is over 10 m further back along its trail than any of the first troop that's
+  still running, for the first eleven days. That this keeps them off the same limb is only tested.
+- Neighbors that cross have finished exactly when all three sit at the figs, and their caption is
+  glad only for those. That the page asks at the right moment, and that the six have room, are only
+  tested.
+- A call leaves the visit's crossing, its attempt and bridge, and its count of throws just as they
+  were, and writes nothing to the browser's storage. That the page goes on showing the same win and
+  stars is only tested.
+
 **Winning**
 
 - Recording a win changes the saved progress only for a bridge that was crossed, and only at the
@@ -165,15 +184,19 @@ What's **only tested** is tested like this:
   monkeys. They run along it by every limb in order, one to a limb, or else keep away. So it goes
   too for aims near a generated crossing's solution, and for five winning bridges that bend
   counterclockwise.
+- Every kind of neighbors is called to the chief's bridge at each of the nine, at once and a minute
+  late, and drawn kinds at drawn moments in generated crossings. All six monkeys are watched: none
+  jumps, no two share a limb, and each ends in a seat of its own.
 - Each of the nine crossings can be won, even by a throw that's one degree or one percent off. So
   can each lesson, with one tug. Over five times as many aims win a lesson with a tug as without,
   and no aim wins the last with any number of tugs unless the weight is changed.
 - The limbs, and the outcomes of all throws at the nine and a fifth of those at the next eleven, are
   held to fingerprints that were taken before there were tugs.
 - What the page shows: its captions and figures, a limb that holds exactly one monkey, a tie with
-  friction, and sample pixels of the guide, cord, weight, cracks, bridge, tug mark and monkeys.
-  Tests also cover what's saved and when, a full disk, interrupted drags, double presses, keys, two
-  tabs and small screens. After every event, they check that no drag has outlasted its throw.
+  friction, and sample pixels of the guide, cord, weight, cracks, bridge, tug mark and both
+  troops. Tests also cover what's saved and when, a full disk, interrupted drags, double presses,
+  keys, two tabs and small screens. After every event, they check that no drag has outlasted its
+  throw.
 
 Which sound plays when is tested, but nobody has listened to them.
 
@@ -185,7 +208,7 @@ All of it is in site/src.
 |-|-|
 | The rules | limb, weight, forest, aim, cord, flight, friction, monkeys, attempt, visit, progress |
 | The crossings | crossing, trail, wild, lessons, stop |
-| Playing a throw back | replay, span, troop, boughs, narration, cues |
+| Playing a throw back | replay, span, troop, neighbors, boughs, narration, cues |
 | The state | game, sound |
 | The views | app, scene, tags, controls, report, map, help, keys |
 | The drawing | art/, with point and path for its geometry |
