@@ -80,91 +80,95 @@ They apply to a tug just as they do to a throw.
 
 ## How the rules are checked
 
-A throw or a tug is worked out in full as an `Attempt` (site/src/attempt.stet), and the page only
-plays it back. Each rule below is **proved** for every call that returns, and is followed by where
-its proof stops.
+A throw or a tug is worked out in full before it's shown (site/src/attempt.stet), and the page only
+plays it back. Each rule below is **proved**, except where it says otherwise. A proof doesn't cover
+a call that panics or never ends.
+
+They all share one gap: **the page itself is only tested.** That means passing on the player's aim
+and weight, offering a tug or a call at the right moment, keeping time, and all that's drawn or
+said, including the count, the stars and the captions' words.
 
 **The throw**
 
-- A throw has the flight that its aim makes in its forest, and the cord catches on no limbs but
-  that forest's. The flight itself, and which limbs the cord catches on, are only tested.
+- A throw's flight depends only on its aim and its forest, and the cord catches on no limbs but that
+  forest's. The flight itself, and which limbs the cord catches on, are only tested.
 - The bridge has exactly the cord's bends: the same limbs, in the same order, on the same sides.
   Each bend has the angle that the cord turns through, to the nearest degree. Working out that angle
   is only tested.
-- The slide begins where the flight left the weight, to the nearest centimeter. That this is above
-  the crew's reach is only tested, and so is that the weight is still before a flight's limit of
+- The slide begins where the flight left the weight, to the nearest centimeter. It's only tested
+  that this is above the crew's reach, and that the weight is at rest before a flight is cut off at
   20 s.
 
 **The tug**
 
-- A tug follows only a miss that left the cord around a limb. Its flight is worked out from the very
-  cord that the miss left, and from where the weight had slid to. The way over the limb, the fall,
-  and that the cord is then the taut one along the whole journey, are only tested.
-- The weight on the cord changes only if it had come within 2.2 m of the ground, and then it's
-  always the chosen one. That the page passes on the player's choice, and says which will go up, is
-  only tested.
-- A tug adds one to the count of throws. When the page offers one is only tested.
+- A tug follows only a miss that left the cord around a limb. It starts from that very cord, and
+  from where the weight had slid to. The way over the limb, the fall, and which limbs the cord ends
+  up on, are only tested.
+- The weight on the cord changes only if it had come within 2.2 m of the ground. If the crew has it,
+  the chosen one always goes up.
+- A tug adds one to the count of throws.
 - What's proved of a throw's limbs and bends, and all that follows here, holds after any number of
-  tugs. It goes by the latest bends and the weight that's on the cord, and sawing in starts afresh.
+  tugs. It goes by the latest bends and the weight that's on the cord, and the friction that grew as
+  the cord slid starts afresh.
 
 **The slide**
 
-- The hanging weight slides each centimeter only if its pull exceeds the friction of those bends. It
+- The hanging weight slides each centimeter only if its pull exceeds the friction of the bends. It
   stops short of the crew only where it doesn't, and never slides past their hands. That they reach
   2.2 m is only tested.
 - Friction follows the formula above, rounded down to whole grams. A further bend always adds some,
   sliding never eases it, and a heavier weight slides at least as far on the same cord.
-- The slide that's played back never goes back up as time goes on. It hasn't begun while the weight
-  flies, and has ended where the attempt's did before a bridge is hauled or an outcome told. Its
-  pace, the page's clock and the drawing of it are only tested.
+- When a slide is played back, it never goes back up. It hasn't begun while the weight flies, and it
+  has gone the whole way before a bridge is hauled or an outcome told. Its pace is only tested.
 
 **The bridge and the monkeys**
 
 - There's a bridge exactly when the cord is around a limb and the weight has come within reach.
-- The monkeys refuse exactly the bridges that rest on a limb that's too weak for them. They cross
-  exactly those others that begin in their tree and end in the fig tree. That each limb stands in
-  the tree that it's said to is only tested.
-- The rule that marks a limb as weak is the one that the monkeys go by, and the rule that colors the
-  friction bar is the one that the weight goes by. That the page asks them is only tested.
-- The line that the painter is given is the attempt's own bridge, with one arc for each bend, in
-  order and on its side, and no other corner. Where each arc begins and ends, and the painting, are
-  only tested. So is that a bridge which they cross isn't drawn resting on a weak limb that it just
-  clears.
-- On a bridge that they cross, the monkeys' trail is that very line from its first limb to its last.
-  On any other, only the leader stirs, and its trail goes no further than the root of the first
+- The monkeys refuse exactly the bridges that rest on a limb that's too weak for them. They accept
+  any other if it begins in their tree and ends in the fig tree, and only then. That each limb
+  stands in the tree that it's said to is only tested.
+- The rule that marks a limb as weak is the one that the crossing's own troop goes by, so heavier
+  neighbors may refuse a limb that has no mark. The rule that colors the friction bar is the one
+  that the weight goes by.
+- The bridge's line has one arc for each bend, in order and on its side, and no other corner. Where
+  each arc begins and ends is only tested. So is that an accepted bridge never seems to rest on a
+  weak limb that it just clears.
+- On a bridge that they accept, the monkeys' trail follows that very line from its first limb to its
+  last. On any other, only the leader stirs, and its trail stops at or before the root of the first
   bough. The way up and down the trees, and finding a place on the trail, are only tested.
-- Two monkeys that are running are over 10 m apart along the trail, for the first eleven days of a
-  replay. That this keeps them off the same limb is only tested.
-- The caption is glad, and the fanfare is called for, only at the end of an attempt that they cross.
+- Two of the troop that are running are over 10 m apart along the trail.
+- The caption is glad, which turns it green, and the fanfare is due, only at the end of a win.
 
 **The neighbors**
 
-- They're only ever at a bridge that was crossed, and they try that bridge's very bends. Going to
-  any crossing, even the same one, sends them away. That they haven't come already is checked on
-  every call, and that the page waits until the win has been shown is only tested.
-- They're of the kind that lives at the crossing that they're called from. That the page calls them
-  from where "Next crossing" leads is only tested.
-- They cross exactly when every limb of the bridge holds one of them. Otherwise the limb that they
-  name is too weak for them, only their leader stirs, and none gets to the figs. What's proved above
-  of a troop's trail and spacing holds for theirs.
-- One that's running is over 10 m further back along its trail than any of the first troop that's
-  still running, for the first eleven days. That this keeps them off the same limb is only tested.
-- Neighbors that cross have finished exactly when all three sit at the figs, and their caption is
-  glad only for those. That the page asks at the right moment, and that the six have room, are only
-  tested.
-- A call leaves the visit's crossing, its attempt and bridge, and its count of throws just as they
-  were, and writes nothing to the browser's storage. That the page goes on showing the same win and
-  stars is only tested.
+- They only come to a bridge that has won, and they try that very bridge. Going to any crossing,
+  even the same one, sends them away. That they come just once is checked on every call.
+- They're of the kind that lives at the crossing that the page picks. That it picks the one where
+  "Next crossing" leads is only tested.
+- They accept the bridge exactly when every limb of it can hold one of them. Otherwise the limb that
+  they name is too weak for them, only their leader stirs, and none gets to the figs.
+- Their trail is laid out as the first troop's is. That they keep to it, and keep apart from each
+  other, is only tested, though they're moved by the same code as the first troop.
+- On a bridge that they accept, one that's running is over 10 m behind any of the first troop that's
+  still running.
+- Once they've accepted, they count as over exactly when all three sit at the figs. Their caption is
+  glad only for neighbors that have accepted and are over. That the six have room is only tested.
+- A call leaves the crossing, the bridge, the win and the count of throws just as they were, and
+  saves nothing.
+
+For both troops, it's only tested that monkeys who accept a bridge do set off and reach the figs,
+and that 10 m keeps two off the same limb. The 10 m is proved for the first eleven days that a
+bridge stands.
 
 **Winning**
 
-- Recording a win changes the saved progress only for a bridge that was crossed, and only at the
+- Recording a win changes the player's record only for a bridge that was accepted, and only at the
   crossing where it was thrown. It keeps the fewest throws, and never takes away a star. A win in a
-  lesson leaves the numbered crossings' record just as it was. Where "Next crossing" leads, and that
-  stars from before the lessons are read back, are only tested.
-- Nothing but `save_win` and the mute button writes to the browser's storage. That `save_win`
-  records the win, only once it has been shown, and keeps the earlier ones, is only tested. So are
-  the stars that a count earns.
+  lesson leaves the numbered crossings' record just as it was.
+- Nothing but saving a win and the mute button writes to the browser's storage.
+- The saving itself is only tested: that a win is saved once it has been shown, that earlier ones
+  are kept, and that they're all read back, even those from before the lessons. So are the stars
+  that a count earns, and where "Next crossing" leads.
 
 That a generated crossing can be won is **checked on every call**, since the generator tries its own
 solution. That it finds one is tested for the first sixty, and for others drawn at random. That a
