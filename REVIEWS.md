@@ -57,3 +57,73 @@ README.md names both of these, and they behave as it says.
   a win behind an open dialog, a drag let go outside the picture, a reload during a winning tug, and
   a save with 3,000 wins.
 - **Not tried:** other browsers, a real phone, and listening to the sounds.
+
+## 2027-01-09, a second look, at b94b5eb
+
+Three more bugs, all in how the page meets the browser. None was found in the rules or the saving of
+stars. The code hasn't changed since the review above, so its two bugs are still open.
+
+### Bugs
+
+1. **The picture goes blank for good when the browser resets its graphics.**
+   - Input: open First Light, and have Chromium restart its graphics process, as it does after a
+     driver fault. This was done by DevTools' `Browser.crashGpuProcess`. Both canvases then get
+     `contextlost` and `contextrestored`.
+   - Right: the picture comes back once the browser has restored the canvases, since the game can't
+     be played without it.
+   - Seen: only the limbs' tags are left, on an empty panel, and nothing says why. Throws still
+     count, unseen. "Play again" doesn't help. Going to another crossing brings back its trees, but
+     not the guide, weight, cord, bridge, crew or monkeys: Moss Hollow (Mango, 57°, 90%) says "The
+     capuchins are across!" under two empty trees. A reload mends it.
+
+2. **On a phone, scrolling down to the list of bends can throw away the tug and the aim.**
+   - Input: on a touch screen of 390 by 844, go to T1, One Too Far, and throw the Lime at 60° and
+     90%. It's refused, and "Tug back" is offered. The list of bends is below the screen's edge.
+     Swipe straight up to read it, starting on the Angle slider's track, at (150, 581).
+   - Right: the page scrolls, and the cord, the tug and the aim stay, as they do when the swipe
+     starts on a weight or on Throw. The player only scrolled, and moved nothing sideways.
+   - Seen: the page scrolls, but the angle becomes 46°, the cord is reeled in, "Tug back" is gone,
+     and B does nothing. Throwing again and tugging makes three throws, for two stars and not three.
+   - From the Power slider, the power becomes 57%. It's the same at 360 by 640 and 412 by 915. The
+     touches were Chromium's emulated ones.
+
+3. **In a high-contrast theme, every result shows as three stars.**
+   - Input: turn on forced colors, as Windows' contrast themes do (DevTools' `forced-colors:
+     active`), and open the map in a browser with no stars. Or miss five times at The Giants (Lime,
+     30°, 40%), and then win (Pebble, 67°, 93%).
+   - Right: no stars on the map, and one for the win, since it took six throws.
+   - Seen: every card but the current one has three solid stars, and so has the win. Nothing on the
+     screen tells a star that's earned from one that isn't. A screen reader is told the right count.
+   - In that mode, the chosen weight's grams can't be read either, and the Pull and Friction bars
+     are gone, though their figures stay.
+
+### For the owner to decide
+
+- **The neighbors can never cross at many more crossings than the two that are named above.** At 32
+  of the first 100 generated ones, one of the trees has no limb that holds them: 12, 14, 16, 17, 20
+  and so on. It's so in the lesson T2 as well, where no limb holds a 9 kg spider monkey (Lime, 72°,
+  97%, and a tug). Is that too often?
+- **Should a player be able to go back to a generated crossing?** Their stars are saved, but the map
+  never shows them, and "Into the wild" only leads to the first that isn't bridged. After 10 to 69
+  are won, the only way back to 40 is to win 9 and each of 10 to 39 again.
+- **Should the keys work in a layout that isn't Latin?** With a Russian one, the T key doesn't throw.
+- **Should the page fit a phone whose text is enlarged?** With a default font of 24 pixels, it's 490
+  pixels wide on a screen of 390, and the map runs off the side.
+
+### What was tried
+
+All of it was in the built page, in Chromium, apart from the last item.
+
+- **The browser's own doings:** a graphics reset, forced colors in light and dark, large text,
+  storage that's blocked (the page says so, and plays on), and a tab that's frozen during a win.
+- **Touch and mouse:** swipes that start on the controls, and a press outside a dialog. Double
+  presses on Crossings, How to play, Let the chief aim, Tug back, Skip ahead and Next crossing, with
+  the chief's offer showing, at four sizes. A key, a resize or a second button in mid-drag.
+- **Keys:** the focus through a throw, a tug, a call and the map, and Caps Lock, Ctrl, Alt, the
+  number pad and other layouts.
+- **Long play:** crossings 10 to 69 in a row on a small phone, with the neighbors called at each.
+  Every bend had the angle that a direct call of the rules gives, no tags overlapped, and all 60 wins
+  were there after a reload. Also some 1,400 tugs of one cord, with no error.
+- **The monkeys' way along the boughs,** through a caller that wasn't committed. On the chief's
+  bridge at crossings 1 to 109, it never passes over a cracked limb.
+- **Not tried:** other browsers, a real phone, a real screen reader, and listening to the sounds.
