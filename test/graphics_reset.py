@@ -6,13 +6,22 @@ Each story is played twice, with its resets and without, and has to show the ver
 from support.chromium import open_game
 
 
-def reset_graphics(tab):
+def reset_graphics(tab, meanwhile=lambda: None):
     tab.run("""
-        var restored = new Set()
-        addEventListener('contextrestored', event => restored.add(event.target), true)
+        var heard = new Set()
+        for (const name of ['contextlost', 'contextrestored']) {
+            addEventListener(name, () => heard.add(name), true)
+        }
     """)
     tab.send("Browser.crashGpuProcess")
-    tab.wait_until("[...document.querySelectorAll('canvas')].every(it => restored.has(it))")
+    tab.wait_until("heard.has('contextlost')")
+    meanwhile()
+    tab.wait_until("""heard.has('contextrestored') && [...document.querySelectorAll('canvas')]
+        .every(it => !it.getContext('2d').isContextLost())""")
+
+
+def skip_reset(tab, meanwhile=lambda: None):
+    meanwhile()
 
 
 def a_miss_and_its_tug(tab, reset):
@@ -43,14 +52,31 @@ def two_resets_and_another_crossing(tab, reset):
     assert tab.texts(".narrator strong") == ["The capuchins are across!"]
 
 
+def a_reset_at_every_turn(tab, reset):
+    """Each step of a whole visit is taken while the graphics are gone."""
+    for moment, step in {
+        "arriving": lambda: tab.visit_crossing("Deadwood Bend"),
+        "aiming": lambda: tab.set_aim("Lime", 60, 96),
+        "throwing": lambda: (tab.click("Throw"), tab.wait(1)),
+        "being refused": tab.skip_to_end,
+        "tugging": lambda: (tab.click("Tug back"), tab.wait(2)),
+        "winning": tab.skip_to_end,
+        "calling": lambda: (tab.click("Call the neighbors"), tab.wait(0.25)),
+        "reading the help": lambda: tab.click("How to play"),
+        "playing again": lambda: (tab.click("Close"), tab.click("Play again")),
+    }.items():
+        reset(tab, meanwhile=step)
+        yield moment
+
+
 def pictures_of(story, reset):
     with open_game() as tab:
         return {moment: tab.screenshot(".scene") for moment in story(tab, reset)}
 
 
 wrong = []
-for story in [a_miss_and_its_tug, two_resets_and_another_crossing]:
-    usual = pictures_of(story, lambda tab: None)
+for story in [a_miss_and_its_tug, two_resets_and_another_crossing, a_reset_at_every_turn]:
+    usual = pictures_of(story, skip_reset)
     assert len(set(usual.values())) == len(usual), "each moment has a picture of its own"
     after_resets = pictures_of(story, reset_graphics)
     wrong += [moment for moment in usual if after_resets[moment] != usual[moment]]

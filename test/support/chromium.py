@@ -124,8 +124,9 @@ class Tab:
         }})()""")
 
     def screenshot(self, selector):
-        """A PNG of what the screen shows where an element is."""
+        """A PNG of what the screen shows where an element is, once any fade has ended."""
         self.wait(0)
+        self.wait_until("document.getAnimations().length == 0")
         box = self.run(f"document.querySelector({selector!r}).getBoundingClientRect().toJSON()")
         clip = {side: box[side] for side in ["x", "y", "width", "height"]}
         shot = self.send("Page.captureScreenshot", clip={**clip, "scale": 1})
