@@ -11,7 +11,7 @@ neighbors. Stars are saved in the browser.
 
     stet run --watch    # serves it at http://127.0.0.1:8080, and needs Node 22.15 or later
     stet prove
-    stet test           # the page's tests need Chromium
+    stet test           # the page's tests need Chromium, and --scripts needs Python 3 too
     stet release        # writes the site to site/dist
 
 It's written in Stet, whose pages are experimental. It has only been tried in Chromium.
@@ -77,6 +77,11 @@ They apply to a tug just as they do to a throw.
   way. They're over once all three sit at the figs.
 - **Calling them never changes** the bridge, the count of throws, the win or any stars, whatever
   they decide. Nothing about them is saved. Leaving the crossing or playing it again sends them away.
+
+### The page
+
+- **The picture comes back by itself** after the browser has reset its graphics, with the game as it
+  stands.
 
 ## How the rules are checked
 
@@ -201,6 +206,8 @@ What's **only tested** is tested like this:
   troops. Tests also cover what's saved and when, a full disk, interrupted drags, double presses,
   keys, two tabs and small screens. After every event, they check that no drag has outlasted its
   throw.
+- A script in test/ has Chromium really reset its graphics, at each turn of a visit. The picture has
+  to match a visit that had no resets, pixel for pixel.
 
 Which sound plays when is tested, but nobody has listened to them.
 

@@ -75,12 +75,20 @@ fn draw(brush: Brush, clock: F64) {
   }
 }
 
+// A browser that resets its graphics wipes each canvas, and its brush's settings too. So the
+// scenery is painted again, and each frame starts with a new brush.
+fn keep_painted(canvas: HTMLCanvasElement) {
+  loop {
+    if brush_for(canvas) is some(brush) { paint_scenery(brush, game.crossing) }
+    _ = await canvas.next_contextrestored()
+  }
+}
+
 fn animate(canvas: HTMLCanvasElement) {
-  brush = brush_for(canvas) else return
   is_calm = Window.matches_media("(prefers-reduced-motion: reduce)")
   var clock = 0.0
   loop {
-    draw(brush, clock)
+    if brush_for(canvas) is some(brush) { draw(brush, clock) }
     now = await Window.next_frame()
     if not is_calm { clock = now / 1000.0 }
   }
@@ -94,7 +102,7 @@ pub view Scene() {
       width={canvas_width}
       height={canvas_height}
       aria-hidden="true"
-      on.mount={if brush_for(element) is some(brush) { paint_scenery(brush, game.crossing) }}
+      on.mount={await keep_painted(element)}
     ></canvas>
     <canvas
       class="action"
