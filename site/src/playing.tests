@@ -5,9 +5,16 @@ import ./aim { Aim }
 pub const picture = "canvas.action"
 
 // A few frames a second are enough to play by, and make the tests quick.
-pub fn open_game() -> BrowserTab {
+pub fn open_game() -> BrowserTab { load_game(open_blank_tab(), 1280, 800) }
+
+pub fn open_on_phone(width: Int = 390, height: Int = 844) -> BrowserTab {
   tab = open_blank_tab()
-  tab.resize(1280, 800)
+  tab.add_touch_screen()
+  load_game(tab, width, height)
+}
+
+fn load_game(take tab: BrowserTab, width: Int, height: Int) -> BrowserTab {
+  tab.resize(width, height)
   tab.set_frame_rate(4)
   tab.visit("/")
   tab
@@ -66,4 +73,18 @@ pub fn shows_throws(tab: BrowserTab, count: Str) -> Bool { tab.texts(css(".facts
 pub fn visit_crossing(tab: BrowserTab, name: Str) {
   tab.click("Crossings")
   tab.click(css(".map button", showing: name))
+}
+
+// The capuchins refuse limb 3, and one tug would win.
+pub fn make_the_miss(tab: BrowserTab) {
+  visit_crossing(tab, "One Too Far")
+  wait(1s)
+  play(tab, Aim { weight: :lime, angle: 60, power: 90 })
+}
+
+pub fn expect_the_miss(tab: BrowserTab) {
+  expect tab.texts(css(".slider b")) == ["60°", "90%"]
+  expect [tab.value("Angle"), tab.value("Power")] == ["60", "90"]
+  expect tab.is_visible("The capuchins won't set foot on it.") and tab.count(css(".tags .order")) == 3
+  expect shows_throws(tab, "1 throw") and tab.is_visible("Tug back")
 }
