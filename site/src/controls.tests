@@ -50,6 +50,7 @@ test "dragging a slider sideways sets it as it goes, and ends the tug's offer" {
 }
 
 test "a tap on a slider's track sets it, and ends the tug's offer" {
+  set_time_limit(120s)
   tab = open_on_phone()
   make_the_miss(tab)
   tab.finger_down("Angle", 73.0, 12.0)
@@ -57,4 +58,57 @@ test "a tap on a slider's track sets it, and ends the tug's offer" {
   tab.finger_up()
   expect tab.texts(css(".slider b")) == ["46°", "90%"] and tab.value("Angle") == "46"
   expect tab.count(css(".tags .order")) == 0 and not tab.is_visible("Tug back")
+}
+
+test "a touch that's interrupted sets nothing, and the slider works as usual after it or a swipe" {
+  set_time_limit(120s)
+  tab = open_on_phone()
+  make_the_miss(tab)
+  tab.finger_down("Angle", 73.0, 12.0)
+  if each(true, false) {
+    tab.cancel_touch()
+  } else {
+    tab.finger_move("Angle", 73.0, -100.0)
+    tab.finger_up()
+  }
+
+  expect_the_miss(tab)
+  tab.press_in("Angle", "right")
+  expect tab.texts(css(".slider b")) == ["61°", "90%"]
+}
+
+// Swipes that scroll, as the pixels across and down that the finger passes through. They're
+// straight, diagonal, wavering at first, and turning sideways later.
+const swipes: List<List<(F64, F64)>> = [
+  [(0.0, -120.0)],
+  [(-32.0, -32.0)],
+  [(11.0, 0.0), (11.0, -120.0)],
+  [(0.0, -60.0), (-35.0, -60.0)],
+]
+
+// The picture is left out, since a press there aims.
+test "no swipe that scrolls changes the game, wherever it starts and however it goes" {
+  set_time_limit(240s)
+  tab = open_on_phone(360, 640)
+  make_the_miss(tab)
+  swipe = each(swipes)
+  for part in [".narrator", ".weights", "[aria-label=Angle]", "[aria-label=Power]", ".moves"] {
+    // The last two are on the sliders' knobs.
+    for share in [0.1, 0.54, 0.81] {
+      tab.scroll_by(css(".narrator"), 0.0, -1000.0)
+      expect not has_scrolled(tab)
+      box = tab.bounding_box(css(part))
+      (x, y) = (box.x + share * box.width, box.y + box.height / 2.0)
+      tab.finger_down(css(part), x - box.x, y - box.y)
+      for (across, down) in swipe {
+        moved = tab.bounding_box(css(part))
+        tab.finger_move(css(part), x + across - moved.x, y + down - moved.y)
+        expect_the_miss(tab)
+      }
+
+      tab.finger_up()
+      expect has_scrolled(tab) and tab.texts(css("[aria-pressed=true] small")) == ["Lime"]
+      expect_the_miss(tab)
+    }
+  }
 }
