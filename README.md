@@ -82,6 +82,8 @@ They apply to a tug just as they do to a throw.
 
 - **The picture comes back by itself** after the browser has reset its graphics, with the game as it
   stands.
+- **A swipe that scrolls only scrolls,** even if it starts on a slider. A finger sets a slider by
+  tapping its track, or by dragging sideways.
 
 ## How the rules are checked
 
@@ -206,6 +208,8 @@ What's **only tested** is tested like this:
   troops. Tests also cover what's saved and when, a full disk, interrupted drags, double presses,
   keys, two tabs and small screens. After every event, they check that no drag has outlasted its
   throw.
+- Swipes of several shapes start on the caption and on each row of controls, with Chromium's emulated
+  touches. Each has to scroll, and leave the aim, the cord and the tug alone.
 - A script in test/ has Chromium really reset its graphics, at each turn of a visit. The picture has
   to match a visit that had no resets, pixel for pixel.
 
