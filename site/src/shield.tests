@@ -1,0 +1,70 @@
+// Double presses that close a dialog.
+import test_tabs { BoundingBox, BrowserTab, css, wait }
+import ./aim { Aim }
+import ./playing {
+  expect_the_miss, make_the_miss, open_game, open_on_phone, play, point_to, shows_throws,
+  visit_crossing,
+}
+
+with test_tabs
+
+type Pointer = mouse | finger
+
+// Presses the middle of the box, and then whatever has come to be there. A finger's second press is
+// a little off.
+fn press_twice(tab: BrowserTab, pointer: Pointer, box: BoundingBox) {
+  for (layer, slip) in [(css("dialog"), 0.0), (css("html"), 12.0)] {
+    corner = tab.bounding_box(layer)
+    (x, y) = (box.x + box.width / 2.0 - corner.x, box.y + box.height / 2.0 - corner.y)
+    if pointer == :finger {
+      tab.finger_down(layer, x, y + slip)
+      tab.finger_up()
+    } else {
+      tab.point_at(layer, x, y)
+      tab.pointer_down()
+      tab.pointer_up()
+    }
+
+    wait(250ms)
+  }
+}
+
+test "a double click on a dialog's Close leaves the aim and the tug" {
+  set_time_limit(120s)
+  tab = open_game()
+  make_the_miss(tab)
+  tab.click(each("How to play", "Crossings"))
+  tab.double_click("Close")
+  expect not tab.is_visible("Close")
+  expect_the_miss(tab)
+}
+
+test "a double tap on a dialog's Close leaves the aim and the tug" {
+  set_time_limit(120s)
+  tab = open_on_phone()
+  visit_crossing(tab, "Deadwood Bend")
+  wait(1s)
+  play(tab, Aim { weight: :lime, angle: 60, power: 96 })
+  tab.tap(each("How to play", "Crossings"))
+  wait(1s)
+  press_twice(tab, :finger, tab.bounding_box("Close"))
+  expect not tab.is_visible("Close") and tab.texts(css(".slider b")) == ["60°", "96%"]
+  expect shows_throws(tab, "1 throw") and tab.is_visible("Tug back")
+}
+
+test "a double click on a card opens its crossing at the usual aim, and soon a drag throws" {
+  set_time_limit(120s)
+  tab = open_game()
+  name = each("Windy Ridge", "Green Curtain")
+  tab.click("Crossings")
+  tab.double_click(css(".map button", showing: name))
+  expect tab.has_text(css(".brief h2"), name) and shows_throws(tab, "0 throws")
+  expect tab.texts(css(".slider b")) == ["60°", "75%"]
+  wait(1s)
+
+  // The drag starts where the card was.
+  tab.pointer_down()
+  point_to(tab, 22.6, 12.0)
+  tab.pointer_up()
+  expect tab.texts(css(".slider b")) == ["45°", "87%"] and shows_throws(tab, "1 throw")
+}
