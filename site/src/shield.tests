@@ -68,3 +68,72 @@ test "a double click on a card opens its crossing at the usual aim, and soon a d
   tab.pointer_up()
   expect tab.texts(css(".slider b")) == ["45°", "87%"] and shows_throws(tab, "1 throw")
 }
+
+test "a double press outside a dialog only closes it, whatever lies beneath" {
+  set_time_limit(240s)
+  tab = open_game()
+  tab.resize(1600, 1000)
+  make_the_miss(tab)
+  pointer = each(Pointer.all)
+  shown = tab.screen()
+
+  // The window is wide enough that the dialog covers the middle of none of these.
+  for beneath in tab.bounding_boxes(css("h1, button, input, .tags li:first-child, .bends")) {
+    tab.press_in("Mute", "c")
+    wait(1s)
+    press_twice(tab, pointer, beneath)
+    wait(1s)
+    expect tab.screen() == shown and tab.is_focused("Mute")
+  }
+}
+
+test "a double press on any card of the map only goes to that crossing" {
+  set_time_limit(240s)
+  (pointer, (width, height)) = each((Pointer.mouse, (1280, 800)), (Pointer.finger, (390, 1100)))
+  tab = open_game()
+  tab.resize(width, height)
+  for card, label in "1 2 3 4 5 6 7 8 9 10 T1 T2 T3".split(' ').list() {
+    tab.click("Crossings")
+    wait(1s)
+    press_twice(tab, pointer, tab.bounding_boxes(css(".map button"))[card])
+    wait(1s)
+    expect tab.texts(css(".brief .number")) == ["{label}"] and not tab.is_visible("Close")
+    expect tab.texts(css(".slider b, [aria-pressed=true] small")) == ["Lime", "60°", "75%"]
+    expect shows_throws(tab, "0 throws")
+  }
+}
+
+test "a key that's pressed twice only closes the dialog, whatever gets the focus back" {
+  set_time_limit(240s)
+  tab = open_game()
+  make_the_miss(tab)
+  key = each("enter", "space", "escape")
+  shown = tab.screen()
+  for control in ["Throw", "Tug back", "Mango, 350 g", "Crossings", "Angle"] {
+    tab.press_in(control, "?")
+    for _ in 0..2 {
+      tab.press(key)
+      wait(250ms)
+    }
+
+    wait(1s)
+    expect tab.screen() == shown and tab.is_focused(control)
+  }
+
+  tab.press_in("Tug back", "enter")
+  expect shows_throws(tab, "2 throws")
+}
+
+test "a press elsewhere, or of another key, counts at once after a dialog has closed" {
+  tab = open_game()
+  tab.press_in("Throw", "?")
+  if each(true, false) {
+    tab.click("Close")
+    tab.click("Mango, 350 g")
+  } else {
+    tab.press("enter")
+    tab.press("3")
+  }
+
+  expect tab.texts(css("[aria-pressed=true] small")) == ["Mango"]
+}
