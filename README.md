@@ -84,6 +84,9 @@ They apply to a tug just as they do to a throw.
   stands.
 - **A swipe that scrolls only scrolls,** even if it starts on a slider. A finger sets a slider by
   tapping its track, or by dragging sideways.
+- **A double press that closes a dialog does just what a single one does.** For half a second, the
+  page takes no press within 40 pixels of that one, and no Enter or Space if it was made by a key.
+  Any other press counts at once.
 
 ## How the rules are checked
 
@@ -210,6 +213,8 @@ What's **only tested** is tested like this:
   throw.
 - Swipes of several shapes start on the caption and on each row of controls, with Chromium's emulated
   touches. Each has to scroll, and leave the aim, the cord and the tug alone.
+- Each way to close a dialog is pressed twice, by mouse, finger and key, over each control and on each
+  card of the map.
 - A script in test/ has Chromium really reset its graphics, at each turn of a visit. The picture has
   to match a visit that had no resets, pixel for pixel.
 
@@ -225,7 +230,7 @@ All of it is in site/src.
 | The crossings | crossing, trail, wild, lessons, stop |
 | Playing a throw back | replay, span, troop, neighbors, boughs, narration, cues |
 | The state | game, sound |
-| The views | app, scene, tags, controls, report, map, help, keys |
+| The views | app, scene, tags, controls, report, map, help, keys, shield |
 | The drawing | art/, with point and path for its geometry |
 
 The page uses Stet's look, icons, dialog and shortcuts. It leaves these parts:

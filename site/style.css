@@ -192,6 +192,9 @@ main { display: grid; grid-template-columns: minmax(0, 1fr) var(--panel-width); 
 .sky-dusk { --zenith: #45417e; --haze: #e07f52; }
 .sky-night { --zenith: #08122b; --haze: #2d527a; }
 
+/* It's wide enough for a finger that comes down again a little way off. */
+.shield { position: fixed; width: 80px; height: 80px; translate: -50% -50%; touch-action: manipulation; }
+
 /* On a phone that's held upright, only the name and the facts come between the caption and the
    controls, so that Throw stays on the screen. */
 @media (max-width: 46rem) and (orientation: portrait) {

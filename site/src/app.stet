@@ -10,6 +10,7 @@ import ./narration { advice, aiming, caption_for, caption_for_neighbors, wind_re
 import ./progress { Throws, stars_for }
 import ./report { Report }
 import ./scene { Scene, cancel_drag }
+import ./shield { Shield }
 import ./sound
 import ./visit { Visit }
 
@@ -34,6 +35,7 @@ fn show(wanted: Overlay) {
 }
 
 fn obey(event: KeyEvent) {
+  shield.take_key(event)
   order = @listener.press(event, commands) else return
   match order {
     // A key that's held down mustn't spend one throw or tug after another.
@@ -67,6 +69,7 @@ view Page() {
     </main>
     if @overlay == some(:map) { <TrailMap on.close={@overlay = none}/> }
     if @overlay == some(:help) { <Help on.close={@overlay = none}/> }
+    <Shield/>
   </div>
 }
 
