@@ -317,3 +317,28 @@ test "on a phone, a double press that skips leaves the outcome, though that push
   expect tab.texts(css(".slider b")) == ["69°", "96%"] and tab.is_visible("Tug back")
   expect slider.y < button.y + 14.0 < slider.y + slider.height
 }
+
+// The spider monkeys refuse the chief's throw, and the advice is to tug with the Mango.
+fn after_chiefs_throw() -> BrowserTab {
+  tab = open_game()
+  visit_crossing(tab, "The Changeover")
+  for _ in 0..5 { play(tab, Aim { weight: :lime, angle: 30, power: 40 }) }
+  tab.click("Let the chief aim")
+  tab.click("Throw")
+  skip_to_end(tab)
+  tab
+}
+
+test "asking the chief again leaves the tug that the chief advises" {
+  set_time_limit(120s)
+  tab = after_chiefs_throw()
+  tab.click("Let the chief aim")
+  expect tab.texts(css("[aria-pressed=true] small, .slider b")) == ["Pebble", "69°", "96%"]
+  expect caption(tab)[..2]
+    == ["The spider monkeys won't set foot on it.", "Limb 2 holds 3 kg, and they weigh 9 kg each."]
+  expect shows_throws(tab, "6 throws") and tab.is_visible("Tug back")
+  tab.click("Mango, 350 g")
+  tug_back(tab)
+  expect tab.is_visible("The spider monkeys are across!") and shows_throws(tab, "7 throws")
+  expect tab.is_visible(role(:img, "1 of 3 stars"))
+}
