@@ -68,6 +68,10 @@ pub fn go_to(stop: Stop) {
 }
 
 pub fn take_aim(aim: Aim) {
+  // Whoever asks, the cord is reeled in just when the angle or the power changes.
+  claim @is_reeled_in
+    == (old @is_reeled_in or @aim.angle != old @aim.angle or @aim.power != old @aim.power)
+
   if not @can_aim { return }
   @aim = aim
   @is_reeled_in = true
