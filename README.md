@@ -42,9 +42,10 @@ They apply to a tug just as they do to a throw.
 
 - **A tug is on offer** whenever a miss leaves the cord around a limb, and its last limb is then
   marked. Changing the angle or the power reels the cord in, which ends the offer. So does pressing
-  on the picture, but not an arrow key that can't move its slider any further. There's no tug during
-  a throw or a tug, after a win, or for half a second after an outcome, so that a double press can't
-  clear it.
+  on the picture, but not an arrow key that can't move its slider any further. "Let the chief aim"
+  only chooses the chief's weight if the angle and the power are the chief's already. Scrolling or
+  closing a dialog never ends the offer. There's no tug during a throw or a tug, after a win, or for
+  half a second after an outcome, so that a double press can't clear it.
 - **The crew** lowers any bridge, draws the weight up the cord and over that limb, and lets it go
   from rest, just clear of the other side. It falls as a thrown weight does, through the same wind
   and leaves. The cord may settle on other limbs or come free, and no sawing in is carried over.
@@ -117,6 +118,9 @@ said, including the count, the stars and the captions' words.
 - The weight on the cord changes only if it had come within 2.2 m of the ground. If the crew has it,
   the chosen one always goes up.
 - A tug adds one to the count of throws.
+- Setting the aim, by a slider, a key, a drag or the chief, reels the cord in exactly when the angle
+  or the power changes. That a press on the picture reels it in too, and that scrolling or closing a
+  dialog sets no aim, are only tested.
 - What's proved of a throw's limbs and bends, and all that follows here, holds after any number of
   tugs. It goes by the latest bends and the weight that's on the cord, and the friction that grew as
   the cord slid starts afresh.

@@ -24,6 +24,9 @@ claim never uses Visit.tug except [game.tug]
 // No throw leaves a drag behind it.
 claim never uses game.throw except [scene.let_fly]
 
+// Only a press on the picture reels the cord in without changing the aim.
+claim never uses game.reel_in except [scene.press]
+
 type Overlay = map | help
 
 var overlay: Overlay? = none

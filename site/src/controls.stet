@@ -6,10 +6,8 @@ import ./point { Point, at }
 import ./scene { let_fly }
 import ./weight { Weight }
 
-// A nudge past the end of a slider changes nothing, so it mustn't reel the cord in.
 pub fn nudge(degrees: Int = 0, percent: Int = 0) {
-  aim = game.aim.nudged(degrees: degrees, percent: percent)
-  if aim != game.aim { game.take_aim(aim) }
+  game.take_aim(game.aim.nudged(degrees: degrees, percent: percent))
 }
 
 pub fn throw_or_skip() {

@@ -34,7 +34,8 @@ pub var seconds = 0.0
 // yet.
 pub var old_bridge_age = 0.0
 
-// A cord that failed stays in the trees until the player changes the angle or the power.
+// A cord that failed stays in the trees until the player changes the angle or the power, or presses
+// on the picture.
 var is_reeled_in = true
 
 // This is none while the player is aiming.
@@ -73,8 +74,12 @@ pub fn take_aim(aim: Aim) {
     == (old @is_reeled_in or @aim.angle != old @aim.angle or @aim.power != old @aim.power)
 
   if not @can_aim { return }
+  if aim.angle != @aim.angle or aim.power != @aim.power { @is_reeled_in = true }
   @aim = aim
-  @is_reeled_in = true
+}
+
+pub fn reel_in() {
+  if @can_aim { @is_reeled_in = true }
 }
 
 pub fn ask_chief() {

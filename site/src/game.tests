@@ -1,7 +1,8 @@
 // Tugging, as a player meets it.
 import test_tabs { BrowserTab, TestColor, becomes_true, css, role, wait }
 import ./playing {
-  color_at, open_game, picture, play, set_aim, shows_throws, skip_to_end, tug_back, visit_crossing,
+  color_at, make_the_miss, open_game, picture, play, point_to, set_aim, shows_throws, skip_to_end,
+  tug_back, visit_crossing,
 }
 
 with test_tabs
@@ -341,4 +342,27 @@ test "asking the chief again leaves the tug that the chief advises" {
   tug_back(tab)
   expect tab.is_visible("The spider monkeys are across!") and shows_throws(tab, "7 throws")
   expect tab.is_visible(role(:img, "1 of 3 stars"))
+}
+
+test "the chief chooses the chief's weight, and reels in only a cord that was aimed otherwise" {
+  set_time_limit(240s)
+  tab = after_chiefs_throw()
+  for (angle, power) in [(69, 96), (70, 96), (69, 97)] {
+    play(tab, Aim { weight: :pebble, angle, power })
+    tab.click("Mango, 350 g")
+    expect tab.is_visible("Tug back")
+    tab.click("Let the chief aim")
+    expect tab.texts(css("[aria-pressed=true] small, .slider b")) == ["Pebble", "69°", "96%"]
+    expect tab.is_visible("Tug back") == ((angle, power) == (69, 96))
+  }
+}
+
+test "a press on the picture reels the cord in, even if the aim stays the same" {
+  tab = open_game()
+  make_the_miss(tab)
+  point_to(tab, 21.2, 18.1)
+  tab.pointer_down()
+  tab.pointer_up()
+  expect tab.texts(css(".slider b")) == ["60°", "90%"] and shows_throws(tab, "1 throw")
+  expect_no_tug(tab)
 }

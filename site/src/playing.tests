@@ -85,6 +85,7 @@ pub fn make_the_miss(tab: BrowserTab) {
 pub fn expect_the_miss(tab: BrowserTab) {
   expect tab.texts(css(".slider b")) == ["60°", "90%"]
   expect [tab.value("Angle"), tab.value("Power")] == ["60", "90"]
-  expect tab.is_visible("The capuchins won't set foot on it.") and tab.count(css(".tags .order")) == 3
+  expect tab.is_visible("The capuchins won't set foot on it.")
+    and tab.count(css(".tags .order")) == 3
   expect shows_throws(tab, "1 throw") and tab.is_visible("Tug back")
 }

@@ -31,6 +31,7 @@ fn press(event: PointerEvent) {
   }
 
   @drag = Drag { pointer: event.id, start: at(event.x, event.y), aim_before: game.aim }
+  game.reel_in()
   move(event)
 }
 
