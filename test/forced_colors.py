@@ -54,6 +54,29 @@ EYES = """
         const row = lightsIn({ left, right, top, bottom: top + 1 })
         return row.filter(light => contrast([light, lightAt(0, 0)]) >= 3).length / row.length
     }
+
+    const front = () => document.querySelector('dialog') ?? document.querySelector('.game')
+    function isShown(box) {
+        const { top, bottom } = front().getBoundingClientRect()
+        return box.width > 2 && box.height > 2 && box.top >= top && box.bottom <= bottom
+    }
+
+    // A move that can't be made is meant to be dim.
+    const illegibleTexts = () => textsIn(front())
+        .filter(text => text.data.trim() && isShown(boxOf(text)))
+        .filter(text => !text.parentElement.closest(':is(.moves, .onward) :disabled'))
+        .filter(text => !isLegible(text))
+        .map(text => text.data)
+
+    // A shape is an element that has nothing in it, such as a swatch.
+    const blankShapes = () => [...front().querySelectorAll('div:empty, span:empty')]
+        .filter(shape => isShown(shape.getBoundingClientRect()))
+        .filter(shape => {
+            const { x, y, width, height } = shape.getBoundingClientRect()
+            const middle = new DOMRect(x + width / 4, y + height / 4, width / 2, height / 2)
+            return contrast([...lightsIn(middle), lightAt(0, 0)]) < 1.2
+        })
+        .map(shape => shape.className || shape.parentElement.className)
 """
 
 wrong = []
@@ -92,8 +115,40 @@ def a_win_of_one_star(tab, theme):
         tab.click("First Light")
 
 
+def expect_marked(tab, theme, state):
+    """Turning a state off has to change what's on the screen. It's a class or an ARIA attribute."""
+    within, name = state.split()
+    if name.startswith("aria-"):
+        selector, turn = f"{within} [{name}=true]", "setAttribute"
+    else:
+        selector, turn = f"{within} .{name}", "classList.toggle"
+
+    marked = tab.screenshot("html")
+    tab.run(f"var element = all({selector!r})[0]; element.{turn}({name!r}, false)")
+    expect(f"{theme}, {state} is marked", tab.screenshot("html") != marked, True)
+    tab.run(f"element.{turn}({name!r}, true)")
+
+
+def every_screen(tab, theme):
+    """All text can be read, every shape is seen, and so is each state that a style marks."""
+    for screen, step, states in [
+        ("aiming", lambda: tab.visit_crossing("Deadwood Bend"), [".weights aria-pressed"]),
+        ("a refusal", lambda: tab.play("Pebble", 62, 96), [".tags weak", ".bends weak"]),
+        ("a tug", lambda: (tab.click("Tug back"), tab.wait(1)), []),
+        ("a dangling weight", tab.skip_to_end, [".report holding"]),
+        ("a win", lambda: (tab.click("Tug back"), tab.skip_to_end()), [".narrator earned"]),
+        ("the map", lambda: tab.click("Crossings"), [".map aria-current"]),
+        ("the help", lambda: (tab.click("Close"), tab.click("How to play")), []),
+    ]:
+        step()
+        expect(f"{theme}, illegible in {screen}", see(tab, "illegibleTexts()"), [])
+        expect(f"{theme}, blank in {screen}", tab.run("blankShapes()"), [])
+        for state in states:
+            expect_marked(tab, theme, state)
+
+
 for theme in ["dark", "light"]:
-    for story in [a_win_of_one_star]:
+    for story in [a_win_of_one_star, every_screen]:
         with open_game() as tab:
             tab.send("Emulation.setEmulatedMedia", features=[
                 {"name": "forced-colors", "value": "active"},
