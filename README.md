@@ -88,6 +88,9 @@ They apply to a tug just as they do to a throw.
 - **A double press that closes a dialog does just what a single one does.** For half a second, the
   page takes no press within 40 pixels of that one, and no Enter or Space if it was made by a key.
   Any other press counts at once.
+- **In a high-contrast theme,** a star that's earned is solid, and one that isn't is hollow. The
+  chosen weight and the current crossing have a thick border, and a weak bend and a friction that
+  holds the weight are highlighted. The picture, its tags and the swatches keep their own colors.
 
 ## How the rules are checked
 
@@ -221,6 +224,8 @@ What's **only tested** is tested like this:
   card of the map.
 - A script in test/ has Chromium really reset its graphics, at each turn of a visit. The picture has
   to match a visit that had no resets, pixel for pixel.
+- Another forces Chromium's colors, dark and light, and reads the screen's pixels. It counts the solid
+  stars, measures the bars, and checks that each text, swatch and marked state can be seen.
 
 Which sound plays when is tested, but nobody has listened to them.
 

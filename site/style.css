@@ -233,3 +233,30 @@ main { display: grid; grid-template-columns: minmax(0, 1fr) var(--panel-width); 
   .narrator strong { font-size: 0.95rem; }
   .controls { order: -1; }
 }
+
+/* A high-contrast theme drops backgrounds and shadows, and gives all text one color. So whatever
+   those tell has to be told in another way. */
+@media (forced-colors: active) {
+  /* These go with the picture, which keeps its own colors. */
+  .tags, .bag, .limb { forced-color-adjust: none; }
+  .tags { color: var(--ink); }
+  .bag, .limb, .track { outline: 1px solid CanvasText; }
+
+  .track { background: Canvas; }
+  .track div { forced-color-adjust: none; }
+  .report .bar .track div { background: CanvasText; }
+  .report .holding .track div { background: Highlight; }
+  .bends .weak { forced-color-adjust: none; color: MarkText; background: Mark; }
+  .bends .order { color: inherit; background: none; border: 1px solid; }
+
+  .weights button[aria-pressed="true"], .map button[aria-current="true"] {
+    forced-color-adjust: auto;
+    color: ButtonText;
+    border: 4px solid Highlight;
+  }
+  .weights button:disabled { color: GrayText; opacity: 1; }
+
+  /* A star that isn't earned is hollow. */
+  .stars { forced-color-adjust: none; color: transparent; -webkit-text-stroke: 1px CanvasText; }
+  .stars .earned { color: CanvasText; }
+}
