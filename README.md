@@ -14,7 +14,12 @@ neighbors. Stars are saved in the browser.
     stet test           # the page's tests need Chromium, and --scripts needs Python 3 too
     stet release        # writes the site to site/dist
 
-It's written in Stet, whose pages are experimental. It has only been tried in Chromium.
+It's written in Stet, whose pages are experimental. It has only been tried in Chromium. It has these
+limits too:
+
+- The map can't return to a generated crossing that's been won.
+- The letter keys need a Latin keyboard layout.
+- Text that's much enlarged overflows a phone's screen.
 
 ## The rules
 
@@ -72,8 +77,8 @@ They apply to a tug just as they do to a throw.
   troop moves along the fig bough to make room.
 - **They judge the bridge by their own weight,** as any troop does. So heavier neighbors may refuse
   a bridge that has won (The Two Forks: Mango, 59°, 91%). Then they stay on the perch, the caption
-  names the limb, and a ring marks it. The cracks, the red tags and the room that's kept beneath a
-  bridge still go by the crossing's own troop.
+  names the limb, and a ring marks it. There are crossings where they can never cross. The cracks,
+  the red tags and the room that's kept beneath a bridge still go by the crossing's own troop.
 - **They keep their distance** from each other and from the first troop, which may still be on its
   way. They're over once all three sit at the figs.
 - **Calling them never changes** the bridge, the count of throws, the win or any stars, whatever
