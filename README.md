@@ -126,9 +126,9 @@ said, including the count, the stars and the captions' words.
 - The weight on the cord changes only if it had come within 2.2 m of the ground. If the crew has it,
   the chosen one always goes up.
 - A tug adds one to the count of throws.
-- Setting the aim, by a slider, a key, a drag or the chief, reels the cord in exactly when the angle
-  or the power changes. That a press on the picture reels it in too, and that scrolling or closing a
-  dialog sets no aim, are only tested.
+- Setting the aim reels the cord in exactly when the angle or the power changes. Asking the chief
+  sets the chief's aim, and leaves the cord alone if neither changes. Which presses set the aim is
+  only tested, and so is that a press on the picture always reels the cord in.
 - What's proved of a throw's limbs and bends, and all that follows here, holds after any number of
   tugs. It goes by the latest bends and the weight that's on the cord, and the friction that grew as
   the cord slid starts afresh.
@@ -223,14 +223,14 @@ What's **only tested** is tested like this:
   troops. Tests also cover what's saved and when, a full disk, interrupted drags, double presses,
   keys, two tabs and small screens. After every event, they check that no drag has outlasted its
   throw.
-- Swipes of several shapes start on the caption and on each row of controls, with Chromium's emulated
-  touches. Each has to scroll, and leave the aim, the cord and the tug alone.
-- Each way to close a dialog is pressed twice, by mouse, finger and key, over each control and on each
-  card of the map.
+- Swipes of several shapes start on the caption and on each row of controls, with Chromium's
+  emulated touches. Each has to scroll, and leave the aim, the cord and the tug alone.
+- Each way to close a dialog is pressed twice, by mouse, finger and key, over each control and on
+  each card of the map.
 - A script in test/ has Chromium really reset its graphics, at each turn of a visit. The picture has
   to match a visit that had no resets, pixel for pixel.
-- Another forces Chromium's colors, dark and light, and reads the screen's pixels. It counts the solid
-  stars, measures the bars, and checks that each text, swatch and marked state can be seen.
+- Another forces Chromium's colors, dark and light, and reads the screen's pixels. It counts the
+  solid stars, measures the bars, and checks that each text, swatch and marked state can be seen.
 
 Which sound plays when is tested, but nobody has listened to them.
 

@@ -33,7 +33,8 @@ def a_miss_and_its_tug(tab, reset):
     tab.click("Tug back")
     tab.skip_to_end()
     yield "the capuchins on their way"
-    assert tab.texts(".narrator strong, .narrator .earned") == ["The capuchins are across!", "★★★"]
+    assert tab.texts(".narrator strong") == ["The capuchins are across!"]
+    assert tab.texts(".narrator .earned") == ["★★★"]
 
 
 def two_resets_and_another_crossing(tab, reset):

@@ -69,6 +69,8 @@ pub fn go_to(stop: Stop) {
 }
 
 pub fn take_aim(aim: Aim) {
+  claim @aim == if old @can_aim { aim } else { old @aim }
+
   // Whoever asks, the cord is reeled in just when the angle or the power changes.
   claim @is_reeled_in
     == (old @is_reeled_in or @aim.angle != old @aim.angle or @aim.power != old @aim.power)
@@ -83,6 +85,13 @@ pub fn reel_in() {
 }
 
 pub fn ask_chief() {
+  claim if old @can_aim { @aim == @crossing.solution }
+
+  // Asking again never costs the tug that the chief is advising.
+  claim if @aim.angle == old @aim.angle and @aim.power == old @aim.power {
+    @is_reeled_in == old @is_reeled_in
+  }
+
   take_aim(@crossing.solution)
   @has_asked_chief = true
 }
