@@ -1,13 +1,15 @@
 import test_tabs { BrowserTab, TestColor, css, wait }
 import ./aim { Aim }
-import ./playing {
-  color_at, is_cracked_at, open_game, picture, pixels_of, play, point_to, set_aim, shows_throws,
-  visit_crossing,
+import ./page_tests/looking {
+  angle_and_power, bridge_rope, chosen_weights, color_at, cord_yellow, headline, is_cracked_at,
+  lime_green, mango_orange, picture, pixels_of, shows_throws, white,
 }
+import ./page_tests/playing {
+  after_throw, choose_weight, open_game, play, point_to, set_aim, visit_crossing,
+}
+import ./samples { feeble, over_three, over_two }
 
 with test_tabs
-
-const feeble = Aim { weight: :lime, angle: 30, power: 40 }
 
 test "dragging places the top of the arc, and letting go throws" {
   tab = open_game()
@@ -16,7 +18,7 @@ test "dragging places the top of the arc, and letting go throws" {
 
   // A peak 20 m across and 10 m up takes 19.8 m/s at 45 degrees, and the Lime's best is 22.8.
   point_to(tab, 22.6, 12.0)
-  expect tab.texts(css(".slider b")) == ["45°", "87%"] and shows_throws(tab, "0 throws")
+  expect angle_and_power(tab) == ["45°", "87%"] and shows_throws(tab, "0 throws")
   tab.pointer_up()
   expect shows_throws(tab, "1 throw") and tab.is_visible("Skip ahead")
 }
@@ -26,7 +28,7 @@ test "a click aims without throwing" {
   point_to(tab, 22.6, 12.0)
   tab.pointer_down()
   tab.pointer_up()
-  expect tab.texts(css(".slider b")) == ["45°", "87%"] and shows_throws(tab, "0 throws")
+  expect angle_and_power(tab) == ["45°", "87%"] and shows_throws(tab, "0 throws")
 }
 
 test "Escape, or letting go by the ground, calls a throw off and restores the aim" {
@@ -36,7 +38,7 @@ test "Escape, or letting go by the ground, calls a throw off and restores the ai
   point_to(tab, 22.6, 12.0)
   if each(true, false) { tab.press("escape") } else { point_to(tab, 20.0, 0.0) }
   tab.pointer_up()
-  expect tab.texts(css(".slider b")) == ["60°", "75%"] and shows_throws(tab, "0 throws")
+  expect angle_and_power(tab) == ["60°", "75%"] and shows_throws(tab, "0 throws")
 }
 
 test "a second finger doesn't throw, and nor does a touch that's interrupted" {
@@ -46,9 +48,9 @@ test "a second finger doesn't throw, and nor does a touch that's interrupted" {
   tab.finger_move(css(picture), across, down)
   tab.finger_down(css(picture), 50.0, 50.0, finger: 2)
   tab.finger_up(finger: 2)
-  expect tab.texts(css(".slider b")) == ["45°", "87%"]
+  expect angle_and_power(tab) == ["45°", "87%"]
   tab.cancel_touch()
-  expect tab.texts(css(".slider b")) == ["60°", "75%"] and shows_throws(tab, "0 throws")
+  expect angle_and_power(tab) == ["60°", "75%"] and shows_throws(tab, "0 throws")
 }
 
 test "a finger that's still dragging when Throw is pressed doesn't aim or throw again" {
@@ -60,7 +62,7 @@ test "a finger that's still dragging when Throw is pressed doesn't aim or throw 
   wait(5s)
   tab.finger_move(css(picture), 300.0, 200.0)
   tab.finger_up()
-  expect shows_throws(tab, "1 throw") and tab.is_visible("The cord caught nothing.")
+  expect shows_throws(tab, "1 throw") and headline(tab) == "The cord caught nothing."
 }
 
 test "a double click makes one throw, and doesn't skip it" {
@@ -83,21 +85,15 @@ test "the weight is drawn where it lands, until the player aims again" {
   play(tab, feeble)
 
   // It leaves at 9.12 m/s, and lands after 1.23 s, 9.7 m from the hand.
-  expect color_at(tab, 12.35, 0.15) == TestColor { r: 0xb5, g: 0xe3, b: 0x36, a: 255 }
-  tab.click("Mango, 350 g")
+  expect color_at(tab, 12.35, 0.15) == lime_green
+  choose_weight(tab, :mango)
   wait(500ms)
-  expect color_at(tab, 12.35, 0.15) == TestColor { r: 0xb5, g: 0xe3, b: 0x36, a: 255 }
+  expect color_at(tab, 12.35, 0.15) == lime_green
   tab.press("up")
   wait(500ms)
   expect color_at(tab, 12.45, 0.35).a == 0
-  expect color_at(tab, 2.68, 1.92) == TestColor { r: 0xff, g: 0x9d, b: 0x2e, a: 255 }
+  expect color_at(tab, 2.68, 1.92) == mango_orange
 }
-
-// First Light has limbs at (14.5, 11.5), (25, 11) and (34, 9.5). One throw is 13.7, 14.3 and 7.4 m
-// up as it passes them, and the other is still 13.4 m up at the third.
-const over_two = Aim { weight: :lime, angle: 56, power: 85 }
-const over_three = Aim { weight: :lime, angle: 56, power: 92 }
-const bridge_rope = TestColor { r: 0xe3, g: 0xc0, b: 0x8a, a: 255 }
 
 test "the bridge is drawn between the limbs that the cord passed over, and no further" {
   tab = open_game()
@@ -112,14 +108,12 @@ test "the bridge is drawn between the limbs that the cord passed over, and no fu
 }
 
 test "a bridge that bends counterclockwise is drawn up the limb's right, and down its left" {
-  tab = open_game()
-  visit_crossing(tab, "The Last Muriquis")
-  play(tab, Aim { weight: :pebble, angle: 74, power: 100 })
+  tab = after_throw("The Last Muriquis", Aim { weight: :pebble, angle: 74, power: 100 })
   expect tab.texts(css(".bends li > *")) == ["1", "Smooth, 198° bend, holds 5 kg", "89 g"]
 
   // The limb is at (6.5, 15), and 0.37 m in radius. The line rises to it at 71.7 degrees.
   expect color_at(tab, 6.68, 14.36) == bridge_rope and color_at(tab, 6.13, 14.36) == bridge_rope
-  expect color_at(tab, 6.13, 8.0) == TestColor { r: 0xff, g: 0xe9, b: 0x4a, a: 255 }
+  expect color_at(tab, 6.13, 8.0) == cord_yellow
   expect color_at(tab, 6.87, 8.0).a == 0
 
   // The ladder's other rope is 0.42 m further out, and nothing is drawn over the limb's face.
@@ -154,8 +148,8 @@ test "a whole crossing can be played from the keyboard" {
   for key in ["4", "2", "up", "left"] { tab.press(key) }
   for _ in 0..5 { tab.press("down") }
   for _ in 0..11 { tab.press("right") }
-  expect tab.texts(css(".slider b")) == ["56°", "85%"]
-  expect tab.texts(css("[aria-pressed=true] small")) == ["Lime"]
+  expect angle_and_power(tab) == ["56°", "85%"]
+  expect chosen_weights(tab) == ["Lime"]
   tab.press("t")
   wait(1s)
   tab.press("t")
@@ -182,7 +176,7 @@ test "holding the key down makes one throw" {
 test "an arrow key on a slider moves only that slider" {
   tab = open_game()
   tab.press_in("Angle", "right")
-  expect tab.texts(css(".slider b")) == ["61°", "75%"]
+  expect angle_and_power(tab) == ["61°", "75%"]
 }
 
 test "opening the help calls off a drag, and keys don't reach the game behind it" {
@@ -196,7 +190,7 @@ test "opening the help calls off a drag, and keys don't reach the game behind it
   tab.press("t")
   tab.press("escape")
   expect not tab.is_visible("Throw, or skip ahead")
-  expect tab.texts(css(".slider b")) == ["60°", "75%"] and shows_throws(tab, "0 throws")
+  expect angle_and_power(tab) == ["60°", "75%"] and shows_throws(tab, "0 throws")
 }
 
 test "the picture and the button that throws fit together on a phone or a laptop" {
@@ -228,7 +222,7 @@ test "a double click on Skip ahead doesn't make another throw" {
   tab.click("Throw")
   wait(1s)
   tab.double_click("Skip ahead")
-  expect shows_throws(tab, "1 throw") and tab.is_visible("The cord caught nothing.")
+  expect shows_throws(tab, "1 throw") and headline(tab) == "The cord caught nothing."
   wait(1s)
   tab.click("Throw")
   expect shows_throws(tab, "2 throws")
@@ -244,12 +238,11 @@ test "on a phone that's on its side, the way onward from a win is on the screen"
 
 test "the guide's ring is drawn at the top of the arc, and sinks for a heavier weight" {
   tab = open_game()
-  white = TestColor { r: 255, g: 255, b: 255, a: 255 }
 
   // At 60 degrees and 75%, the Lime peaks at (15.5, 13.2), and the Coconut at (12.3, 10.4).
   // The ring's radius is 0.42 m.
   expect color_at(tab, 15.55, 13.58) == white and color_at(tab, 12.4, 10.83).a == 0
-  tab.click("Coconut, 500 g")
+  choose_weight(tab, :coconut)
   wait(500ms)
   expect color_at(tab, 15.55, 13.58).a == 0 and color_at(tab, 12.4, 10.83) == white
 }
@@ -257,7 +250,7 @@ test "the guide's ring is drawn at the top of the arc, and sinks for a heavier w
 test "the cord is drawn all the way down to a weight that has slid" {
   tab = open_game()
   play(tab, over_two)
-  expect color_at(tab, 25.48, 4.0) == TestColor { r: 0xff, g: 0xe9, b: 0x4a, a: 255 }
+  expect color_at(tab, 25.48, 4.0) == cord_yellow
 }
 
 test "a limb that's too weak is painted with a crack, and a sound one isn't" {
@@ -273,8 +266,8 @@ test "a double click on the picture skips ahead, and leaves the outcome and the 
   wait(1s)
   point_to(tab, 20.0, 15.0)
   tab.double_click(css(picture))
-  expect tab.texts(css(".narrator strong")) == ["The cord caught nothing."]
-  expect tab.texts(css(".slider b")) == ["30°", "40%"]
+  expect headline(tab) == "The cord caught nothing."
+  expect angle_and_power(tab) == ["30°", "40%"]
 }
 
 test "pressing Enter twice to skip a winning throw doesn't leave the crossing" {
@@ -330,20 +323,18 @@ test "pressing T in the middle of a drag makes one throw, and letting go doesn't
   tab.press("t")
   wait(5s)
   tab.pointer_up()
-  expect shows_throws(tab, "1 throw") and tab.is_visible("The cord caught nothing.")
+  expect shows_throws(tab, "1 throw") and headline(tab) == "The cord caught nothing."
 }
 
 test "a weight that's above the picture is shown in a pin beneath it" {
   tab = open_game()
-  (white, lime) =
-    (TestColor { r: 255, g: 255, b: 255, a: 255 }, TestColor { r: 0xb5, g: 0xe3, b: 0x36, a: 255 })
   set_aim(tab, Aim { weight: :lime, angle: 85, power: 100 })
   tab.click("Throw")
 
   // It's above the picture from 1.3 s until 3.3 s, and drifts from 5.2 m across to 9.2 m.
   wait(2500ms)
   row = List.filled_by(25, i => color_at(tab, 4.5 + 0.2 * F64(i), 21.9))
-  expect row.count(color => color == lime) >= 3 and row.count(color => color == white) >= 2
+  expect row.count(color => color == lime_green) >= 3 and row.count(color => color == white) >= 2
   wait(2s)
   expect not List.filled_by(25, i => color_at(tab, 8.0 + 0.2 * F64(i), 21.9)).has(white)
 }

@@ -1,5 +1,6 @@
 import ./flight { expect_drawn_over, expect_sound, places_of }
 import ./limb { Bark, Limb }
+import ./samples { feeble, light_and_far, two_limbs_too_far }
 import ./trail { trail }
 
 fn two_limbs(bark: Bark) -> Forest {
@@ -35,7 +36,7 @@ test "heavier monkeys refuse the same bridge" {
 }
 
 test "a cord that caught nothing raises no bridge" {
-  attempt = Attempt(two_limbs(:smooth), :capuchin, Aim { weight: :lime, angle: 30, power: 40 })
+  attempt = Attempt(two_limbs(:smooth), :capuchin, feeble)
   expect attempt.bends.is_empty() and attempt.slid == 0 and attempt.bridge is none
 }
 
@@ -60,7 +61,7 @@ fn bends_of(attempt: Attempt) -> List<Text> {
 }
 
 test "a tugged cord settles on limbs that it had spanned, and can be tugged off the weak one" {
-  thrown = trail[2].attempt(Aim { weight: :lime, angle: 62, power: 100 })
+  thrown = trail[2].attempt(two_limbs_too_far)
   expect thrown.bends.map(bend => bend.limb.holds) == [11, 3]
 
   once = thrown.tugged(:lime)
@@ -74,7 +75,7 @@ test "a tugged cord settles on limbs that it had spanned, and can be tugged off 
 }
 
 test "the chosen weight is tied on if the crew holds the cord's end, and not if that dangles" {
-  thrown = trail[2].attempt(Aim { weight: :pebble, angle: 62, power: 96 })
+  thrown = trail[2].attempt(light_and_far)
   heavier = thrown.tugged(:mango)
   expect heavier.weight == :mango and heavier.bridge?.verdict == some(:refused(2))
 

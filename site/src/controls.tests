@@ -1,8 +1,7 @@
 // The sliders, under a finger or a mouse.
-import test_tabs { BrowserTab, css, role, wait }
-import ./playing {
-  expect_the_miss, make_the_miss, open_game, open_on_phone, shows_throws, tug_back,
-}
+import test_tabs { BrowserTab, css, role }
+import ./page_tests/looking { angle_and_power, chosen_weights, shows_throws }
+import ./page_tests/playing { expect_the_miss, make_the_miss, open_on_phone, tug_back }
 
 with test_tabs
 
@@ -43,9 +42,9 @@ test "dragging a slider sideways sets it as it goes, and ends the tug's offer" {
     tab.point_at("Angle", 194.0, 20.0)
   }
 
-  expect tab.texts(css(".slider b")) == ["75°", "90%"]
+  expect angle_and_power(tab) == ["75°", "90%"]
   if is_finger { tab.finger_up() } else { tab.pointer_up() }
-  expect tab.texts(css(".slider b")) == ["75°", "90%"] and tab.value("Angle") == "75"
+  expect angle_and_power(tab) == ["75°", "90%"] and tab.value("Angle") == "75"
   expect tab.count(css(".tags .order")) == 0 and not tab.is_visible("Tug back")
 }
 
@@ -56,7 +55,7 @@ test "a tap on a slider's track sets it, and ends the tug's offer" {
   tab.finger_down("Angle", 73.0, 12.0)
   if each(false, true) { tab.finger_move("Angle", 73.0, 9.0) }
   tab.finger_up()
-  expect tab.texts(css(".slider b")) == ["46°", "90%"] and tab.value("Angle") == "46"
+  expect angle_and_power(tab) == ["46°", "90%"] and tab.value("Angle") == "46"
   expect tab.count(css(".tags .order")) == 0 and not tab.is_visible("Tug back")
 }
 
@@ -74,7 +73,7 @@ test "a touch that's interrupted sets nothing, and the slider works as usual aft
 
   expect_the_miss(tab)
   tab.press_in("Angle", "right")
-  expect tab.texts(css(".slider b")) == ["61°", "90%"]
+  expect angle_and_power(tab) == ["61°", "90%"]
 }
 
 // Swipes that scroll, as the pixels across and down that the finger passes through. They're
@@ -107,7 +106,7 @@ test "no swipe that scrolls changes the game, wherever it starts and however it 
       }
 
       tab.finger_up()
-      expect has_scrolled(tab) and tab.texts(css("[aria-pressed=true] small")) == ["Lime"]
+      expect has_scrolled(tab) and chosen_weights(tab) == ["Lime"]
       expect_the_miss(tab)
     }
   }

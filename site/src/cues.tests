@@ -1,4 +1,5 @@
 import ./aim { Aim }
+import ./samples { over_two }
 import ./trail { trail }
 
 fn all_cues(replay: Replay) -> List<Cue> {
@@ -11,7 +12,7 @@ fn all_cues(replay: Replay) -> List<Cue> {
 }
 
 test "a winning throw creaks down 5.4 m, is caught, and ends in one fanfare" {
-  replay = Replay(trail[0].attempt(Aim { weight: :lime, angle: 56, power: 85 }))
+  replay = Replay(trail[0].attempt(over_two))
   cues = all_cues(replay)
   expect cues.filter(cue => cue != :creak) == [Cue.caught, Cue.fanfare]
   expect cues.count(cue => cue == :creak) == replay.attempt.slid / 45

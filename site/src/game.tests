@@ -1,16 +1,17 @@
 // Tugging, as a player meets it.
-import test_tabs { BrowserTab, TestColor, becomes_true, css, role, wait }
-import ./playing {
-  color_at, make_the_miss, open_game, picture, play, point_to, set_aim, shows_throws, skip_to_end,
+import test_tabs { BrowserTab, becomes_true, css, role, wait }
+import ./aim { Aim }
+import ./page_tests/looking {
+  angle_and_power, bridge_rope, caption, chosen_weights, color_at, cord_yellow, headline,
+  lime_green, mango_orange, picture, shows_throws, tug_blue,
+}
+import ./page_tests/playing {
+  after_throw, choose_weight, make_the_miss, open_game, play, point_to, set_aim, skip_to_end,
   tug_back, visit_crossing,
 }
+import ./samples { a_limb_too_far, feeble, light_and_far, two_limbs_too_far }
 
 with test_tabs
-
-// These are thrown at Deadwood Bend.
-const one_too_far = Aim { weight: :lime, angle: 60, power: 96 }
-const two_too_far = Aim { weight: :lime, angle: 62, power: 100 }
-const light_and_far = Aim { weight: :pebble, angle: 62, power: 96 }
 
 const two_sound_bends: List<Text> = [
   "1", "Rough, 46° bend, holds 11 kg", "56 g",
@@ -22,14 +23,6 @@ const refusing_limb_3: List<Text> = [
   "Limb 3 holds 2 kg, and they weigh 7 kg each.",
 ]
 
-fn after_throw(name: Str, aim: Aim) -> BrowserTab {
-  tab = open_game()
-  visit_crossing(tab, name)
-  play(tab, aim)
-  tab
-}
-
-fn caption(tab: BrowserTab) -> List<Text> { tab.texts(css(".narrator p > *")) }
 fn plan(tab: BrowserTab) -> List<Text> { tab.texts(css(".tug-plan p > *")) }
 
 fn expect_no_tug(tab: BrowserTab) {
@@ -40,13 +33,13 @@ fn expect_no_tug(tab: BrowserTab) {
 }
 
 test "a tug takes the cord off the weak limb, and wins in two throws" {
-  tab = after_throw("Deadwood Bend", one_too_far)
+  tab = after_throw("Deadwood Bend", a_limb_too_far)
   expect caption(tab) == refusing_limb_3
   expect plan(tab)
     == ["The Lime will go up, over limb 3.", "The crew has it, so you can choose another."]
   tug_back(tab)
   expect tab.texts(css(".bends li > *")) == two_sound_bends
-  expect tab.is_visible("The howler monkeys are across!") and shows_throws(tab, "2 throws")
+  expect headline(tab) == "The howler monkeys are across!" and shows_throws(tab, "2 throws")
   expect tab.is_visible(role(:img, "3 of 3 stars"))
   expect_no_tug(tab)
 
@@ -57,7 +50,7 @@ test "a tug takes the cord off the weak limb, and wins in two throws" {
 }
 
 test "a tugged cord settles on limbs that it had spanned, and a second tug wins two stars" {
-  tab = after_throw("Deadwood Bend", two_too_far)
+  tab = after_throw("Deadwood Bend", two_limbs_too_far)
   expect tab.texts(css(".tags li")) == ["1 11 kg", "3 kg", "4 kg", "9 kg", "2 kg", "2 3 kg"]
   tab.press("b")
   skip_to_end(tab)
@@ -83,18 +76,19 @@ test "a weight that dangles goes up as it is, and the choice waits" {
     == ["The Pebble will go up, over limb 3.", "It's out of reach, so it can't be changed."]
 
   dangling = caption(tab)
-  tab.click("Coconut, 500 g")
+  choose_weight(tab, :coconut)
   expect caption(tab) == dangling and tab.count(css(".tug-plan .bag-pebble")) == 1
   expect plan(tab)
     == ["The Pebble will go up, over limb 3.", "It's out of reach, so the Coconut has to wait."]
   tug_back(tab)
-  expect tab.texts(css(".pull b")) == ["150 g"] and tab.is_visible("The howler monkeys are across!")
-  expect tab.texts(css("[aria-pressed=true] small")) == ["Coconut"]
+  expect tab.texts(css(".pull b")) == ["150 g"]
+    and headline(tab) == "The howler monkeys are across!"
+  expect chosen_weights(tab) == ["Coconut"]
 }
 
 test "a weight that the crew holds is changed for the chosen one, which is free" {
   tab = after_throw("Deadwood Bend", light_and_far)
-  if each(true, false) { tab.click("Mango, 350 g") } else { tab.press("3") }
+  if each(true, false) { choose_weight(tab, :mango) } else { tab.press("3") }
   expect tab.count(css(".tags .order")) == 2 and shows_throws(tab, "1 throw")
   expect tab.texts(css(".pull b")) == ["150 g"] and tab.count(css(".tug-plan .bag-mango")) == 1
   expect plan(tab)
@@ -106,10 +100,10 @@ test "a weight that the crew holds is changed for the chosen one, which is free"
 
 test "a tug frees a weight that has stalled, and the sawing in starts from nothing" {
   tab = after_throw("Moss Hollow", Aim { weight: :mango, angle: 55, power: 100 })
-  expect tab.is_visible("The Mango dangles 2.2 m out of reach.")
+  expect headline(tab) == "The Mango dangles 2.2 m out of reach."
     and tab.count(css(".bends li")) == 4
   tab.click("Tug back")
-  expect becomes_true(10s, () => tab.is_visible("The cord is around 3 limbs."))
+  expect becomes_true(10s, () => headline(tab) == "The cord is around 3 limbs.")
   expect tab.texts(css(".bends li > *")) == [
     "1", "Rough, 17° bend, holds 9 kg", "33 g",
     "2", "Mossy, 32° bend, holds 7 kg", "79 g",
@@ -118,14 +112,14 @@ test "a tug frees a weight that has stalled, and the sawing in starts from nothi
   expect tab.texts(css(".sawing > *")) == ["Sawing in, after 0 cm", "0 g"]
   expect tab.texts(css(".bar b")) == ["350 g", "263 g"]
   wait(15s)
-  expect tab.is_visible("The capuchins are across!")
+  expect headline(tab) == "The capuchins are across!"
 }
 
 test "a cord that's tugged off its only limb comes free" {
   tab = after_throw("First Light", Aim { weight: :lime, angle: 60, power: 80 })
-  expect tab.is_visible("That bridge doesn't lead to the figs.")
+  expect headline(tab) == "That bridge doesn't lead to the figs."
   tug_back(tab)
-  expect tab.is_visible("The cord came free.") and shows_throws(tab, "2 throws")
+  expect headline(tab) == "The cord came free." and shows_throws(tab, "2 throws")
   expect_no_tug(tab)
 }
 
@@ -133,7 +127,7 @@ test "there's no tug before a throw, during one, or once the cord is reeled in" 
   tab = open_game()
   visit_crossing(tab, "Deadwood Bend")
   expect_no_tug(tab)
-  set_aim(tab, one_too_far)
+  set_aim(tab, a_limb_too_far)
   tab.click("Throw")
   wait(1s)
   expect_no_tug(tab)
@@ -145,21 +139,21 @@ test "there's no tug before a throw, during one, or once the cord is reeled in" 
 }
 
 test "asking for more than full power changes nothing, and leaves the tug on offer" {
-  tab = after_throw("Deadwood Bend", two_too_far)
+  tab = after_throw("Deadwood Bend", two_limbs_too_far)
   tab.press("right")
   expect tab.is_visible("Tug back")
 }
 
 test "the page tells the story of a tug, during which there's no other tug or choice" {
-  tab = after_throw("Deadwood Bend", one_too_far)
-  tab.click("Mango, 350 g")
+  tab = after_throw("Deadwood Bend", a_limb_too_far)
+  choose_weight(tab, :mango)
   tab.click("Tug back")
   expect tab.count(css(".bends")) == 0 and tab.count(css(".order")) == 0
 
   var story = List<Text>()
   while tab.is_visible("Skip ahead") {
-    if not story.has(caption(tab)[0]) {
-      story.push(caption(tab)[0])
+    if not story.has(headline(tab)) {
+      story.push(headline(tab))
       tab.press("1")
       expect_no_tug(tab)
     }
@@ -177,7 +171,7 @@ test "the page tells the story of a tug, during which there's no other tug or ch
     "Caught it!",
     "The howler monkeys take a look…",
   ]
-  expect tab.texts(css("[aria-pressed=true] small")) == ["Mango"]
+  expect chosen_weights(tab) == ["Mango"]
   expect tab.stored(:local, "progress") is not none
 }
 
@@ -191,7 +185,7 @@ fn press_twice_on(tab: BrowserTab, target: Str) {
 }
 
 test "a double press makes one tug, and doesn't skip it" {
-  tab = after_throw("Deadwood Bend", two_too_far)
+  tab = after_throw("Deadwood Bend", two_limbs_too_far)
   match each("b", "enter", "click") {
     "click" => press_twice_on(tab, "Tug back")
     key => {
@@ -200,11 +194,11 @@ test "a double press makes one tug, and doesn't skip it" {
     }
   }
 
-  expect shows_throws(tab, "2 throws") and tab.is_visible("The crew lowers the bridge.")
+  expect shows_throws(tab, "2 throws") and headline(tab) == "The crew lowers the bridge."
 }
 
 test "a double press that skips a tug leaves its outcome, though the next tug appears beneath it" {
-  tab = after_throw("Deadwood Bend", two_too_far)
+  tab = after_throw("Deadwood Bend", two_limbs_too_far)
   (width, height) = each((1280, 800), (360, 740))
   tab.resize(width, height)
   offer = tab.bounding_box("Tug back")
@@ -223,7 +217,7 @@ test "a double press that skips a tug leaves its outcome, though the next tug ap
 }
 
 test "a tug is skipped by T or on the picture too, and holding B down makes just one" {
-  tab = after_throw("Deadwood Bend", two_too_far)
+  tab = after_throw("Deadwood Bend", two_limbs_too_far)
   tab.key_down("b")
   wait(1s)
   if each(true, false) { tab.press("t") } else { press_twice_on(tab, css(picture)) }
@@ -233,29 +227,29 @@ test "a tug is skipped by T or on the picture too, and holding B down makes just
 }
 
 test "tugs count toward the chief's offer" {
-  tab = after_throw("Deadwood Bend", two_too_far)
+  tab = after_throw("Deadwood Bend", two_limbs_too_far)
   tug_back(tab)
-  play(tab, two_too_far)
-  play(tab, two_too_far)
+  play(tab, two_limbs_too_far)
+  play(tab, two_limbs_too_far)
   expect not tab.is_visible("Let the chief aim")
   tug_back(tab)
   expect shows_throws(tab, "5 throws") and tab.is_visible("Let the chief aim")
 }
 
-const mark = TestColor { r: 0x7d, g: 0xf3, b: 0xff, a: 255 }
-
 // An arrow passes 1.15 m above a marked limb. These are the two that are furthest right.
 fn marked_limbs(tab: BrowserTab) -> List<F64> {
-  [(32.8, 12.95), (35.0, 17.48)].filter(((x, y)) => color_at(tab, x, y) == mark).map(((x, _)) => x)
+  [(32.8, 12.95), (35.0, 17.48)]
+    .filter(((x, y)) => color_at(tab, x, y) == tug_blue)
+    .map(((x, _)) => x)
 }
 
 test "the limb that a tug would go over is marked for as long as that's on offer" {
   set_time_limit(120s)
-  tab = after_throw("Deadwood Bend", two_too_far)
+  tab = after_throw("Deadwood Bend", two_limbs_too_far)
   expect marked_limbs(tab) == [35.0]
 
   // The arrow's head is on the left.
-  expect color_at(tab, 33.66, 17.0) == mark and color_at(tab, 36.34, 17.0) != mark
+  expect color_at(tab, 33.66, 17.0) == tug_blue and color_at(tab, 36.34, 17.0) != tug_blue
   tab.click("Tug back")
   wait(500ms)
   expect marked_limbs(tab) == []
@@ -268,27 +262,19 @@ test "the limb that a tug would go over is marked for as long as that's on offer
 
 test "a tug is drawn from the old bridge and weight, through to the new ones" {
   set_time_limit(120s)
-  tab = after_throw("Deadwood Bend", one_too_far)
-  (rope, cord) = (
-    TestColor { r: 0xe3, g: 0xc0, b: 0x8a, a: 255 },
-    TestColor { r: 0xff, g: 0xe9, b: 0x4a, a: 255 },
-  )
-  (lime, mango) = (
-    TestColor { r: 0xb5, g: 0xe3, b: 0x36, a: 255 },
-    TestColor { r: 0xff, g: 0x9d, b: 0x2e, a: 255 },
-  )
-  tab.click("Mango, 350 g")
+  tab = after_throw("Deadwood Bend", a_limb_too_far)
+  choose_weight(tab, :mango)
   tab.click("Tug back")
   wait(500ms)
-  expect color_at(tab, 16.0, 13.495) == rope and color_at(tab, 33.15, 2.12) == lime
+  expect color_at(tab, 16.0, 13.495) == bridge_rope and color_at(tab, 33.15, 2.12) == lime_green
   wait(1250ms)
-  expect color_at(tab, 16.0, 13.495) == cord and color_at(tab, 33.15, 2.12) == mango
+  expect color_at(tab, 16.0, 13.495) == cord_yellow and color_at(tab, 33.15, 2.12) == mango_orange
 
   // The weight has gone from the crew's hands, and the cord from below it.
   wait(1500ms)
   expect color_at(tab, 33.15, 2.4).a == 0 and color_at(tab, 33.1, 4.0).a == 0
   skip_to_end(tab)
-  expect color_at(tab, 16.0, 13.495) == rope and color_at(tab, 27.5, 2.12) == mango
+  expect color_at(tab, 16.0, 13.495) == bridge_rope and color_at(tab, 27.5, 2.12) == mango_orange
   expect color_at(tab, 30.0, 12.6).a == 0
 }
 
@@ -315,7 +301,7 @@ test "on a phone, a double press that skips leaves the outcome, though that push
   }
 
   slider = tab.bounding_box("Power")
-  expect tab.texts(css(".slider b")) == ["69°", "96%"] and tab.is_visible("Tug back")
+  expect angle_and_power(tab) == ["69°", "96%"] and tab.is_visible("Tug back")
   expect slider.y < button.y + 14.0 < slider.y + slider.height
 }
 
@@ -323,7 +309,7 @@ test "on a phone, a double press that skips leaves the outcome, though that push
 fn after_chiefs_throw() -> BrowserTab {
   tab = open_game()
   visit_crossing(tab, "The Changeover")
-  for _ in 0..5 { play(tab, Aim { weight: :lime, angle: 30, power: 40 }) }
+  for _ in 0..5 { play(tab, feeble) }
   tab.click("Let the chief aim")
   tab.click("Throw")
   skip_to_end(tab)
@@ -334,13 +320,13 @@ test "asking the chief again leaves the tug that the chief advises" {
   set_time_limit(120s)
   tab = after_chiefs_throw()
   tab.click("Let the chief aim")
-  expect tab.texts(css("[aria-pressed=true] small, .slider b")) == ["Pebble", "69°", "96%"]
+  expect chosen_weights(tab) + angle_and_power(tab) == ["Pebble", "69°", "96%"]
   expect caption(tab)[..2]
     == ["The spider monkeys won't set foot on it.", "Limb 2 holds 3 kg, and they weigh 9 kg each."]
   expect shows_throws(tab, "6 throws") and tab.is_visible("Tug back")
-  tab.click("Mango, 350 g")
+  choose_weight(tab, :mango)
   tug_back(tab)
-  expect tab.is_visible("The spider monkeys are across!") and shows_throws(tab, "7 throws")
+  expect headline(tab) == "The spider monkeys are across!" and shows_throws(tab, "7 throws")
   expect tab.is_visible(role(:img, "1 of 3 stars"))
 }
 
@@ -349,10 +335,10 @@ test "the chief chooses the chief's weight, and reels in only a cord that was ai
   tab = after_chiefs_throw()
   for (angle, power) in [(69, 96), (70, 96), (69, 97)] {
     play(tab, Aim { weight: :pebble, angle, power })
-    tab.click("Mango, 350 g")
+    choose_weight(tab, :mango)
     expect tab.is_visible("Tug back")
     tab.click("Let the chief aim")
-    expect tab.texts(css("[aria-pressed=true] small, .slider b")) == ["Pebble", "69°", "96%"]
+    expect chosen_weights(tab) + angle_and_power(tab) == ["Pebble", "69°", "96%"]
     expect tab.is_visible("Tug back") == ((angle, power) == (69, 96))
   }
 }
@@ -363,6 +349,6 @@ test "a press on the picture reels the cord in, even if the aim stays the same" 
   point_to(tab, 21.2, 18.1)
   tab.pointer_down()
   tab.pointer_up()
-  expect tab.texts(css(".slider b")) == ["60°", "90%"] and shows_throws(tab, "1 throw")
+  expect angle_and_power(tab) == ["60°", "90%"] and shows_throws(tab, "1 throw")
   expect_no_tug(tab)
 }

@@ -1,11 +1,16 @@
-import test_tabs { BrowserTab, role, wait, css }
+import test_tabs { BrowserTab, css, role, wait }
 import ./aim { Aim }
-import ./playing { open_game, play, set_aim, shows_throws, skip_to_end, tug_back, visit_crossing }
+import ./crossing { Crossing }
+import ./lessons { lessons }
+import ./page_tests/looking { headline, shows_throws }
+import ./page_tests/playing {
+  choose_weight, open_game, play, set_aim, skip_to_end, tug_back, visit_crossing,
+}
+import ./samples { feeble }
+import ./trail { trail }
 import ./wild { crossing_at }
 
 with test_tabs
-
-const feeble = Aim { weight: :lime, angle: 30, power: 40 }
 
 fn stars_on_map(tab: BrowserTab) -> List<Text> {
   tab.click("Crossings")
@@ -55,16 +60,16 @@ test "only a crossed bridge is saved, once it has been shown, and only at its ow
     (Aim { weight: :lime, angle: 78, power: 85 }, "That bridge doesn't lead to the figs."),
   ] {
     play(tab, aim)
-    expect tab.is_visible(outcome) and tab.stored(:local, "progress") is none
+    expect headline(tab) == outcome and tab.stored(:local, "progress") is none
   }
 
   set_aim(tab, trail[2].solution)
   tab.click("Throw")
   wait(12s)
-  expect tab.is_visible("The howler monkeys take a look…")
+  expect headline(tab) == "The howler monkeys take a look…"
     and tab.stored(:local, "progress") is none
   wait(6s)
-  expect tab.is_visible("The howler monkeys are across!")
+  expect headline(tab) == "The howler monkeys are across!"
   expect tab.stored(:local, "progress") == some(saved_as(["[2,4]"]))
 
   // Moving on doesn't take the win along.
@@ -166,8 +171,7 @@ test "every crossing on the trail can be played through, and the last leads into
 
 fn win_lesson(tab: BrowserTab, lesson: Crossing) {
   play(tab, lesson.solution)
-  weight = lesson.then_tug else panic("the chief has no tug")
-  tab.click("{weight.label}, {weight.grams} g")
+  choose_weight(tab, lesson.then_tug else panic("the chief has no tug"))
   tug_back(tab)
 }
 

@@ -1,6 +1,4 @@
-import ./aim { Aim }
-
-const feeble = Aim { weight: :lime, angle: 30, power: 40 }
+import ./samples { feeble }
 
 fn won_in(position: Size, throws: Int) -> Visit {
   var visit = Visit(:numbered(position))

@@ -1,5 +1,6 @@
 import ./aim { Aim }
 import ./forest { hand }
+import ./samples { feeble, light_and_far, over_two, two_limbs_too_far }
 import ./trail { trail }
 
 test "a replay carries the weight from the hand to the crew, and never lifts it once it hangs" {
@@ -16,12 +17,12 @@ test "a replay carries the weight from the hand to the crew, and never lifts it 
 }
 
 test "a cord that caught nothing has no slide to watch" {
-  replay = Replay(trail[0].attempt(Aim { weight: :lime, angle: 30, power: 40 }))
+  replay = Replay(trail[0].attempt(feeble))
   expect replay.stage(replay.hangs_at) == :flying
 }
 
 test "a slide starts gently, is half done at half time, and never jumps" {
-  replay = Replay(trail[0].attempt(Aim { weight: :lime, angle: 56, power: 85 }))
+  replay = Replay(trail[0].attempt(over_two))
   (start, whole) = (replay.hangs_at + suspense, F64(replay.attempt.slid))
   shown = List.filled_by(101, i => replay.slid(start + (replay.stops_at - start) * F64(i) / 100.0))
   expect (F64(shown[25]) / whole).is_near(5.0 / 32.0, 0.005)
@@ -49,10 +50,8 @@ fn story_of(replay: Replay) -> Text {
   story.join(", ")
 }
 
-const pebble_too_far = Aim { weight: :pebble, angle: 62, power: 96 }
-
 test "a tug lowers a bridge only if there's one, and ties on a weight only if it's another" {
-  thrown = trail[2].attempt(pebble_too_far)
+  thrown = trail[2].attempt(light_and_far)
   expect story_of(Replay(thrown.tugged(:mango)))
     == "lowering pebble, tying mango, drawing mango, "
       + "flying mango, sliding mango, hauling mango, trying mango, over mango"
@@ -64,7 +63,7 @@ test "a tug lowers a bridge only if there's one, and ties on a weight only if it
 }
 
 test "a tug takes the weight from just where it was last shown, and it never jumps" {
-  aim = each(pebble_too_far, Aim { weight: :lime, angle: 62, power: 100 })
+  aim = each(light_and_far, two_limbs_too_far)
   var replay = Replay(trail[2].attempt(aim))
   while replay.attempt.can_be_tugged() {
     var place = replay.weight_place(replay.ends_at)

@@ -1,16 +1,18 @@
-import test_tabs { BoundingBox, TestColor, css, wait }
+import test_tabs { BoundingBox, css, wait }
 import ./aim { Aim }
-import ./playing {
-  color_at, is_cracked_at, open_game, picture, pixels_of, play, set_aim, tug_back, visit_crossing,
+import ./page_tests/looking {
+  caption, color_at, headline, is_cracked_at, picture, pixels_of, ring_red,
 }
+import ./page_tests/playing {
+  after_throw, choose_weight, open_game, play, set_aim, tug_back, visit_crossing,
+}
+import ./samples { a_limb_too_far, feeble, light_and_far, over_two }
 import ./wild { crossing_at }
 
 with test_tabs
 
 // In First Light, the cord rises from (2.6, 2) to the limb at (14.5, 11.5). That's 38.6 degrees,
 // and 1.8 more to clear the limb. It then falls 2.7 degrees to the limb at (25, 11), and hangs.
-const over_two = Aim { weight: :lime, angle: 56, power: 85 }
-
 test "the report lists each bend in order, and its figures add up" {
   tab = open_game()
   play(tab, over_two)
@@ -37,8 +39,7 @@ test "the page tells the story of a throw, and gives nothing away early" {
 
   var story = List<Text>()
   for _ in 0..60 {
-    headline = tab.texts(css(".narrator strong"))[0]
-    if not story.has(headline) { story.push(headline) }
+    if not story.has(headline(tab)) { story.push(headline(tab)) }
     wait(250ms)
   }
 
@@ -71,19 +72,19 @@ test "the friction that's shown climbs as the weight slides, from the bends' sum
 
 test "a throw that catches nothing says so, and has no bends to list" {
   tab = open_game()
-  play(tab, Aim { weight: :lime, angle: 30, power: 40 })
-  expect tab.is_visible("The cord caught nothing.")
+  play(tab, feeble)
+  expect headline(tab) == "The cord caught nothing."
   expect tab.is_visible("Reading the limbs") and tab.count(css(".bends")) == 0
 }
 
 test "a bridge in one tree leads nowhere, and its report stays while the player aims again" {
   tab = open_game()
   play(tab, Aim { weight: :lime, angle: 66, power: 76 })
-  expect tab.is_visible("That bridge doesn't lead to the figs.")
+  expect headline(tab) == "That bridge doesn't lead to the figs."
   expect tab.count(css(".tags .order")) == 1
-  tab.click("Mango, 350 g")
+  choose_weight(tab, :mango)
   tab.press("up")
-  expect not tab.is_visible("That bridge doesn't lead to the figs.")
+  expect headline(tab) != "That bridge doesn't lead to the figs."
   expect tab.count(css(".tags .order")) == 0 and tab.count(css(".bends li")) == 1
   expect tab.texts(css(".pull b")) == ["250 g"]
 }
@@ -97,7 +98,7 @@ test "on moss, a light weight dangles where the report says, and a heavy one com
   play(tab, Aim { weight: :lime, angle: 57, power: 84 })
   expect tab.texts(css(".bends b")) == ["33 g", "79 g", "151 g"]
   expect tab.texts(css(".bar b")) == ["250 g", "263 g"]
-  expect tab.texts(css(".narrator p > *")) == [
+  expect caption(tab) == [
     "The Lime dangles 5.9 m out of reach.",
     "Its 250 g can't beat 263 g of friction. Try a heavier weight, or fewer and smoother limbs.",
   ]
@@ -105,7 +106,7 @@ test "on moss, a light weight dangles where the report says, and a heavy one com
   // It hangs from the right of the last limb, 5.9 m above the crew's reach of 2.2 m.
   expect color_at(tab, 25.0, 8.0).g == 0xe3 and color_at(tab, 24.94, 7.0).a == 0
   play(tab, Aim { weight: :mango, angle: 57, power: 90 })
-  expect tab.is_visible("The capuchins are across!")
+  expect headline(tab) == "The capuchins are across!"
 }
 
 test "friction that only equals the pull is shown holding the weight" {
@@ -118,7 +119,7 @@ test "friction that only equals the pull is shown holding the weight" {
   expect tab.texts(css(".sawing > *")) == ["Sawing in, after 17 cm", "2 g"]
   expect tab.texts(css(".bar b")) == ["250 g", "250 g"]
   expect tab.texts(css(".holding b")) == ["250 g"] and tab.count(css(".losing")) == 0
-  expect tab.is_visible("The Lime dangles 6.6 m out of reach.")
+  expect headline(tab) == "The Lime dangles 6.6 m out of reach."
 }
 
 test "the monkeys name the limb that's too weak, and stay on their perch" {
@@ -128,13 +129,13 @@ test "the monkeys name the limb that's too weak, and stay on their perch" {
 
   // This one falls between the limbs at 23 m and 27 m.
   play(tab, Aim { weight: :lime, angle: 64, power: 84 })
-  expect tab.texts(css(".narrator p > *"))
+  expect caption(tab)
     == ["The howler monkeys won't set foot on it.", "Limb 2 holds 4 kg, and they weigh 7 kg each."]
 
   expect tab.texts(css(".bends .weak .order")) == ["2"] and not tab.is_visible("Next crossing")
 
   // A ring stands 0.6 m out from that limb, and not from the sound one before it.
-  expect color_at(tab, 23.0, 11.95) == TestColor { r: 0xff, g: 0x4d, b: 0x3a, a: 255 }
+  expect color_at(tab, 23.0, 11.95) == ring_red
   expect color_at(tab, 14.0, 11.9).a == 0
   wait(10s)
   expect color_at(tab, 11.7, 5.7).a == 255 and color_at(tab, 34.8, 5.9).a == 0
@@ -160,7 +161,7 @@ test "a limb that holds exactly one monkey is shown as sound everywhere, and is 
 
   play(tab, crossing.solution)
   expect tab.has_text(css(".bends li:last-child"), "holds 12 kg")
-  expect tab.count(css(".bends .weak")) == 0 and tab.is_visible("The muriquis are across!")
+  expect tab.count(css(".bends .weak")) == 0 and headline(tab) == "The muriquis are across!"
 }
 
 test "each tag hangs just beneath its own limb" {
@@ -173,26 +174,19 @@ test "each tag hangs just beneath its own limb" {
 }
 
 test "the tags are in front of the bridge, the cord and the ring" {
-  tab = open_game()
-  visit_crossing(tab, "Deadwood Bend")
-  play(tab, Aim { weight: :lime, angle: 60, power: 96 })
+  tab = after_throw("Deadwood Bend", a_limb_too_far)
   expect tab.count(css("{picture} ~ .tags")) == 1 and tab.count(css(".tags ~ *")) == 0
 }
 
 test "a tag steps aside from a weight that dangles behind it, and covers no other tag" {
   set_time_limit(120s)
-  tab = open_game()
-  visit_crossing(tab, "Deadwood Bend")
-  play(tab, Aim { weight: :pebble, angle: 62, power: 96 })
+  tab = after_throw("Deadwood Bend", light_and_far)
   tug_back(tab)
   (width, height) = each((360, 740), (844, 390), (1280, 800))
   tab.resize(width, height)
 
   // The Pebble hangs from the right of the limb at 32.8 m, and is drawn 0.58 m across.
-  place = crossing_at(2)
-    .attempt(Aim { weight: :pebble, angle: 62, power: 96 })
-    .tugged(:pebble)
-    .resting_place()
+  place = crossing_at(2).attempt(light_and_far).tugged(:pebble).resting_place()
   scene = tab.bounding_box(css(picture))
   (left, top) = pixels_of(tab, place.x - 0.29, place.y + 0.29)
   size = 0.58 * scene.width / 40.0

@@ -1,10 +1,11 @@
 // Double presses that close a dialog.
 import test_tabs { BoundingBox, BrowserTab, css, wait }
-import ./aim { Aim }
-import ./playing {
-  expect_the_miss, make_the_miss, open_game, open_on_phone, play, point_to, shows_throws,
+import ./page_tests/looking { angle_and_power, chosen_weights, shows_throws }
+import ./page_tests/playing {
+  choose_weight, expect_the_miss, make_the_miss, open_game, open_on_phone, play, point_to,
   visit_crossing,
 }
+import ./samples { a_limb_too_far }
 
 with test_tabs
 
@@ -44,11 +45,11 @@ test "a double tap on a dialog's Close leaves the aim and the tug" {
   tab = open_on_phone()
   visit_crossing(tab, "Deadwood Bend")
   wait(1s)
-  play(tab, Aim { weight: :lime, angle: 60, power: 96 })
+  play(tab, a_limb_too_far)
   tab.tap(each("How to play", "Crossings"))
   wait(1s)
   press_twice(tab, :finger, tab.bounding_box("Close"))
-  expect not tab.is_visible("Close") and tab.texts(css(".slider b")) == ["60°", "96%"]
+  expect not tab.is_visible("Close") and angle_and_power(tab) == ["60°", "96%"]
   expect shows_throws(tab, "1 throw") and tab.is_visible("Tug back")
 }
 
@@ -59,14 +60,14 @@ test "a double click on a card opens its crossing at the usual aim, and soon a d
   tab.click("Crossings")
   tab.double_click(css(".map button", showing: name))
   expect tab.has_text(css(".brief h2"), name) and shows_throws(tab, "0 throws")
-  expect tab.texts(css(".slider b")) == ["60°", "75%"]
+  expect angle_and_power(tab) == ["60°", "75%"]
   wait(1s)
 
   // The drag starts where the card was.
   tab.pointer_down()
   point_to(tab, 22.6, 12.0)
   tab.pointer_up()
-  expect tab.texts(css(".slider b")) == ["45°", "87%"] and shows_throws(tab, "1 throw")
+  expect angle_and_power(tab) == ["45°", "87%"] and shows_throws(tab, "1 throw")
 }
 
 test "a double press outside a dialog only closes it, whatever lies beneath" {
@@ -98,7 +99,7 @@ test "a double press on any card of the map only goes to that crossing" {
     press_twice(tab, pointer, tab.bounding_boxes(css(".map button"))[card])
     wait(1s)
     expect tab.texts(css(".brief .number")) == ["{label}"] and not tab.is_visible("Close")
-    expect tab.texts(css(".slider b, [aria-pressed=true] small")) == ["Lime", "60°", "75%"]
+    expect chosen_weights(tab) + angle_and_power(tab) == ["Lime", "60°", "75%"]
     expect shows_throws(tab, "0 throws")
   }
 }
@@ -129,11 +130,11 @@ test "a press elsewhere, or of another key, counts at once after a dialog has cl
   tab.press_in("Throw", "?")
   if each(true, false) {
     tab.click("Close")
-    tab.click("Mango, 350 g")
+    choose_weight(tab, :mango)
   } else {
     tab.press("enter")
     tab.press("3")
   }
 
-  expect tab.texts(css("[aria-pressed=true] small")) == ["Mango"]
+  expect chosen_weights(tab) == ["Mango"]
 }

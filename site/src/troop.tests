@@ -6,6 +6,7 @@ import ./forest { Forest, Thicket }
 import ./limb { Bend, Kilograms, Limb, Turn }
 import ./plain_cord { expect_bends }
 import ./point { at }
+import ./samples { two_limbs_too_far }
 import ./span { expect_sound_line }
 import ./trail { trail }
 import ./wild { crossing_at }
@@ -112,7 +113,7 @@ test "over a bridge that they trust, each monkey runs by every limb in order, an
 }
 
 test "no monkey goes near a bridge that they refuse" {
-  attempt = trail[2].attempt(Aim { weight: :lime, angle: 62, power: 100 })
+  attempt = trail[2].attempt(two_limbs_too_far)
   expect attempt.bridge?.verdict is some(:refused(_))
   expect_sound_bridge(attempt)
 }

@@ -1,23 +1,16 @@
 // Calling the neighbors, as a player meets it.
 import test_tabs { BrowserTab, TestColor, becomes_true, css, open_blank_tab, role, wait }
+import ./aim { Aim }
 import ./monkeys { Species }
-import ./playing { color_at, open_game, play, shows_throws, tug_back, visit_crossing }
+import ./page_tests/looking { caption, color_at, headline, ring_red, shows_throws }
+import ./page_tests/playing {
+  after_throw, choose_weight, open_game, play, tug_back, visit_crossing,
+}
+import ./samples { a_limb_too_far, over_three, through_both_forks }
 
 with test_tabs
 
 const call = "Call the neighbors"
-
-const at_first_light = Aim { weight: :lime, angle: 56, power: 92 }
-const at_two_forks = Aim { weight: :mango, angle: 59, power: 91 }
-
-fn after_throw(name: Str, aim: Aim) -> BrowserTab {
-  tab = open_game()
-  visit_crossing(tab, name)
-  play(tab, aim)
-  tab
-}
-
-fn headline(tab: BrowserTab) -> Text { tab.texts(css(".narrator strong"))[0] }
 
 // Each kind is known by the color of its belly.
 table kind_with(belly: (Int, Int, Int)) -> Species? {
@@ -82,7 +75,7 @@ fn story_of_call(tab: BrowserTab) -> List<Text> {
 
 test "capuchins come to First Light and use the bridge, which changes nothing that was won" {
   set_time_limit(120s)
-  tab = after_throw("First Light", at_first_light)
+  tab = after_throw("First Light", over_three)
   expect story_of_call(tab)
     == ["The capuchins have come to see the bridge…", "The capuchins are using it too!"]
   expect on_perch(tab) == [] and at_figs(tab) == three(:capuchin) + three(:tamarin)
@@ -92,7 +85,7 @@ test "capuchins come to First Light and use the bridge, which changes nothing th
 
 test "the neighbors are drawn on the perch, and then running along each stretch of the bridge" {
   set_time_limit(120s)
-  tab = after_throw("First Light", at_first_light)
+  tab = after_throw("First Light", over_three)
   expect on_perch(tab) == []
   tab.click(call)
   wait(1s)
@@ -112,16 +105,16 @@ test "the neighbors are drawn on the perch, and then running along each stretch 
 
 test "neighbors that are too heavy refuse the bridge and name the limb, and the win stands" {
   set_time_limit(120s)
-  tab = after_throw("The Two Forks", at_two_forks)
+  tab = after_throw("The Two Forks", through_both_forks)
   expect story_of_call(tab) == [
     "The spider monkeys have come to see the bridge…",
     "The spider monkeys won't set foot on it.",
   ]
-  expect tab.is_visible("Limb 1 holds 8 kg, and they weigh 9 kg each. Your win stands.")
+  expect caption(tab)[1] == "Limb 1 holds 8 kg, and they weigh 9 kg each. Your win stands."
   expect on_perch(tab) == three(:spider_monkey) and at_figs(tab) == three(:capuchin)
 
   // A ring stands 0.6 m out from that limb, and not from the one that holds exactly 9 kg.
-  expect color_at(tab, 13.5, 11.46) == TestColor { r: 0xff, g: 0x4d, b: 0x3a, a: 255 }
+  expect color_at(tab, 13.5, 11.46) == ring_red
   expect color_at(tab, 26.0, 10.94).a == 0
   expect tab.is_visible(role(:img, "3 of 3 stars")) and not tab.is_visible("Tug back")
   tab.click("Next crossing")
@@ -133,7 +126,7 @@ test "there's no call until a win has been shown, even one that a tug is about t
   tab = open_game()
   visit_crossing(tab, "Deadwood Bend")
   expect_no_call(tab)
-  play(tab, Aim { weight: :lime, angle: 60, power: 96 })
+  play(tab, a_limb_too_far)
   expect not tab.is_visible(call)
   expect_no_call(tab)
   tab.click("Tug back")
@@ -162,7 +155,7 @@ test "the neighbors of The Last Muriquis come from the wild, and are muriquis to
 fn win_changeover(tab: BrowserTab) {
   visit_crossing(tab, "The Changeover")
   play(tab, Aim { weight: :pebble, angle: 69, power: 96 })
-  tab.click("Mango, 350 g")
+  choose_weight(tab, :mango)
   tug_back(tab)
 }
 
@@ -173,7 +166,7 @@ test "the last lesson's neighbors come from the first crossing that isn't bridge
   tab.click(call)
   expect headline(tab) == "The golden lion tamarins have come to see the bridge…"
   visit_crossing(tab, "First Light")
-  play(tab, at_first_light)
+  play(tab, over_three)
   win_changeover(tab)
   tab.click(call)
   expect headline(tab) == "The capuchins have come to see the bridge…"
@@ -210,13 +203,13 @@ test "going on to the next crossing sends the neighbors away" {
 
 test "playing again sends the neighbors away, and the next win may call them again" {
   set_time_limit(120s)
-  tab = after_throw("First Light", at_first_light)
+  tab = after_throw("First Light", over_three)
   tab.click(call)
   wait(4s)
   tab.click("Play again")
   wait(10s)
   expect on_perch(tab) == three(:tamarin) and at_figs(tab) == []
-  play(tab, at_first_light)
+  play(tab, over_three)
   expect headline(tab) == "The golden lion tamarins are across!"
   tab.click(call)
   expect headline(tab) == "The capuchins have come to see the bridge…"
@@ -299,7 +292,7 @@ test "the longest captions fit on any screen, and none moves a button to where a
     win_changeover(tab)
   } else {
     visit_crossing(tab, "The Two Forks")
-    play(tab, at_two_forks)
+    play(tab, through_both_forks)
   }
 
   tab.hover("How to play")
@@ -312,7 +305,7 @@ test "the longest captions fit on any screen, and none moves a button to where a
 }
 
 test "How to play tells of the neighbors and lists their key, which doesn't reach the game behind it" {
-  tab = after_throw("First Light", at_first_light)
+  tab = after_throw("First Light", over_three)
   tab.click("How to play")
   expect tab.is_visible("Call the neighbors after a win.")
   expect tab.texts(css(".shortcuts"))[0].contains("Call the neighbors N ")
