@@ -5,7 +5,7 @@ import ./page_tests/looking {
   lime_green, mango_orange, picture, pixels_of, shows_throws, white,
 }
 import ./page_tests/playing {
-  after_throw, choose_weight, open_game, play, point_to, set_aim, visit_crossing,
+  after_throw, choose_weight, open_game, play, point_to, press_twice, set_aim, visit_crossing,
 }
 import ./samples { feeble, over_three, over_two }
 
@@ -275,8 +275,7 @@ test "pressing Enter twice to skip a winning throw doesn't leave the crossing" {
   set_aim(tab, over_two)
   tab.press_in("Throw", "enter")
   wait(1s)
-  tab.press("enter")
-  tab.press("enter")
+  press_twice(tab, :key("enter"), pause: 0s)
   expect tab.texts(css(".brief h2")) == ["1 First Light"]
 }
 

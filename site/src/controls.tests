@@ -1,7 +1,9 @@
 // The sliders, under a finger or a mouse.
 import test_tabs { BrowserTab, css, role }
 import ./page_tests/looking { angle_and_power, chosen_weights, shows_throws }
-import ./page_tests/playing { expect_the_miss, make_the_miss, open_on_phone, tug_back }
+import ./page_tests/playing {
+  expect_miss_at_one_too_far, miss_at_one_too_far, open_on_phone, tug_back,
+}
 
 with test_tabs
 
@@ -15,14 +17,14 @@ test "a swipe up from a slider's track only scrolls, and the tug still wins thre
   (width, height) = each((390, 844), (360, 640))
   slider = each("Angle", "Power")
   tab = open_on_phone(width, height)
-  make_the_miss(tab)
+  miss_at_one_too_far(tab)
   tab.scroll_by(css(".narrator"), 0.0, -1000.0)
   expect not has_scrolled(tab)
   tab.finger_down(slider, 73.0, 12.0)
   tab.finger_move(slider, 73.0, -188.0)
   tab.finger_up()
   expect has_scrolled(tab)
-  expect_the_miss(tab)
+  expect_miss_at_one_too_far(tab)
   tug_back(tab)
   expect shows_throws(tab, "2 throws") and tab.is_visible(role(:img, "3 of 3 stars"))
 }
@@ -30,7 +32,7 @@ test "a swipe up from a slider's track only scrolls, and the tug still wins thre
 test "dragging a slider sideways sets it as it goes, and ends the tug's offer" {
   set_time_limit(120s)
   tab = open_on_phone()
-  make_the_miss(tab)
+  miss_at_one_too_far(tab)
   is_finger = each(true, false)
   start = each(knob, 73.0)
   if is_finger {
@@ -51,7 +53,7 @@ test "dragging a slider sideways sets it as it goes, and ends the tug's offer" {
 test "a tap on a slider's track sets it, and ends the tug's offer" {
   set_time_limit(120s)
   tab = open_on_phone()
-  make_the_miss(tab)
+  miss_at_one_too_far(tab)
   tab.finger_down("Angle", 73.0, 12.0)
   if each(false, true) { tab.finger_move("Angle", 73.0, 9.0) }
   tab.finger_up()
@@ -62,7 +64,7 @@ test "a tap on a slider's track sets it, and ends the tug's offer" {
 test "a touch that's interrupted sets nothing, and the slider works as usual after it or a swipe" {
   set_time_limit(120s)
   tab = open_on_phone()
-  make_the_miss(tab)
+  miss_at_one_too_far(tab)
   tab.finger_down("Angle", 73.0, 12.0)
   if each(true, false) {
     tab.cancel_touch()
@@ -71,7 +73,7 @@ test "a touch that's interrupted sets nothing, and the slider works as usual aft
     tab.finger_up()
   }
 
-  expect_the_miss(tab)
+  expect_miss_at_one_too_far(tab)
   tab.press_in("Angle", "right")
   expect angle_and_power(tab) == ["61°", "90%"]
 }
@@ -89,7 +91,7 @@ const swipes: List<List<(F64, F64)>> = [
 test "no swipe that scrolls changes the game, wherever it starts and however it goes" {
   set_time_limit(240s)
   tab = open_on_phone(360, 640)
-  make_the_miss(tab)
+  miss_at_one_too_far(tab)
   swipe = each(swipes)
   for part in [".narrator", ".weights", "[aria-label=Angle]", "[aria-label=Power]", ".moves"] {
     // The last two are on the sliders' knobs.
@@ -102,12 +104,12 @@ test "no swipe that scrolls changes the game, wherever it starts and however it 
       for (across, down) in swipe {
         moved = tab.bounding_box(css(part))
         tab.finger_move(css(part), x + across - moved.x, y + down - moved.y)
-        expect_the_miss(tab)
+        expect_miss_at_one_too_far(tab)
       }
 
       tab.finger_up()
       expect has_scrolled(tab) and chosen_weights(tab) == ["Lime"]
-      expect_the_miss(tab)
+      expect_miss_at_one_too_far(tab)
     }
   }
 }

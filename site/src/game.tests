@@ -6,9 +6,10 @@ import ./page_tests/looking {
   lime_green, mango_orange, picture, shows_throws, tug_blue,
 }
 import ./page_tests/playing {
-  after_throw, choose_weight, make_the_miss, open_game, play, point_to, set_aim, skip_to_end,
-  tug_back, visit_crossing,
+  after_throw, choose_weight, middle_of, miss_at_one_too_far, open_game, play, point_to,
+  press_twice, set_aim, skip_to_end, tug_back, visit_crossing,
 }
+import ./point { at }
 import ./samples { a_limb_too_far, feeble, light_and_far, two_limbs_too_far }
 
 with test_tabs
@@ -175,22 +176,13 @@ test "the page tells the story of a tug, during which there's no other tug or ch
   expect tab.stored(:local, "progress") is not none
 }
 
-fn press_twice_on(tab: BrowserTab, target: Str) {
-  tab.hover(target)
-  for _ in 0..2 {
-    tab.pointer_down()
-    tab.pointer_up()
-    wait(250ms)
-  }
-}
-
 test "a double press makes one tug, and doesn't skip it" {
   tab = after_throw("Deadwood Bend", two_limbs_too_far)
   match each("b", "enter", "click") {
-    "click" => press_twice_on(tab, "Tug back")
+    "click" => press_twice(tab, :click(middle_of(tab.bounding_box("Tug back"))))
     key => {
-      tab.press_in("Tug back", key)
-      tab.press(key)
+      tab.focus("Tug back")
+      press_twice(tab, :key(key), pause: 0s)
     }
   }
 
@@ -204,14 +196,8 @@ test "a double press that skips a tug leaves its outcome, though the next tug ap
   offer = tab.bounding_box("Tug back")
   tab.click("Tug back")
   wait(1s)
-  button = tab.bounding_box("Skip ahead")
-  expect button.y == offer.y
-  tab.point_at("Skip ahead", offer.x - button.x + 20.0, 20.0)
-  for _ in 0..2 {
-    tab.pointer_down()
-    tab.pointer_up()
-  }
-
+  expect tab.bounding_box("Skip ahead").y == offer.y
+  press_twice(tab, :click(at(offer.x + 20.0, offer.y + 20.0)), pause: 0s)
   wait(1s)
   expect shows_throws(tab, "2 throws") and caption(tab) == refusing_limb_3
 }
@@ -220,7 +206,12 @@ test "a tug is skipped by T or on the picture too, and holding B down makes just
   tab = after_throw("Deadwood Bend", two_limbs_too_far)
   tab.key_down("b")
   wait(1s)
-  if each(true, false) { tab.press("t") } else { press_twice_on(tab, css(picture)) }
+  if each(true, false) {
+    tab.press("t")
+  } else {
+    press_twice(tab, :click(middle_of(tab.bounding_box(css(picture)))))
+  }
+
   wait(1s)
   tab.key_repeat("b")
   expect shows_throws(tab, "2 throws") and caption(tab) == refusing_limb_3
@@ -293,13 +284,7 @@ test "on a phone, a double press that skips leaves the outcome, though that push
   tab.click("Throw")
   wait(1s)
   button = tab.bounding_box("Skip ahead")
-  tab.point_at("Skip ahead", 100.0, 14.0)
-  for _ in 0..2 {
-    tab.pointer_down()
-    tab.pointer_up()
-    wait(250ms)
-  }
-
+  press_twice(tab, :click(at(button.x + 100.0, button.y + 14.0)))
   slider = tab.bounding_box("Power")
   expect angle_and_power(tab) == ["69°", "96%"] and tab.is_visible("Tug back")
   expect slider.y < button.y + 14.0 < slider.y + slider.height
@@ -345,7 +330,7 @@ test "the chief chooses the chief's weight, and reels in only a cord that was ai
 
 test "a press on the picture reels the cord in, even if the aim stays the same" {
   tab = open_game()
-  make_the_miss(tab)
+  miss_at_one_too_far(tab)
   point_to(tab, 21.2, 18.1)
   tab.pointer_down()
   tab.pointer_up()

@@ -1,10 +1,9 @@
 import test_tabs { BrowserTab, css, role, wait }
 import ./aim { Aim }
-import ./crossing { Crossing }
 import ./lessons { lessons }
 import ./page_tests/looking { headline, shows_throws }
 import ./page_tests/playing {
-  choose_weight, open_game, play, set_aim, skip_to_end, tug_back, visit_crossing,
+  open_game, play, set_aim, skip_to_end, tug_back, visit_crossing, win_lesson,
 }
 import ./samples { feeble }
 import ./trail { trail }
@@ -167,12 +166,6 @@ test "every crossing on the trail can be played through, and the last leads into
   expect tab.is_visible("The road goes on for ever. You've bridged 1 out there.")
   tab.click(css(".wild button"))
   expect tab.texts(css(".brief h2")) == ["11 Sloth Creek"]
-}
-
-fn win_lesson(tab: BrowserTab, lesson: Crossing) {
-  play(tab, lesson.solution)
-  choose_weight(tab, lesson.then_tug else panic("the chief has no tug"))
-  tug_back(tab)
 }
 
 test "stars from before there were lessons stay where they were, and a lesson has its own" {

@@ -2,8 +2,8 @@
 import test_tabs { BoundingBox, BrowserTab, css, wait }
 import ./page_tests/looking { angle_and_power, chosen_weights, shows_throws }
 import ./page_tests/playing {
-  choose_weight, expect_the_miss, make_the_miss, open_game, open_on_phone, play, point_to,
-  visit_crossing,
+  choose_weight, expect_miss_at_one_too_far, middle_of, miss_at_one_too_far, open_game,
+  open_on_phone, play, point_to, press_twice, visit_crossing,
 }
 import ./samples { a_limb_too_far }
 
@@ -11,33 +11,22 @@ with test_tabs
 
 type Pointer = mouse | finger
 
-// Presses the middle of the box, and then whatever has come to be there. A finger's second press is
-// a little off.
-fn press_twice(tab: BrowserTab, pointer: Pointer, box: BoundingBox) {
-  for (layer, slip) in [(css("dialog"), 0.0), (css("html"), 12.0)] {
-    corner = tab.bounding_box(layer)
-    (x, y) = (box.x + box.width / 2.0 - corner.x, box.y + box.height / 2.0 - corner.y)
-    if pointer == :finger {
-      tab.finger_down(layer, x, y + slip)
-      tab.finger_up()
-    } else {
-      tab.point_at(layer, x, y)
-      tab.pointer_down()
-      tab.pointer_up()
-    }
-
-    wait(250ms)
+// A finger comes down a little way off the second time.
+fn press_middle_twice(tab: BrowserTab, pointer: Pointer, box: BoundingBox) {
+  match pointer {
+    :mouse => press_twice(tab, :click(middle_of(box)))
+    :finger => press_twice(tab, :tap(middle_of(box)), slip: 12.0)
   }
 }
 
 test "a double click on a dialog's Close leaves the aim and the tug" {
   set_time_limit(120s)
   tab = open_game()
-  make_the_miss(tab)
+  miss_at_one_too_far(tab)
   tab.click(each("How to play", "Crossings"))
   tab.double_click("Close")
   expect not tab.is_visible("Close")
-  expect_the_miss(tab)
+  expect_miss_at_one_too_far(tab)
 }
 
 test "a double tap on a dialog's Close leaves the aim and the tug" {
@@ -48,7 +37,7 @@ test "a double tap on a dialog's Close leaves the aim and the tug" {
   play(tab, a_limb_too_far)
   tab.tap(each("How to play", "Crossings"))
   wait(1s)
-  press_twice(tab, :finger, tab.bounding_box("Close"))
+  press_middle_twice(tab, :finger, tab.bounding_box("Close"))
   expect not tab.is_visible("Close") and angle_and_power(tab) == ["60°", "96%"]
   expect shows_throws(tab, "1 throw") and tab.is_visible("Tug back")
 }
@@ -74,7 +63,7 @@ test "a double press outside a dialog only closes it, whatever lies beneath" {
   set_time_limit(240s)
   tab = open_game()
   tab.resize(1600, 1000)
-  make_the_miss(tab)
+  miss_at_one_too_far(tab)
   pointer = each(Pointer.all)
   shown = tab.screen()
 
@@ -82,7 +71,7 @@ test "a double press outside a dialog only closes it, whatever lies beneath" {
   for beneath in tab.bounding_boxes(css("h1, button, input, .tags li:first-child, .bends")) {
     tab.press_in("Mute", "c")
     wait(1s)
-    press_twice(tab, pointer, beneath)
+    press_middle_twice(tab, pointer, beneath)
     wait(1s)
     expect tab.screen() == shown and tab.is_focused("Mute")
   }
@@ -96,7 +85,7 @@ test "a double press on any card of the map only goes to that crossing" {
   for card, label in "1 2 3 4 5 6 7 8 9 10 T1 T2 T3".split(' ').list() {
     tab.click("Crossings")
     wait(1s)
-    press_twice(tab, pointer, tab.bounding_boxes(css(".map button"))[card])
+    press_middle_twice(tab, pointer, tab.bounding_boxes(css(".map button"))[card])
     wait(1s)
     expect tab.texts(css(".brief .number")) == ["{label}"] and not tab.is_visible("Close")
     expect chosen_weights(tab) + angle_and_power(tab) == ["Lime", "60°", "75%"]
@@ -107,16 +96,12 @@ test "a double press on any card of the map only goes to that crossing" {
 test "a key that's pressed twice only closes the dialog, whatever gets the focus back" {
   set_time_limit(240s)
   tab = open_game()
-  make_the_miss(tab)
+  miss_at_one_too_far(tab)
   key = each("enter", "space", "escape")
   shown = tab.screen()
   for control in ["Throw", "Tug back", "Mango, 350 g", "Crossings", "Angle"] {
     tab.press_in(control, "?")
-    for _ in 0..2 {
-      tab.press(key)
-      wait(250ms)
-    }
-
+    press_twice(tab, :key(key))
     wait(1s)
     expect tab.screen() == shown and tab.is_focused(control)
   }

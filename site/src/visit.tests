@@ -1,10 +1,12 @@
 // Calling the neighbors, as a player meets it.
-import test_tabs { BrowserTab, TestColor, becomes_true, css, open_blank_tab, role, wait }
+import test_tabs { BrowserTab, TestColor, becomes_true, css, role, wait }
 import ./aim { Aim }
+import ./lessons { lessons }
 import ./monkeys { Species }
 import ./page_tests/looking { caption, color_at, headline, ring_red, shows_throws }
 import ./page_tests/playing {
-  after_throw, choose_weight, open_game, play, tug_back, visit_crossing,
+  Press, after_throw, middle_of, open_game, open_on_phone, play, press_twice, visit_crossing,
+  win_lesson,
 }
 import ./samples { a_limb_too_far, over_three, through_both_forks }
 
@@ -152,22 +154,17 @@ test "the neighbors of The Last Muriquis come from the wild, and are muriquis to
   expect at_figs(tab) == three(:muriqui) + three(:muriqui)
 }
 
-fn win_changeover(tab: BrowserTab) {
-  visit_crossing(tab, "The Changeover")
-  play(tab, Aim { weight: :pebble, angle: 69, power: 96 })
-  choose_weight(tab, :mango)
-  tug_back(tab)
-}
-
 test "the last lesson's neighbors come from the first crossing that isn't bridged" {
   set_time_limit(120s)
   tab = open_game()
-  win_changeover(tab)
+  visit_crossing(tab, "The Changeover")
+  win_lesson(tab, lessons[2])
   tab.click(call)
   expect headline(tab) == "The golden lion tamarins have come to see the bridge…"
   visit_crossing(tab, "First Light")
   play(tab, over_three)
-  win_changeover(tab)
+  visit_crossing(tab, "The Changeover")
+  win_lesson(tab, lessons[2])
   tab.click(call)
   expect headline(tab) == "The capuchins have come to see the bridge…"
 }
@@ -175,7 +172,8 @@ test "the last lesson's neighbors come from the first crossing that isn't bridge
 test "a win in another tab changes who would come, but not who has come" {
   set_time_limit(120s)
   tab = open_game()
-  win_changeover(tab)
+  visit_crossing(tab, "The Changeover")
+  win_lesson(tab, lessons[2])
   tab.store(:local, "progress", `{"fewest_throws":[[0,1]],"lesson_throws":[[2,2]]}`)
   tab.click(call)
   tab.store(:local, "progress", `{"fewest_throws":[[0,1],[1,1]],"lesson_throws":[[2,2]]}`)
@@ -215,41 +213,24 @@ test "playing again sends the neighbors away, and the next win may call them aga
   expect headline(tab) == "The capuchins have come to see the bridge…"
 }
 
-type Press = click | tap | enter | n
-
 test "a double press calls one troop, and presses nothing else" {
   set_time_limit(120s)
-  way = each(Press.all)
-  tab = open_blank_tab()
-  if way == :tap { tab.add_touch_screen() }
-  tab.resize(if way == :tap { 390 } else { 1280 }, 800)
-  tab.set_frame_rate(4)
-  tab.visit("/")
+  way = each("click", "tap", "enter", "n")
+  tab = if way == "tap" { open_on_phone(390, 800) } else { open_game() }
   visit_crossing(tab, "Windy Ridge")
   play(tab, Aim { weight: :lime, angle: 61, power: 92 })
   before = standing(tab)
-
-  // Both presses are made at the same place on the screen, whatever is there by then.
-  (button, stage) = (tab.bounding_box(call), tab.bounding_box(css(".stage")))
-  (x, y) = (button.x - stage.x + button.width / 2.0, button.y - stage.y + button.height / 2.0)
-  if way == :enter { tab.focus(call) }
-  for _ in 0..2 {
-    match way {
-      :click => {
-        tab.point_at(css(".stage"), x, y)
-        tab.pointer_down()
-        tab.pointer_up()
-      }
-      :tap => {
-        tab.finger_down(css(".stage"), x, y)
-        tab.finger_up()
-      }
-      else => tab.press(way.name)
-    }
-
-    expect headline(tab) == "The night monkeys have come to see the bridge…"
-    wait(250ms)
+  button = middle_of(tab.bounding_box(call))
+  press: Press = match way {
+    "click" => :click(button)
+    "tap" => :tap(button)
+    key => :key(key)
   }
+
+  if way == "enter" { tab.focus(call) }
+  press_twice(tab, press, look: () => {
+    expect headline(tab) == "The night monkeys have come to see the bridge…"
+  })
 
   wait(12s)
   expect headline(tab) == "The night monkeys are using it too!" and standing(tab) == before
@@ -289,7 +270,8 @@ test "the longest captions fit on any screen, and none moves a button to where a
   tab = open_game()
   tab.resize(width, height)
   if each(true, false) {
-    win_changeover(tab)
+    visit_crossing(tab, "The Changeover")
+    win_lesson(tab, lessons[2])
   } else {
     visit_crossing(tab, "The Two Forks")
     play(tab, through_both_forks)

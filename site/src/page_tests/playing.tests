@@ -1,6 +1,8 @@
 // The steps that the page's tests take, as a player would.
-import test_tabs { BrowserTab, css, open_blank_tab, wait }
+import test_tabs { BoundingBox, BrowserTab, css, open_blank_tab, wait }
 import ../aim { Aim }
+import ../crossing { Crossing }
+import ../point { Point, at }
 import ../weight { Weight }
 import ./looking { angle_and_power, headline, picture, pixels_of, shows_throws }
 
@@ -67,17 +69,71 @@ pub fn visit_crossing(tab: BrowserTab, name: Str) {
   tab.click(css(".map button", showing: name))
 }
 
+// Makes the chief's throw and tug, in the lesson that the page is at.
+pub fn win_lesson(tab: BrowserTab, lesson: Crossing) {
+  play(tab, lesson.solution)
+  choose_weight(tab, lesson.then_tug else panic("the chief has no tug"))
+  tug_back(tab)
+}
+
 // The capuchins refuse limb 3, and one tug would win.
-pub fn make_the_miss(tab: BrowserTab) {
+pub fn miss_at_one_too_far(tab: BrowserTab) {
   visit_crossing(tab, "One Too Far")
   wait(1s)
   play(tab, Aim { weight: :lime, angle: 60, power: 90 })
 }
 
-pub fn expect_the_miss(tab: BrowserTab) {
+// That miss is still just as it was left, and its tug is on offer.
+pub fn expect_miss_at_one_too_far(tab: BrowserTab) {
   expect angle_and_power(tab) == ["60°", "90%"]
   expect [tab.value("Angle"), tab.value("Power")] == ["60", "90"]
   expect headline(tab) == "The capuchins won't set foot on it."
     and tab.count(css(".tags .order")) == 3
   expect shows_throws(tab, "1 throw") and tab.is_visible("Tug back")
+}
+
+// A click or a tap lands on whatever is at its place by then. That's in pixels, from the window's
+// top left corner.
+pub type Press = click(Point) | tap(Point) | key(Text)
+
+pub fn middle_of(box: BoundingBox) -> Point {
+  at(box.x + box.width / 2.0, box.y + box.height / 2.0)
+}
+
+// Each press is followed by `look`, and then by `pause`. The second lands `slip` pixels lower.
+pub fn press_twice(
+  tab: BrowserTab,
+  press: Press,
+  pause: Duration = 250ms,
+  slip: F64 = 0.0,
+  look: fn() = do_nothing,
+) {
+  for lower in [0.0, slip] {
+    match press {
+      :click(place) => {
+        (layer, x, y) = on_top_layer(tab, place)
+        tab.point_at(layer, x, y + lower)
+        tab.pointer_down()
+        tab.pointer_up()
+      }
+      :tap(place) => {
+        (layer, x, y) = on_top_layer(tab, place)
+        tab.finger_down(layer, x, y + lower)
+        tab.finger_up()
+      }
+      :key(name) => tab.press(name)
+    }
+
+    look()
+    wait(pause)
+  }
+}
+
+pub fn do_nothing() {}
+
+// A step has to name what it lands on, and an open dialog covers the whole page.
+fn on_top_layer(tab: BrowserTab, place: Point) -> (Text, F64, F64) {
+  layer = if tab.count(css("dialog")) > 0 { css("dialog") } else { css("html") }
+  corner = tab.bounding_box(layer)
+  (layer, place.x - corner.x, place.y - corner.y)
 }
