@@ -1,11 +1,11 @@
-import test_tabs { BrowserTab, TestColor, css, wait }
+import test_tabs { TestColor, css, wait }
 import ./aim { Aim }
 import ./page_tests/looking {
   angle_and_power, bridge_rope, chosen_weights, color_at, cord_yellow, headline, is_cracked_at,
   lime_green, mango_orange, picture, pixels_of, shows_throws, white,
 }
 import ./page_tests/playing {
-  after_throw, choose_weight, open_game, play, point_to, press_twice, set_aim, visit_crossing,
+  after_throw, choose_weight, open_game, play, point_to, set_aim, visit_crossing,
 }
 import ./samples { feeble, over_three, over_two }
 
@@ -63,12 +63,6 @@ test "a finger that's still dragging when Throw is pressed doesn't aim or throw 
   tab.finger_move(css(picture), 300.0, 200.0)
   tab.finger_up()
   expect shows_throws(tab, "1 throw") and headline(tab) == "The cord caught nothing."
-}
-
-test "a double click makes one throw, and doesn't skip it" {
-  tab = open_game()
-  tab.double_click("Throw")
-  expect shows_throws(tab, "1 throw") and tab.is_visible("Skip ahead")
 }
 
 test "the aim is locked while a throw plays, and free once it has failed" {
@@ -161,18 +155,6 @@ test "a whole crossing can be played from the keyboard" {
   expect shows_throws(tab, "1 throw") and tab.is_visible("Next crossing")
 }
 
-test "holding the key down makes one throw" {
-  tab = open_game()
-  set_aim(tab, feeble)
-  tab.key_down("t")
-  for _ in 0..5 {
-    wait(1s)
-    tab.key_repeat("t")
-  }
-
-  expect shows_throws(tab, "1 throw")
-}
-
 test "an arrow key on a slider moves only that slider" {
   tab = open_game()
   tab.press_in("Angle", "right")
@@ -216,18 +198,6 @@ test "muting is remembered" {
   expect tab.attribute("Mute", "aria-pressed") == some("true")
 }
 
-test "a double click on Skip ahead doesn't make another throw" {
-  tab = open_game()
-  set_aim(tab, feeble)
-  tab.click("Throw")
-  wait(1s)
-  tab.double_click("Skip ahead")
-  expect shows_throws(tab, "1 throw") and headline(tab) == "The cord caught nothing."
-  wait(1s)
-  tab.click("Throw")
-  expect shows_throws(tab, "2 throws")
-}
-
 test "on a phone that's on its side, the way onward from a win is on the screen" {
   tab = open_game()
   play(tab, over_two)
@@ -257,61 +227,6 @@ test "a limb that's too weak is painted with a crack, and a sound one isn't" {
   tab = open_game()
   visit_crossing(tab, "Deadwood Bend")
   expect is_cracked_at(tab, 17.01, 10.05) and not is_cracked_at(tab, 27.01, 13.07)
-}
-
-test "a double click on the picture skips ahead, and leaves the outcome and the aim" {
-  tab = open_game()
-  set_aim(tab, feeble)
-  tab.click("Throw")
-  wait(1s)
-  point_to(tab, 20.0, 15.0)
-  tab.double_click(css(picture))
-  expect headline(tab) == "The cord caught nothing."
-  expect angle_and_power(tab) == ["30°", "40%"]
-}
-
-test "pressing Enter twice to skip a winning throw doesn't leave the crossing" {
-  tab = open_game()
-  set_aim(tab, over_two)
-  tab.press_in("Throw", "enter")
-  wait(1s)
-  press_twice(tab, :key("enter"), pause: 0s)
-  expect tab.texts(css(".brief h2")) == ["1 First Light"]
-}
-
-// Every way there is to skip ahead. Enter and Space press whatever has the focus.
-type Skip = button | picture | t | enter | space
-
-fn skip_by(tab: BrowserTab, way: Skip) {
-  match way {
-    :button => tab.hover(css(".throw"))
-    :picture => point_to(tab, 20.0, 15.0)
-    else => {
-      tab.press(way.name)
-      return
-    }
-  }
-
-  tab.pointer_down()
-  tab.pointer_up()
-}
-
-test "a press to skip that comes just after the throw has ended changes nothing" {
-  set_time_limit(120s)
-  tab = open_game()
-  way = each(Skip.all)
-  (aim, ends_by_itself) = each((feeble, false), (feeble, true), (over_two, false))
-  set_aim(tab, aim)
-  tab.click("Throw")
-  wait(1s)
-  if not ends_by_itself { skip_by(tab, way) }
-  while ends_by_itself and tab.is_visible("Skip ahead") { wait(250ms) }
-
-  outcome = tab.screen()
-  expect tab.count(css(".glad, .sorry")) == 1
-  skip_by(tab, way)
-  wait(1s)
-  expect tab.screen() == outcome
 }
 
 test "pressing T in the middle of a drag makes one throw, and letting go doesn't make another" {

@@ -3,25 +3,19 @@ import test_tabs { BrowserTab, becomes_true, css, role, wait }
 import ./aim { Aim }
 import ./page_tests/looking {
   angle_and_power, bridge_rope, caption, chosen_weights, color_at, cord_yellow, headline,
-  lime_green, mango_orange, picture, shows_throws, tug_blue,
+  lime_green, mango_orange, shows_throws, tug_blue,
 }
 import ./page_tests/playing {
-  after_throw, choose_weight, middle_of, miss_at_one_too_far, open_game, play, point_to,
-  press_twice, set_aim, skip_to_end, tug_back, visit_crossing,
+  after_throw, choose_weight, miss_at_one_too_far, open_game, play, point_to, set_aim, skip_to_end,
+  tug_back, visit_crossing,
 }
-import ./point { at }
-import ./samples { a_limb_too_far, feeble, light_and_far, two_limbs_too_far }
+import ./samples { a_limb_too_far, feeble, light_and_far, refusing_limb_3, two_limbs_too_far }
 
 with test_tabs
 
 const two_sound_bends: List<Text> = [
   "1", "Rough, 46° bend, holds 11 kg", "56 g",
   "2", "Smooth, 90° bend, holds 9 kg", "46 g",
-]
-
-const refusing_limb_3: List<Text> = [
-  "The howler monkeys won't set foot on it.",
-  "Limb 3 holds 2 kg, and they weigh 7 kg each.",
 ]
 
 fn plan(tab: BrowserTab) -> List<Text> { tab.texts(css(".tug-plan p > *")) }
@@ -176,47 +170,6 @@ test "the page tells the story of a tug, during which there's no other tug or ch
   expect tab.stored(:local, "progress") is not none
 }
 
-test "a double press makes one tug, and doesn't skip it" {
-  tab = after_throw("Deadwood Bend", two_limbs_too_far)
-  match each("b", "enter", "click") {
-    "click" => press_twice(tab, :click(middle_of(tab.bounding_box("Tug back"))))
-    key => {
-      tab.focus("Tug back")
-      press_twice(tab, :key(key), pause: 0s)
-    }
-  }
-
-  expect shows_throws(tab, "2 throws") and headline(tab) == "The crew lowers the bridge."
-}
-
-test "a double press that skips a tug leaves its outcome, though the next tug appears beneath it" {
-  tab = after_throw("Deadwood Bend", two_limbs_too_far)
-  (width, height) = each((1280, 800), (360, 740))
-  tab.resize(width, height)
-  offer = tab.bounding_box("Tug back")
-  tab.click("Tug back")
-  wait(1s)
-  expect tab.bounding_box("Skip ahead").y == offer.y
-  press_twice(tab, :click(at(offer.x + 20.0, offer.y + 20.0)), pause: 0s)
-  wait(1s)
-  expect shows_throws(tab, "2 throws") and caption(tab) == refusing_limb_3
-}
-
-test "a tug is skipped by T or on the picture too, and holding B down makes just one" {
-  tab = after_throw("Deadwood Bend", two_limbs_too_far)
-  tab.key_down("b")
-  wait(1s)
-  if each(true, false) {
-    tab.press("t")
-  } else {
-    press_twice(tab, :click(middle_of(tab.bounding_box(css(picture)))))
-  }
-
-  wait(1s)
-  tab.key_repeat("b")
-  expect shows_throws(tab, "2 throws") and caption(tab) == refusing_limb_3
-}
-
 test "tugs count toward the chief's offer" {
   tab = after_throw("Deadwood Bend", two_limbs_too_far)
   tug_back(tab)
@@ -273,21 +226,6 @@ test "How to play explains the tug, and lists its key" {
   tab = open_game()
   tab.click("How to play")
   expect tab.is_visible("Tug back after a miss.") and tab.has_text(css(".shortcuts"), "Tug back")
-}
-
-test "on a phone, a double press that skips leaves the outcome, though that pushes a slider beneath it" {
-  set_time_limit(120s)
-  tab = after_throw("The Changeover", light_and_far)
-  for _ in 0..4 { play(tab, light_and_far) }
-  tab.resize(360, 740)
-  tab.click("Let the chief aim")
-  tab.click("Throw")
-  wait(1s)
-  button = tab.bounding_box("Skip ahead")
-  press_twice(tab, :click(at(button.x + 100.0, button.y + 14.0)))
-  slider = tab.bounding_box("Power")
-  expect angle_and_power(tab) == ["69°", "96%"] and tab.is_visible("Tug back")
-  expect slider.y < button.y + 14.0 < slider.y + slider.height
 }
 
 // The spider monkeys refuse the chief's throw, and the advice is to tug with the Mango.

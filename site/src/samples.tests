@@ -18,3 +18,9 @@ pub const light_and_far = Aim { weight: :pebble, angle: 62, power: 96 }
 
 // This wins The Two Forks, by a bridge that the neighbors refuse.
 pub const through_both_forks = Aim { weight: :mango, angle: 59, power: 91 }
+
+// The caption at Deadwood Bend, while the cord is a limb too far.
+pub const refusing_limb_3: List<Text> = [
+  "The howler monkeys won't set foot on it.",
+  "Limb 3 holds 2 kg, and they weigh 7 kg each.",
+]

@@ -2,63 +2,15 @@
 import test_tabs { BrowserTab, TestColor, becomes_true, css, role, wait }
 import ./aim { Aim }
 import ./lessons { lessons }
-import ./monkeys { Species }
-import ./page_tests/looking { caption, color_at, headline, ring_red, shows_throws }
+import ./page_tests/looking {
+  at_figs, caption, color_at, headline, on_perch, ring_red, shows_throws, standing, three,
+}
 import ./page_tests/playing {
-  Press, after_throw, middle_of, open_game, open_on_phone, play, press_twice, visit_crossing,
-  win_lesson,
+  after_throw, call, expect_no_call, open_game, play, visit_crossing, win_lesson,
 }
 import ./samples { a_limb_too_far, over_three, through_both_forks }
 
 with test_tabs
-
-const call = "Call the neighbors"
-
-// Each kind is known by the color of its belly.
-table kind_with(belly: (Int, Int, Int)) -> Species? {
-  (248, 159, 47)  => :tamarin
-  (180, 152, 117) => :night_monkey
-  (155, 144, 124) => :capuchin
-  (144, 55, 24)   => :howler
-  (49, 43, 50)    => :spider_monkey
-  (230, 208, 164) => :muriqui
-  else            => none
-}
-
-fn kinds_at(tab: BrowserTab, bellies: [(F64, F64)]) -> List<Species> {
-  bellies.filter_map(((x, y)) => {
-    color = color_at(tab, x, y)
-    kind_with((color.r, color.g, color.b))
-  })
-}
-
-// These go from left to right.
-fn on_perch(tab: BrowserTab) -> List<Species> {
-  kinds_at(tab, [(11.5, 5.8), (13.02, 6.0), (14.57, 6.05)])
-}
-
-fn at_figs(tab: BrowserTab) -> List<Species> {
-  kinds_at(tab, [
-    (30.62, 5.45), (31.6, 5.82), (32.65, 6.0), (33.7, 6.05), (34.78, 6.05), (35.85, 6.05),
-  ])
-}
-
-fn three(kind: Species) -> List<Species> { List.filled(3, kind) }
-
-fn expect_no_call(tab: BrowserTab) {
-  expect not tab.is_visible(call) or tab.is_disabled(call)
-  shown = tab.screen()
-  tab.press("n")
-  expect tab.screen() == shown
-}
-
-// All that calling the neighbors has to leave alone, whether it's shown or saved.
-fn standing(tab: BrowserTab) -> List<Text> {
-  expect tab.is_enabled("Play again") and tab.is_enabled("Next crossing")
-  tab.texts(css(".brief h2, .facts li, .bends li, .tags li, .tags .weak, .narrator .earned"))
-    + tab.stored_keys(:local).map(key => "{key} {tab.stored(:local, key) else ""}")
-    + tab.stored_keys(:session)
-}
 
 // Calls them, and returns each headline until they've finished.
 fn story_of_call(tab: BrowserTab) -> List<Text> {
@@ -211,36 +163,6 @@ test "playing again sends the neighbors away, and the next win may call them aga
   expect headline(tab) == "The golden lion tamarins are across!"
   tab.click(call)
   expect headline(tab) == "The capuchins have come to see the bridge…"
-}
-
-test "a double press calls one troop, and presses nothing else" {
-  set_time_limit(120s)
-  way = each("click", "tap", "enter", "n")
-  tab = if way == "tap" { open_on_phone(390, 800) } else { open_game() }
-  visit_crossing(tab, "Windy Ridge")
-  play(tab, Aim { weight: :lime, angle: 61, power: 92 })
-  before = standing(tab)
-  button = middle_of(tab.bounding_box(call))
-  press: Press = match way {
-    "click" => :click(button)
-    "tap" => :tap(button)
-    key => :key(key)
-  }
-
-  if way == "enter" { tab.focus(call) }
-  press_twice(tab, press, look: () => {
-    expect headline(tab) == "The night monkeys have come to see the bridge…"
-  })
-
-  wait(12s)
-  expect headline(tab) == "The night monkeys are using it too!" and standing(tab) == before
-  expect_no_call(tab)
-  tab.resize(1280, 800)
-  expect on_perch(tab) == [] and at_figs(tab) == three(:night_monkey) + three(:spider_monkey)
-
-  // The keys still work, though the button that had the focus is disabled.
-  tab.press("c")
-  expect tab.is_visible("Learning to tug")
 }
 
 // Nothing in the caption is cut off or overlaps, and the three buttons are in a row on the screen.

@@ -1,5 +1,6 @@
 // How the page's tests read what it shows.
 import test_tabs { BrowserTab, TestColor, css }
+import ../monkeys { Species }
 
 pub const picture = "canvas.action"
 
@@ -39,3 +40,42 @@ pub const bridge_rope = TestColor { r: 0xe3, g: 0xc0, b: 0x8a, a: 255 }
 pub const ring_red = TestColor { r: 0xff, g: 0x4d, b: 0x3a, a: 255 }
 pub const tug_blue = TestColor { r: 0x7d, g: 0xf3, b: 0xff, a: 255 }
 pub const white = TestColor { r: 255, g: 255, b: 255, a: 255 }
+
+// Each kind is known by the color of its belly.
+table kind_with(belly: (Int, Int, Int)) -> Species? {
+  (248, 159, 47)  => :tamarin
+  (180, 152, 117) => :night_monkey
+  (155, 144, 124) => :capuchin
+  (144, 55, 24)   => :howler
+  (49, 43, 50)    => :spider_monkey
+  (230, 208, 164) => :muriqui
+  else            => none
+}
+
+fn kinds_at(tab: BrowserTab, bellies: [(F64, F64)]) -> List<Species> {
+  bellies.filter_map(((x, y)) => {
+    color = color_at(tab, x, y)
+    kind_with((color.r, color.g, color.b))
+  })
+}
+
+// These go from left to right.
+pub fn on_perch(tab: BrowserTab) -> List<Species> {
+  kinds_at(tab, [(11.5, 5.8), (13.02, 6.0), (14.57, 6.05)])
+}
+
+pub fn at_figs(tab: BrowserTab) -> List<Species> {
+  kinds_at(tab, [
+    (30.62, 5.45), (31.6, 5.82), (32.65, 6.0), (33.7, 6.05), (34.78, 6.05), (35.85, 6.05),
+  ])
+}
+
+pub fn three(kind: Species) -> List<Species> { List.filled(3, kind) }
+
+// All that calling the neighbors has to leave alone, whether it's shown or saved.
+pub fn standing(tab: BrowserTab) -> List<Text> {
+  expect tab.is_enabled("Play again") and tab.is_enabled("Next crossing")
+  tab.texts(css(".brief h2, .facts li, .bends li, .tags li, .tags .weak, .narrator .earned"))
+    + tab.stored_keys(:local).map(key => "{key} {tab.stored(:local, key) else ""}")
+    + tab.stored_keys(:session)
+}

@@ -6,6 +6,8 @@ import ../point { Point, at }
 import ../weight { Weight }
 import ./looking { angle_and_power, headline, picture, pixels_of, shows_throws }
 
+pub const call = "Call the neighbors"
+
 // A few frames a second are enough to play by, and make the tests quick.
 pub fn open_game() -> BrowserTab { load_game(open_blank_tab(), 1280, 800) }
 
@@ -90,6 +92,13 @@ pub fn expect_miss_at_one_too_far(tab: BrowserTab) {
   expect headline(tab) == "The capuchins won't set foot on it."
     and tab.count(css(".tags .order")) == 3
   expect shows_throws(tab, "1 throw") and tab.is_visible("Tug back")
+}
+
+pub fn expect_no_call(tab: BrowserTab) {
+  expect not tab.is_visible(call) or tab.is_disabled(call)
+  shown = tab.screen()
+  tab.press("n")
+  expect tab.screen() == shown
 }
 
 // A click or a tap lands on whatever is at its place by then. That's in pixels, from the window's
