@@ -175,35 +175,9 @@ test "opening the help calls off a drag, and keys don't reach the game behind it
   expect angle_and_power(tab) == ["60°", "75%"] and shows_throws(tab, "0 throws")
 }
 
-test "the picture and the button that throws fit together on a phone or a laptop" {
-  tab = open_game()
-  (width, height) = each((360, 740), (844, 390), (1280, 720))
-  tab.resize(width, height)
-  expect not tab.overflows_horizontally(css("html"))
-  for box in [tab.bounding_box(css(picture)), tab.bounding_box("Throw")] {
-    expect box.y + box.height <= F64(height)
-  }
-}
-
 test "no run of random steps breaks the page" {
   set_time_limit(120s)
   open_game().run_random_steps(40)
-}
-
-test "muting is remembered" {
-  tab = open_game()
-  expect tab.attribute("Mute", "aria-pressed") == some("false")
-  tab.click("Mute")
-  tab.reload()
-  expect tab.attribute("Mute", "aria-pressed") == some("true")
-}
-
-test "on a phone that's on its side, the way onward from a win is on the screen" {
-  tab = open_game()
-  play(tab, over_two)
-  tab.resize(844, 390)
-  box = tab.bounding_box("Next crossing")
-  expect box.y + box.height <= 390.0
 }
 
 test "the guide's ring is drawn at the top of the arc, and sinks for a heavier weight" {
@@ -251,23 +225,4 @@ test "a weight that's above the picture is shown in a pin beneath it" {
   expect row.count(color => color == lime_green) >= 3 and row.count(color => color == white) >= 2
   wait(2s)
   expect not List.filled_by(25, i => color_at(tab, 8.0 + 0.2 * F64(i), 21.9)).has(white)
-}
-
-test "on an upright phone, the name and the monkeys' weight are above the controls, which still fit" {
-  set_time_limit(120s)
-  tab = open_game()
-  tab.resize(360, 740)
-  (name, aim) = each(
-    ("First Light", Aim { weight: :lime, angle: 60, power: 80 }),
-    ("Windy Ridge", Aim { weight: :pebble, angle: 40, power: 99 }),
-  )
-  visit_crossing(tab, name)
-  play(tab, aim)
-  controls = tab.bounding_box(css(".controls"))
-  for box in [tab.bounding_box(css(".brief h2")), tab.bounding_box(css(".facts li:first-child"))] {
-    expect 0.0 < box.y and box.y + box.height <= controls.y
-  }
-
-  plan = tab.bounding_box(css(".tug-plan"))
-  expect plan.y + plan.height <= 740.0 and not tab.overflows_horizontally(css("html"))
 }

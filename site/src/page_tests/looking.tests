@@ -79,3 +79,8 @@ pub fn standing(tab: BrowserTab) -> List<Text> {
     + tab.stored_keys(:local).map(key => "{key} {tab.stored(:local, key) else ""}")
     + tab.stored_keys(:session)
 }
+
+// What the browser's storage holds for these wins.
+pub fn saved_as(wins: [Text], lesson_wins: Str = "") -> Text {
+  `{"fewest_throws":[` + wins.join(",") + `],"lesson_throws":[` + lesson_wins + `]}`
+}

@@ -71,6 +71,13 @@ pub fn visit_crossing(tab: BrowserTab, name: Str) {
   tab.click(css(".map button", showing: name))
 }
 
+pub fn stars_on_map(tab: BrowserTab) -> List<Text> {
+  tab.click("Crossings")
+  earned = tab.texts(css(".map .earned"))
+  tab.click("Close")
+  earned.filter(stars => not stars.is_empty())
+}
+
 // Makes the chief's throw and tug, in the lesson that the page is at.
 pub fn win_lesson(tab: BrowserTab, lesson: Crossing) {
   play(tab, lesson.solution)

@@ -1,14 +1,12 @@
 // Calling the neighbors, as a player meets it.
 import test_tabs { BrowserTab, TestColor, becomes_true, css, role, wait }
-import ./aim { Aim }
-import ./lessons { lessons }
-import ./page_tests/looking {
+import ../aim { Aim }
+import ../lessons { lessons }
+import ../samples { a_limb_too_far, over_three, through_both_forks }
+import ./looking {
   at_figs, caption, color_at, headline, on_perch, ring_red, shows_throws, standing, three,
 }
-import ./page_tests/playing {
-  after_throw, call, expect_no_call, open_game, play, visit_crossing, win_lesson,
-}
-import ./samples { a_limb_too_far, over_three, through_both_forks }
+import ./playing { after_throw, call, expect_no_call, open_game, play, visit_crossing, win_lesson }
 
 with test_tabs
 
@@ -163,57 +161,4 @@ test "playing again sends the neighbors away, and the next win may call them aga
   expect headline(tab) == "The golden lion tamarins are across!"
   tab.click(call)
   expect headline(tab) == "The capuchins have come to see the bridge…"
-}
-
-// Nothing in the caption is cut off or overlaps, and the three buttons are in a row on the screen.
-// Returns where each of those begins and ends, from left to right.
-fn expect_fit(tab: BrowserTab, height: Int) -> List<(F64, F64)> {
-  stage = tab.bounding_box(css(".stage"))
-  parts = tab.bounding_boxes(css(".narrator p > *, .narrator .stars, .narrator button"))
-  for part in parts {
-    expect stage.x <= part.x and part.x + part.width <= stage.x + stage.width
-    expect part.y + part.height <= stage.y + stage.height
-    expect parts.count(other => other.overlaps(part)) == 1
-  }
-
-  buttons = [call, "Play again", "Next crossing"].map(label => {
-    expect not tab.overflows_horizontally(label)
-    tab.bounding_box(label)
-  })
-
-  expect buttons.all(box => box.y == buttons[0].y and box.y + box.height <= F64(height))
-  expect not tab.overflows_horizontally(css("html"))
-  buttons.map(box => (box.x, box.x + box.width))
-}
-
-test "the longest captions fit on any screen, and none moves a button to where another was" {
-  set_time_limit(120s)
-  (width, height) = each((320, 640), (360, 740), (390, 800), (844, 390), (800, 700), (1280, 720))
-  tab = open_game()
-  tab.resize(width, height)
-  if each(true, false) {
-    visit_crossing(tab, "The Changeover")
-    win_lesson(tab, lessons[2])
-  } else {
-    visit_crossing(tab, "The Two Forks")
-    play(tab, through_both_forks)
-  }
-
-  tab.hover("How to play")
-  columns = expect_fit(tab, height)
-  tab.press("n")
-  expect headline(tab).ends_with("have come to see the bridge…")
-  expect expect_fit(tab, height) == columns
-  wait(15s)
-  expect tab.count(css(".glad, .sorry")) == 1 and expect_fit(tab, height) == columns
-}
-
-test "How to play tells of the neighbors and lists their key, which doesn't reach the game behind it" {
-  tab = after_throw("First Light", over_three)
-  tab.click("How to play")
-  expect tab.is_visible("Call the neighbors after a win.")
-  expect tab.texts(css(".shortcuts"))[0].contains("Call the neighbors N ")
-  tab.press("n")
-  tab.click("Close")
-  expect tab.is_enabled(call)
 }

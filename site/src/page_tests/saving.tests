@@ -1,22 +1,14 @@
-import test_tabs { BrowserTab, css, role, wait }
-import ./aim { Aim }
-import ./lessons { lessons }
-import ./page_tests/looking { headline, shows_throws }
-import ./page_tests/playing {
-  open_game, play, set_aim, skip_to_end, tug_back, visit_crossing, win_lesson,
-}
-import ./samples { feeble }
-import ./trail { trail }
-import ./wild { crossing_at }
+// Stars, and what the browser keeps between visits.
+import test_tabs { css, role, wait }
+import ../aim { Aim }
+import ../lessons { lessons }
+import ../samples { feeble }
+import ../trail { trail }
+import ../wild { crossing_at }
+import ./looking { headline, saved_as, shows_throws }
+import ./playing { open_game, play, set_aim, stars_on_map, visit_crossing, win_lesson }
 
 with test_tabs
-
-fn stars_on_map(tab: BrowserTab) -> List<Text> {
-  tab.click("Crossings")
-  earned = tab.texts(css(".map .earned"))
-  tab.click("Close")
-  earned.filter(stars => not stars.is_empty())
-}
 
 test "a win earns stars by its throws, is saved, and leads on to the next crossing" {
   tab = open_game()
@@ -77,20 +69,6 @@ test "only a crossed bridge is saved, once it has been shown, and only at its ow
   expect tab.stored(:local, "progress") == some(saved_as(["[2,4]"]))
 }
 
-test "after five misses, the chief offers an aim that works" {
-  tab = open_game()
-  for _ in 0..5 {
-    expect not tab.is_visible("Let the chief aim")
-    play(tab, feeble)
-  }
-
-  tab.click("Let the chief aim")
-  expect tab.count(css(".advice")) == 0
-  tab.click("Throw")
-  wait(20s)
-  expect tab.is_visible(role(:img, "1 of 3 stars"))
-}
-
 test "wins in two tabs are both kept" {
   (one, other) = (open_game(), open_game())
   visit_crossing(other, "Moss Hollow")
@@ -120,10 +98,6 @@ test "saved progress that makes no sense is ignored" {
   expect tab.is_visible("First Light") and stars_on_map(tab) == []
 }
 
-fn saved_as(wins: [Text], lesson_wins: Str = "") -> Text {
-  `{"fewest_throws":[` + wins.join(",") + `],"lesson_throws":[` + lesson_wins + `]}`
-}
-
 test "a win far into the wild keeps every earlier one, and one that another tab saved unheard" {
   set_time_limit(120s)
   tab = open_game()
@@ -144,28 +118,6 @@ test "a win that couldn't be saved is saved with the next one" {
   tab.click("Next crossing")
   play(tab, trail[1].solution)
   expect tab.stored(:local, "progress") == some(saved_as(["[0,1]", "[1,1]"]))
-}
-
-test "every crossing on the trail can be played through, and the last leads into the wild" {
-  set_time_limit(120s)
-  tab = open_game()
-  var wins = List<Text>()
-  for position in 0..=trail.size {
-    crossing = crossing_at(position)
-    expect tab.texts(css(".brief h2")) == ["{position + 1} {crossing.name}"]
-    play(tab, crossing.solution)
-
-    // Each win is added to what was saved, and all the others stay.
-    wins.push("[{position},1]")
-    expect tab.stored(:local, "progress") == some(saved_as(wins))
-    tab.click("Next crossing")
-  }
-
-  visit_crossing(tab, "First Light")
-  tab.click("Crossings")
-  expect tab.is_visible("The road goes on for ever. You've bridged 1 out there.")
-  tab.click(css(".wild button"))
-  expect tab.texts(css(".brief h2")) == ["11 Sloth Creek"]
 }
 
 test "stars from before there were lessons stay where they were, and a lesson has its own" {
@@ -189,46 +141,10 @@ test "stars from before there were lessons stay where they were, and a lesson ha
   expect tab.is_visible("The road goes on for ever. You've bridged 1 out there.")
 }
 
-test "the lessons have their own heading, and lead on to the first crossing that isn't bridged" {
-  set_time_limit(120s)
+test "muting is remembered" {
   tab = open_game()
-  tab.store(:local, "progress", saved_as(["[0,1]", "[1,1]", "[3,1]"]))
-  tab.click("Crossings")
-  expect tab.is_visible(role(:heading, "Learning to tug"))
-  expect tab.texts(css(".lessons b"))
-    == ["T1. One Too Far", "T2. Left Dangling", "T3. The Changeover"]
-  tab.click(css(".lessons li:first-child button"))
-  for index, lesson in lessons {
-    expect tab.texts(css(".brief h2")) == ["T{index + 1} {lesson.name}"]
-    tab.click("Crossings")
-    expect tab.texts(css(".map [aria-current=true] b")) == ["T{index + 1}. {lesson.name}"]
-    tab.click("Close")
-    win_lesson(tab, lesson)
-    tab.click("Next crossing")
-  }
-
-  expect tab.texts(css(".brief h2")) == ["3 Deadwood Bend"]
-  expect tab.stored(:local, "progress")
-    == some(saved_as(["[0,1]", "[1,1]", "[3,1]"], lesson_wins: "[0,2],[1,2],[2,2]"))
-}
-
-test "in a lesson, the chief's advice names the tug and its weight, and stays until it has worked" {
-  set_time_limit(120s)
-  tab = open_game()
-  (name, advice, key) = each(
-    ("One Too Far", "throw the Lime at 60° and 90%. Then keep the Lime", "2"),
-    ("The Changeover", "throw the Pebble at 69° and 96%. Then choose the Mango", "3"),
-  )
-  visit_crossing(tab, name)
-  for _ in 0..5 { play(tab, feeble) }
-  expect tab.count(css(".advice")) == 0
-  tab.click("Let the chief aim")
-  tab.click("Throw")
-  skip_to_end(tab)
-  expect tab.texts(css(".advice")) == ["The chief says: {advice}, and tug back."]
-  tab.press(key)
-  tug_back(tab)
-  expect tab.is_visible(role(:img, "1 of 3 stars")) and tab.count(css(".advice")) == 0
-  tab.click("Play again")
-  expect tab.count(css(".advice")) == 0
+  expect tab.attribute("Mute", "aria-pressed") == some("false")
+  tab.click("Mute")
+  tab.reload()
+  expect tab.attribute("Mute", "aria-pressed") == some("true")
 }

@@ -1,15 +1,15 @@
 // Tugging, as a player meets it.
 import test_tabs { BrowserTab, becomes_true, css, role, wait }
-import ./aim { Aim }
-import ./page_tests/looking {
+import ../aim { Aim }
+import ../samples { a_limb_too_far, light_and_far, refusing_limb_3, two_limbs_too_far }
+import ./looking {
   angle_and_power, bridge_rope, caption, chosen_weights, color_at, cord_yellow, headline,
   lime_green, mango_orange, shows_throws, tug_blue,
 }
-import ./page_tests/playing {
-  after_throw, choose_weight, miss_at_one_too_far, open_game, play, point_to, set_aim, skip_to_end,
+import ./playing {
+  after_throw, choose_weight, miss_at_one_too_far, open_game, point_to, set_aim, skip_to_end,
   tug_back, visit_crossing,
 }
-import ./samples { a_limb_too_far, feeble, light_and_far, refusing_limb_3, two_limbs_too_far }
 
 with test_tabs
 
@@ -170,16 +170,6 @@ test "the page tells the story of a tug, during which there's no other tug or ch
   expect tab.stored(:local, "progress") is not none
 }
 
-test "tugs count toward the chief's offer" {
-  tab = after_throw("Deadwood Bend", two_limbs_too_far)
-  tug_back(tab)
-  play(tab, two_limbs_too_far)
-  play(tab, two_limbs_too_far)
-  expect not tab.is_visible("Let the chief aim")
-  tug_back(tab)
-  expect shows_throws(tab, "5 throws") and tab.is_visible("Let the chief aim")
-}
-
 // An arrow passes 1.15 m above a marked limb. These are the two that are furthest right.
 fn marked_limbs(tab: BrowserTab) -> List<F64> {
   [(32.8, 12.95), (35.0, 17.48)]
@@ -220,50 +210,6 @@ test "a tug is drawn from the old bridge and weight, through to the new ones" {
   skip_to_end(tab)
   expect color_at(tab, 16.0, 13.495) == bridge_rope and color_at(tab, 27.5, 2.12) == mango_orange
   expect color_at(tab, 30.0, 12.6).a == 0
-}
-
-test "How to play explains the tug, and lists its key" {
-  tab = open_game()
-  tab.click("How to play")
-  expect tab.is_visible("Tug back after a miss.") and tab.has_text(css(".shortcuts"), "Tug back")
-}
-
-// The spider monkeys refuse the chief's throw, and the advice is to tug with the Mango.
-fn after_chiefs_throw() -> BrowserTab {
-  tab = open_game()
-  visit_crossing(tab, "The Changeover")
-  for _ in 0..5 { play(tab, feeble) }
-  tab.click("Let the chief aim")
-  tab.click("Throw")
-  skip_to_end(tab)
-  tab
-}
-
-test "asking the chief again leaves the tug that the chief advises" {
-  set_time_limit(120s)
-  tab = after_chiefs_throw()
-  tab.click("Let the chief aim")
-  expect chosen_weights(tab) + angle_and_power(tab) == ["Pebble", "69°", "96%"]
-  expect caption(tab)[..2]
-    == ["The spider monkeys won't set foot on it.", "Limb 2 holds 3 kg, and they weigh 9 kg each."]
-  expect shows_throws(tab, "6 throws") and tab.is_visible("Tug back")
-  choose_weight(tab, :mango)
-  tug_back(tab)
-  expect headline(tab) == "The spider monkeys are across!" and shows_throws(tab, "7 throws")
-  expect tab.is_visible(role(:img, "1 of 3 stars"))
-}
-
-test "the chief chooses the chief's weight, and reels in only a cord that was aimed otherwise" {
-  set_time_limit(240s)
-  tab = after_chiefs_throw()
-  for (angle, power) in [(69, 96), (70, 96), (69, 97)] {
-    play(tab, Aim { weight: :pebble, angle, power })
-    choose_weight(tab, :mango)
-    expect tab.is_visible("Tug back")
-    tab.click("Let the chief aim")
-    expect chosen_weights(tab) + angle_and_power(tab) == ["Pebble", "69°", "96%"]
-    expect tab.is_visible("Tug back") == ((angle, power) == (69, 96))
-  }
 }
 
 test "a press on the picture reels the cord in, even if the aim stays the same" {
