@@ -1,8 +1,8 @@
-// The sliders, under a finger or a mouse.
+// The sliders, under a finger, a mouse or a key.
 import test_tabs { BrowserTab, css, role }
-import ./page_tests/looking { angle_and_power, chosen_weights, shows_throws }
-import ./page_tests/playing {
-  expect_miss_at_one_too_far, miss_at_one_too_far, open_on_phone, tug_back,
+import ./looking { angle_and_power, chosen_weights, shows_throws }
+import ./playing {
+  expect_miss_at_one_too_far, miss_at_one_too_far, open_game, open_on_phone, tug_back,
 }
 
 with test_tabs
@@ -112,4 +112,10 @@ test "no swipe that scrolls changes the game, wherever it starts and however it 
       expect_miss_at_one_too_far(tab)
     }
   }
+}
+
+test "an arrow key on a slider moves only that slider" {
+  tab = open_game()
+  tab.press_in("Angle", "right")
+  expect angle_and_power(tab) == ["61°", "75%"]
 }
