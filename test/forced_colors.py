@@ -149,11 +149,7 @@ def every_screen(tab, theme):
 
 for theme in ["dark", "light"]:
     for story in [a_win_of_one_star, every_screen]:
-        with open_game() as tab:
-            tab.send("Emulation.setEmulatedMedia", features=[
-                {"name": "forced-colors", "value": "active"},
-                {"name": "prefers-color-scheme", "value": theme},
-            ])
+        with open_game(media={"forced-colors": "active", "prefers-color-scheme": theme}) as tab:
             tab.run(EYES)
             story(tab, theme)
 

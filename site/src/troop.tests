@@ -118,6 +118,12 @@ test "no monkey goes near a bridge that they refuse" {
   expect_sound_bridge(attempt)
 }
 
+test "nobody climbs the trunk to look at a bridge that begins in the right tree" {
+  attempt = trail[0].attempt(Aim { weight: :lime, angle: 42, power: 95 })
+  span = Span(attempt.bridge else panic("the throw raised no bridge"))
+  expect track(span, each(0..troop_size)).all(place => place.y < 5.7)
+}
+
 // About one wild crossing in a hundred has such a throw. These were found by a search of 400.
 test "they cross a bridge that bends counterclockwise" {
   (position, aim) = each(

@@ -1,6 +1,7 @@
 """Plays the built site in Chromium, through DevTools.
 
-A page test can't reset the browser's graphics or force its colors, so scripts do that with this.
+A page test can't reset the browser's graphics, force its colors, press a middle button or compare
+whole pictures, so scripts do that with this.
 """
 import base64
 import contextlib
@@ -30,15 +31,15 @@ class QuietFiles(http.server.SimpleHTTPRequestHandler):
 
 
 @contextlib.contextmanager
-def open_game():
-    """Opens the game in a browser of its own, with nothing saved."""
+def open_game(media=None):
+    """Opens the game in a browser of its own, with nothing saved and with these media features."""
     files = functools.partial(QuietFiles, directory=os.environ["SITE"])
     server = http.server.ThreadingHTTPServer(("127.0.0.1", 0), files)
     threading.Thread(target=server.serve_forever, daemon=True).start()
     with server, tempfile.TemporaryDirectory(ignore_cleanup_errors=True) as profile:
         with start_chromium(profile) as process:
             try:
-                yield Tab(process, f"http://127.0.0.1:{server.server_port}/")
+                yield Tab(process, f"http://127.0.0.1:{server.server_port}/", media or {})
             finally:
                 process.terminate()
                 server.shutdown()
@@ -65,7 +66,7 @@ def start_chromium(profile):
 
 
 class Tab:
-    def __init__(self, process, address):
+    def __init__(self, process, address, media):
         self.process, self.unread, self.last_id, self.session = process, b"", 0, None
         target = self.send("Target.createTarget", url="about:blank")["targetId"]
         attached = self.send("Target.attachToTarget", targetId=target, flatten=True)
@@ -74,6 +75,8 @@ class Tab:
             "Emulation.setDeviceMetricsOverride",
             width=1280, height=800, deviceScaleFactor=1, mobile=False,
         )
+        features = [{"name": name, "value": value} for name, value in media.items()]
+        self.send("Emulation.setEmulatedMedia", features=features)
         self.send("Page.enable")
         self.send("Page.addScriptToEvaluateOnNewDocument", source=HELD_CLOCK)
         self.send("Page.navigate", url=address)

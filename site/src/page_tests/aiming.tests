@@ -2,7 +2,7 @@
 import test_tabs { css, wait }
 import ../samples { feeble }
 import ./looking { angle_and_power, chosen_weights, headline, picture, pixels_of, shows_throws }
-import ./playing { open_game, point_to, set_aim }
+import ./playing { expect_no_tug, miss_at_one_too_far, open_game, point_to, set_aim }
 
 with test_tabs
 
@@ -34,6 +34,20 @@ test "Escape, or letting go by the ground, calls a throw off and restores the ai
   if each(true, false) { tab.press("escape") } else { point_to(tab, 20.0, 0.0) }
   tab.pointer_up()
   expect angle_and_power(tab) == ["60°", "75%"] and shows_throws(tab, "0 throws")
+}
+
+test "Escape leaves a weight that was chosen during the drag, and doesn't bring the cord back" {
+  tab = open_game()
+  miss_at_one_too_far(tab)
+  point_to(tab, 10.0, 8.0)
+  tab.pointer_down()
+  point_to(tab, 22.6, 12.0)
+  expect angle_and_power(tab) == ["45°", "87%"]
+  for key in ["3", "escape"] { tab.press(key) }
+  tab.pointer_up()
+  expect angle_and_power(tab) == ["60°", "90%"] and chosen_weights(tab) == ["Mango"]
+  expect shows_throws(tab, "1 throw")
+  expect_no_tug(tab)
 }
 
 test "a second finger doesn't throw, and nor does a touch that's interrupted" {

@@ -9,6 +9,9 @@ pub fn caption(tab: BrowserTab) -> List<Text> { tab.texts(css(".narrator p > *")
 
 pub fn headline(tab: BrowserTab) -> Text { caption(tab)[0] }
 
+// What the page says that a tug would do.
+pub fn tug_plan(tab: BrowserTab) -> List<Text> { tab.texts(css(".tug-plan p > *")) }
+
 pub fn angle_and_power(tab: BrowserTab) -> List<Text> { tab.texts(css(".slider b")) }
 
 pub fn chosen_weights(tab: BrowserTab) -> List<Text> { tab.texts(css("[aria-pressed=true] small")) }
@@ -33,6 +36,7 @@ pub fn is_cracked_at(tab: BrowserTab, x: F64, y: F64) -> Bool {
     == TestColor { r: 0x24, g: 0x12, b: 0x0c, a: 255 }
 }
 
+pub const pebble_blue = TestColor { r: 0x9f, g: 0xd4, b: 0xf5, a: 255 }
 pub const lime_green = TestColor { r: 0xb5, g: 0xe3, b: 0x36, a: 255 }
 pub const mango_orange = TestColor { r: 0xff, g: 0x9d, b: 0x2e, a: 255 }
 pub const cord_yellow = TestColor { r: 0xff, g: 0xe9, b: 0x4a, a: 255 }
@@ -52,7 +56,7 @@ table kind_with(belly: (Int, Int, Int)) -> Species? {
   else            => none
 }
 
-fn kinds_at(tab: BrowserTab, bellies: [(F64, F64)]) -> List<Species> {
+pub fn kinds_at(tab: BrowserTab, bellies: [(F64, F64)]) -> List<Species> {
   bellies.filter_map(((x, y)) => {
     color = color_at(tab, x, y)
     kind_with((color.r, color.g, color.b))

@@ -1,9 +1,11 @@
 // What's drawn of a throw, read back from the pixels.
 import test_tabs { TestColor, css, wait }
 import ../aim { Aim }
+import ../monkeys { Species }
 import ../samples { feeble, over_three, over_two }
 import ./looking {
-  bridge_rope, color_at, cord_yellow, is_cracked_at, lime_green, mango_orange, white,
+  bridge_rope, color_at, cord_yellow, headline, is_cracked_at, kinds_at, lime_green, mango_orange,
+  on_perch, three, white,
 }
 import ./playing { after_throw, choose_weight, open_game, play, set_aim, visit_crossing }
 
@@ -106,4 +108,42 @@ test "the cones close the road until the monkeys are across" {
   expect color_at(tab, 21.8, 1.25) == cone
   play(tab, over_two)
   expect color_at(tab, 21.8, 1.25).a == 0
+}
+
+test "if the bridge begins in the right tree, the leader is puzzled, and stays by the perch" {
+  tab = after_throw("First Light", Aim { weight: :lime, angle: 42, power: 95 })
+  expect headline(tab) == "That bridge doesn't lead to the figs."
+  expect tab.texts(css(".bends li > *")) == [
+    "1", "Smooth, 33° bend, holds 10 kg", "23 g",
+    "2", "Smooth, 80° bend, holds 8 kg", "42 g",
+  ]
+  expect tab.texts(css(".tags li")) == ["10 kg", "1 10 kg", "2 8 kg"]
+
+  // It has gone only to the root of the perch. A question mark is hollow where a "!" has its stem.
+  expect kinds_at(tab, [(9.77, 4.97)]) == [Species.tamarin]
+  expect color_at(tab, 9.857, 6.464) == TestColor { r: 0x1b, g: 0x12, b: 0x10, a: 255 }
+  expect color_at(tab, 9.73, 6.44) == white
+  wait(2s)
+  expect on_perch(tab) == three(:tamarin)
+}
+
+// test/reduced_motion.py sees that the rest of the picture keeps still.
+test "with reduced motion, the weight is still seen to fly, and the monkeys to cross" {
+  set_time_limit(120s)
+  tab = open_game()
+  tab.set_reduced_motion(true)
+  tab.reload()
+  visit_crossing(tab, "Night Shift")
+  set_aim(tab, Aim { weight: :mango, angle: 66, power: 94 })
+  tab.click("Throw")
+
+  // It leaves at 8.14 m/s across and 18.29 m/s up.
+  wait(1s)
+  expect color_at(tab, 10.8, 15.3) == mango_orange
+  wait(1s)
+  expect color_at(tab, 10.8, 15.3).a == 0 and color_at(tab, 18.95, 18.85) == mango_orange
+  expect on_perch(tab) == three(:night_monkey)
+  wait(20s)
+  expect headline(tab) == "The night monkeys are across!" and on_perch(tab) == []
+  expect kinds_at(tab, [(34.85, 5.95)]) == [Species.night_monkey]
 }

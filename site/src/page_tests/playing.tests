@@ -4,7 +4,7 @@ import ../aim { Aim }
 import ../crossing { Crossing }
 import ../point { Point, at }
 import ../weight { Weight }
-import ./looking { angle_and_power, headline, picture, pixels_of, shows_throws }
+import ./looking { angle_and_power, headline, picture, pixels_of, shows_throws, tug_plan }
 
 pub const call = "Call the neighbors"
 
@@ -99,6 +99,13 @@ pub fn expect_miss_at_one_too_far(tab: BrowserTab) {
   expect headline(tab) == "The capuchins won't set foot on it."
     and tab.count(css(".tags .order")) == 3
   expect shows_throws(tab, "1 throw") and tab.is_visible("Tug back")
+}
+
+pub fn expect_no_tug(tab: BrowserTab) {
+  expect not tab.is_visible("Tug back") and tug_plan(tab) == []
+  shown = tab.screen()
+  tab.press("b")
+  expect tab.screen() == shown
 }
 
 pub fn expect_no_call(tab: BrowserTab) {

@@ -1,14 +1,15 @@
 // Tugging, as a player meets it.
-import test_tabs { BrowserTab, becomes_true, css, role, wait }
+import test_tabs { BrowserTab, TestColor, becomes_true, css, role, wait }
 import ../aim { Aim }
+import ../monkeys { Species }
 import ../samples { a_limb_too_far, light_and_far, refusing_limb_3, two_limbs_too_far }
 import ./looking {
-  angle_and_power, bridge_rope, caption, chosen_weights, color_at, cord_yellow, headline,
-  lime_green, mango_orange, shows_throws, tug_blue,
+  angle_and_power, bridge_rope, caption, chosen_weights, color_at, cord_yellow, headline, kinds_at,
+  lime_green, mango_orange, on_perch, pebble_blue, shows_throws, three, tug_blue, tug_plan,
 }
 import ./playing {
-  after_throw, choose_weight, miss_at_one_too_far, open_game, point_to, set_aim, skip_to_end,
-  tug_back, visit_crossing,
+  after_throw, choose_weight, expect_no_tug, miss_at_one_too_far, open_game, point_to, set_aim,
+  skip_to_end, tug_back, visit_crossing,
 }
 
 with test_tabs
@@ -18,19 +19,10 @@ const two_sound_bends: List<Text> = [
   "2", "Smooth, 90° bend, holds 9 kg", "46 g",
 ]
 
-fn plan(tab: BrowserTab) -> List<Text> { tab.texts(css(".tug-plan p > *")) }
-
-fn expect_no_tug(tab: BrowserTab) {
-  expect not tab.is_visible("Tug back") and plan(tab) == []
-  shown = tab.screen()
-  tab.press("b")
-  expect tab.screen() == shown
-}
-
 test "a tug takes the cord off the weak limb, and wins in two throws" {
   tab = after_throw("Deadwood Bend", a_limb_too_far)
   expect caption(tab) == refusing_limb_3
-  expect plan(tab)
+  expect tug_plan(tab)
     == ["The Lime will go up, over limb 3.", "The crew has it, so you can choose another."]
   tug_back(tab)
   expect tab.texts(css(".bends li > *")) == two_sound_bends
@@ -67,13 +59,13 @@ test "a weight that dangles goes up as it is, and the choice waits" {
   tug_back(tab)
   expect tab.texts(css(".bar b")) == ["150 g", "151 g"]
   expect tab.texts(css(".sawing > *")) == ["Sawing in, after 0 cm", "0 g"]
-  expect plan(tab)
+  expect tug_plan(tab)
     == ["The Pebble will go up, over limb 3.", "It's out of reach, so it can't be changed."]
 
   dangling = caption(tab)
   choose_weight(tab, :coconut)
   expect caption(tab) == dangling and tab.count(css(".tug-plan .bag-pebble")) == 1
-  expect plan(tab)
+  expect tug_plan(tab)
     == ["The Pebble will go up, over limb 3.", "It's out of reach, so the Coconut has to wait."]
   tug_back(tab)
   expect tab.texts(css(".pull b")) == ["150 g"]
@@ -86,7 +78,7 @@ test "a weight that the crew holds is changed for the chosen one, which is free"
   if each(true, false) { choose_weight(tab, :mango) } else { tab.press("3") }
   expect tab.count(css(".tags .order")) == 2 and shows_throws(tab, "1 throw")
   expect tab.texts(css(".pull b")) == ["150 g"] and tab.count(css(".tug-plan .bag-mango")) == 1
-  expect plan(tab)
+  expect tug_plan(tab)
     == ["The Mango will go up, over limb 2.", "The crew will tie it on in place of the Pebble."]
   tug_back(tab)
   expect tab.texts(css(".pull b")) == ["350 g"]
@@ -220,4 +212,58 @@ test "a press on the picture reels the cord in, even if the aim stays the same" 
   tab.pointer_up()
   expect angle_and_power(tab) == ["60°", "90%"] and shows_throws(tab, "1 throw")
   expect_no_tug(tab)
+}
+
+test "a leader that's up the trunk when a tug begins climbs down, while the bridge is lowered" {
+  tab = after_throw("Deadwood Bend", a_limb_too_far)
+  expect kinds_at(tab, [(10.23, 11.6)]) == [Species.howler] and on_perch(tab).size == 2
+  tab.click("Tug back")
+
+  // It runs at 7 m/s, on the left of the trunk.
+  fur = TestColor { r: 0xa8, g: 0x43, b: 0x1c, a: 255 }
+  trunk = [(9.5, 10.75), (9.38, 9.0), (9.26, 7.25), (9.14, 5.5)]
+  var heights = List<F64>()
+  for _ in 0..4 {
+    wait(250ms)
+    expect headline(tab) == "The crew lowers the bridge."
+    heights.extend(trunk.filter(((x, y)) => color_at(tab, x, y) == fur).map(((_, y)) => y))
+  }
+
+  expect heights == [10.75, 9.0, 7.25, 5.5]
+  wait(1s)
+  expect on_perch(tab) == three(:howler)
+}
+
+test "a cord that hangs from the left of its limb is marked and tugged to the right" {
+  tab = after_throw("The Last Muriquis", Aim { weight: :pebble, angle: 74, power: 100 })
+
+  // The limb is at (6.5, 15), and the arrow's head is on its right.
+  expect color_at(tab, 6.13, 8.0) == cord_yellow and color_at(tab, 6.2, 2.12) == pebble_blue
+  expect color_at(tab, 7.88, 16.0) == tug_blue and color_at(tab, 5.12, 16.0) != tug_blue
+
+  // The catcher in the blue helmet has come from 14.2 m, and the other has stayed at 26.2 m.
+  expect color_at(tab, 5.65, 2.05) == TestColor { r: 0x4f, g: 0xb3, b: 0xe8, a: 255 }
+  expect color_at(tab, 14.2, 2.05).a == 0 and color_at(tab, 26.2, 2.05).a == 255
+  tug_back(tab)
+  expect headline(tab) == "The cord came free." and shows_throws(tab, "2 throws")
+  expect color_at(tab, 8.6, 0.12) == pebble_blue
+}
+
+test "after a tug, the faint dots still trace the throw, in the color of the weight that was thrown" {
+  tab = after_throw("Deadwood Bend", light_and_far)
+  choose_weight(tab, :mango)
+  tug_back(tab)
+  expect caption(tab) == refusing_limb_3 and color_at(tab, 33.15, 2.12) == mango_orange
+
+  // The Pebble left the hand at 23.5 m/s and 62 degrees. The dots are 0.4 m apart.
+  arc = List.filled_by(20, i => {
+    across = 12.0 + 0.03 * F64(i)
+    color_at(tab, 2.6 + across, 1.98 + 1.8807 * across - 0.04019 * across * across)
+  })
+
+  faint_blue = TestColor { r: 154, g: 205, b: 237, a: 224 }
+  expect arc.count(color => color == faint_blue) >= 2
+
+  // The Mango fell straight down from beside the limb at (35, 16).
+  for i in 0..20 { expect color_at(tab, 34.424, 15.0 - 0.04 * F64(i)).a == 0 }
 }
