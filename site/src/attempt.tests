@@ -1,8 +1,9 @@
-import ./flight { expect_drawn_over, expect_sound, places_of }
+import ./checks { expect_tug_carries_on }
 import ./limb { Bark, Limb }
-import ./samples { feeble, light_and_far, two_limbs_too_far }
+import ./samples { feeble, heavy_lob, light_and_far, light_lob, two_limbs_too_far }
 import ./trail { trail }
 
+// Either lob flies over both.
 fn two_limbs(bark: Bark) -> Forest {
   Forest {
     limbs: [
@@ -11,10 +12,6 @@ fn two_limbs(bark: Bark) -> Forest {
     ],
   }
 }
-
-// These two fly the same arc, over both limbs.
-const light_lob = Aim { weight: :pebble, angle: 70, power: 81 }
-const heavy_lob = Aim { weight: :coconut, angle: 70, power: 100 }
 
 test "a retrieved cord raises a bridge over its own limbs, in the order it met them" {
   attempt = Attempt(two_limbs(:smooth), :capuchin, light_lob)
@@ -40,22 +37,6 @@ test "a cord that caught nothing raises no bridge" {
   expect attempt.bends.is_empty() and attempt.slid == 0 and attempt.bridge is none
 }
 
-// Everywhere that the weight has been, from the thrower's hand and through every tug.
-pub fn journey_of(attempt: Attempt) -> List<Point> {
-  before = attempt.before else return places_of(attempt.flight)
-  journey_of(before.value) + places_of(attempt.flight)
-}
-
-// The checks that every tug has to pass.
-pub fn expect_sound_tug(attempt: Attempt) {
-  before = attempt.before else panic("it's a throw")
-  start = attempt.flight.frames[0].cord
-  expect start.bends() == before.bends
-  expect (100.0 * start.end.y).is_near(F64(before.height - before.slid), 0.501)
-  expect_drawn_over(attempt.flight, before.flight.cord())
-  expect_sound(attempt.flight, attempt.forest, earlier: journey_of(before.value))
-}
-
 fn bends_of(attempt: Attempt) -> List<Text> {
   attempt.bends.map(bend => "{bend.limb.holds} kg {bend.degrees}°")
 }
@@ -71,7 +52,7 @@ test "a tugged cord settles on limbs that it had spanned, and can be tugged off 
   twice = once.tugged(:lime)
   expect bends_of(twice) == ["11 kg 46°", "9 kg 90°"]
   expect twice.is_crossed() and not twice.can_be_tugged()
-  for attempt in [once, twice] { expect_sound_tug(attempt) }
+  for attempt in [once, twice] { expect_tug_carries_on(attempt) }
 }
 
 test "the chosen weight is tied on if the crew holds the cord's end, and not if that dangles" {
@@ -87,7 +68,7 @@ test "the chosen weight is tied on if the crew holds the cord's end, and not if 
 test "a cord that's tugged off its only limb comes free, and can't be tugged again" {
   freed = trail[0].attempt(Aim { weight: :lime, angle: 60, power: 80 }).tugged(:lime)
   expect freed.bends.is_empty() and freed.bridge is none and not freed.can_be_tugged()
-  expect_sound_tug(freed)
+  expect_tug_carries_on(freed)
 }
 
 // At The Two Forks, the limb at (13.5, 12.5) stands in the way of a cord that hangs from (13,
@@ -98,6 +79,6 @@ test "where one limb stands right below another, each tug takes the cord to its 
     attempt = attempt.tugged(:pebble)
     expect bends_of(attempt)
       == if count % 2 == 0 { ["2 kg 135°", "8 kg 10°"] } else { ["2 kg 149°", "8 kg 4°"] }
-    expect_sound_tug(attempt)
+    expect_tug_carries_on(attempt)
   }
 }

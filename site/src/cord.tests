@@ -1,7 +1,8 @@
 import ./plain_cord { expect_bends, limbs_passed_over, stays_clear }
 import ./point { at }
 
-fn limb_at(x: F64, y: F64) -> Limb {
+// Its radius is 0.304 m.
+fn thin_limb_at(x: F64, y: F64) -> Limb {
   Limb { center: at(x, y), holds: 2, bark: :rough, side: :near }
 }
 
@@ -22,7 +23,7 @@ fn summary(cord: Cord) -> List<Text> {
 }
 
 test "a cord that's carried over two limbs bends around each, in order" {
-  limbs = [limb_at(20.0, 10.0), limb_at(10.0, 10.0)]
+  limbs = [thin_limb_at(20.0, 10.0), thin_limb_at(10.0, 10.0)]
   cord = led_through([at(0.0, 0.0), at(5.0, 15.0), at(25.0, 15.0), at(20.304, 5.0)], limbs)
 
   // It rises at 45 degrees, and 1.2 more to clear the limb's thickness. Then it's level, then
@@ -32,26 +33,30 @@ test "a cord that's carried over two limbs bends around each, in order" {
 }
 
 test "a cord spans a low limb between two high ones, and passes beneath a higher one" {
-  limbs = [limb_at(10.0, 10.0), limb_at(15.0, 8.0), limb_at(16.0, 18.0), limb_at(20.0, 10.0)]
+  limbs = [
+    thin_limb_at(10.0, 10.0), thin_limb_at(15.0, 8.0), thin_limb_at(16.0, 18.0),
+    thin_limb_at(20.0, 10.0),
+  ]
   cord = led_through([at(0.0, 0.0), at(5.0, 15.0), at(25.0, 15.0), at(20.304, 5.0)], limbs)
   expect summary(cord) == ["10 clockwise 46", "20 clockwise 90"]
 }
 
 test "a cord that's led under a limb and then upward bends the other way" {
-  cord = led_through([at(0.0, 10.0), at(15.0, 5.0), at(10.304, 20.0)], [limb_at(10.0, 10.0)])
+  cord = led_through([at(0.0, 10.0), at(15.0, 5.0), at(10.304, 20.0)], [thin_limb_at(10.0, 10.0)])
   expect summary(cord) == ["10 counterclockwise 92"]
 }
 
 test "a cord that's carried back the way it came is straight again" {
   there = [at(0.0, 0.0), at(5.0, 15.0), at(25.0, 15.0), at(21.0, 5.0)]
-  cord = led_through(there + there.reversed(), [limb_at(10.0, 10.0), limb_at(20.0, 10.0)])
+  cord = led_through(there + there.reversed(), [thin_limb_at(10.0, 10.0), thin_limb_at(20.0, 10.0)])
   expect cord.bends().is_empty()
 }
 
 test "a cord that's wound around a limb counts the whole turn" {
   around = [at(5.0, 15.0), at(15.0, 15.0), at(15.0, 5.0), at(5.0, 5.0)]
-  cord =
-    led_through([at(0.0, 10.304)] + around + around[..2] + [at(10.304, 5.0)], [limb_at(10.0, 10.0)])
+  cord = led_through([at(0.0, 10.304)] + around + around[..2] + [at(10.304, 5.0)], [
+    thin_limb_at(10.0, 10.0),
+  ])
   expect summary(cord) == ["10 clockwise 450"]
 }
 
@@ -64,7 +69,10 @@ test "however it's led, a taut cord passes over the limbs that its end did" (
   var limbs = List<Limb>()
   for i in 0..16 {
     limbs.push(
-      limb_at(2.0 + 4.0 * F64(i % 4) + F64(i % 3) * 0.4, 2.0 + 4.0 * F64(i / 4) - F64(i % 5) * 0.2)
+      thin_limb_at(
+        2.0 + 4.0 * F64(i % 4) + F64(i % 3) * 0.4,
+        2.0 + 4.0 * F64(i / 4) - F64(i % 5) * 0.2,
+      )
     )
   }
 
@@ -96,7 +104,7 @@ test "when several limbs are met and left in one step, the cord is still the tau
   var limbs = List<Limb>(), way: List<Point> = [at(0.0, 10.0)]
   for i, gate in gates {
     (x, upward) = (4.0 * F64(i + 1), if gate.is_above { 1.0 } else { -1.0 })
-    limbs.push(limb_at(x, 10.0 + upward * (0.304 + F64(gate.millimeters) / 1000.0)))
+    limbs.push(thin_limb_at(x, 10.0 + upward * (0.304 + F64(gate.millimeters) / 1000.0)))
     way.push(at(x, 10.0 - 0.5 * upward))
   }
 

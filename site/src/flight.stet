@@ -19,7 +19,7 @@ const steps_a_frame = 4
 const step_seconds = 1.0 / F64(frames_a_second * steps_a_frame)
 
 // No throw that's been tried at a crossing lasts half as long, but this makes sure that all end.
-const most_frames = 20 * frames_a_second
+pub const most_frames = 20 * frames_a_second
 
 // A bag of shot keeps only this share of its speed into a limb.
 const bounciness = 0.3

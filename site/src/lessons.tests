@@ -1,8 +1,7 @@
 import ./aim { highest_angle, least_power, lowest_angle }
 import ./attempt { Attempt }
-import ./trail { expect_sound_throughout, route_of }
+import ./checks { check_every_throw, expect_limbs_on_their_trees, route_of }
 import ./weight { Weight }
-import ./wild { expect_limbs_on_their_trees }
 
 expect lessons.size == 3
 
@@ -58,5 +57,5 @@ test "every throw and tug in a lesson has a sound flight, and a sound bridge or 
   set_time_limit(120s)
   lesson = lessons[each(0..lessons.size)]
   expect_limbs_on_their_trees(lesson)
-  _ = expect_sound_throughout(lesson)
+  _ = check_every_throw(lesson)
 }

@@ -1,8 +1,9 @@
 import ./attempt { Attempt }
+import ./checks { is_on }
 import ./lessons { lessons }
 import ./monkeys { Verdict }
+import ./samples { sound_limb, trusted }
 import ./trail { trail }
-import ./troop { is_on, sound_limb, trusted, waiting }
 import ./wild { crossing_at }
 
 fn span_of(attempt: Attempt) -> Span {
@@ -23,7 +24,7 @@ fn all_six(won: Span, neighbors: Neighbors, seconds: F64) -> List<Monkey> {
 }
 
 // Calls them so long after the win is shown, and watches all six until nothing more happens.
-fn expect_sound_call(won: Span, species: Species, delay: F64) {
+fn expect_neighbors_cross_or_stay(won: Span, species: Species, delay: F64) {
   called_at = seconds_to_decide(won) + delay
   neighbors = Neighbors(species, won, called_at)
   limbs = won.bridge.bends.map(bend => bend.limb)
@@ -64,13 +65,21 @@ fn expect_sound_call(won: Span, species: Species, delay: F64) {
 
 test "at each crossing, any kind of neighbors cross one to a limb or stay home, early or late" {
   set_time_limit(120s)
-  expect_sound_call(chiefs_span(each(0..trail.size)), each(Species.all), each(0.0, 60.0))
+  expect_neighbors_cross_or_stay(
+    chiefs_span(each(0..trail.size)),
+    each(Species.all),
+    each(0.0, 60.0),
+  )
 }
 
 test "neighbors take a bridge that a tug raised" {
   lesson = lessons[each(0..lessons.size)]
   weight = lesson.then_tug else panic("the chief has no tug")
-  expect_sound_call(span_of(lesson.attempt(lesson.solution).tugged(weight)), :howler, 0.0)
+  expect_neighbors_cross_or_stay(
+    span_of(lesson.attempt(lesson.solution).tugged(weight)),
+    :howler,
+    0.0,
+  )
 }
 
 test "the next troop refuses the chief's bridge at The Two Forks and Night Shift, and no other" {
@@ -95,7 +104,7 @@ test "the next troop refuses the chief's bridge at The Two Forks and Night Shift
 test "on a bridge that comes back to a limb, they wait until the first troop is across" {
   (first, turning, last) = (sound_limb(13.0, 12.0), sound_limb(17.0, 11.0), sound_limb(25.0, 15.0))
   won = trusted([first, turning, first, last], [61, 180, 152, 104])
-  expect_sound_call(won, :muriqui, 0.0)
+  expect_neighbors_cross_or_stay(won, :muriqui, 0.0)
 
   neighbors = Neighbors(:muriqui, won, seconds_to_decide(won))
   for tick in 0..900 {
@@ -110,5 +119,5 @@ test "in any wild crossing, any neighbors cross one to a limb or stay home, when
   tenths: u8,
 ) {
   set_time_limit(120s)
-  expect_sound_call(chiefs_span(trail.size + Int(beyond)), species, F64(tenths) / 10.0)
+  expect_neighbors_cross_or_stay(chiefs_span(trail.size + Int(beyond)), species, F64(tenths) / 10.0)
 }

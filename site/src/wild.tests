@@ -1,17 +1,11 @@
+import ./checks {
+  check_every_run_of_tugs, expect_cord_follows_weight, expect_limbs_on_their_trees,
+  expect_no_weak_limb_beneath,
+}
 import ./cord { draped }
 import ./limb { Bend, Turn }
-import ./flight { expect_sound_flight }
 import ./plain_cord { stays_clear }
-import ./trail { expect_sound_tugs }
-import ./span { Span, expect_no_weak_limb_beneath }
-
-// A win depends on which tree a limb is said to be in, and the monkeys' spacing on its length.
-pub fn expect_limbs_on_their_trees(crossing: Crossing) {
-  for limb in crossing.forest.limbs {
-    trunk = if limb.side == :near { 10.0 } else { 30.0 }
-    expect (limb.center.x - trunk).abs() <= 7.5
-  }
-}
+import ./span { Span }
 
 test "each limb on the trail is within 7.5 m of its own tree's trunk" {
   expect_limbs_on_their_trees(trail[each(0..trail.size)])
@@ -26,7 +20,8 @@ test "the first sixty wild crossings are crowded, differ from each other, and ca
     expect crossing.forest.limbs.any(limb => limb.holds < crossing.species.kilograms)
     expect crossing.attempt(crossing.solution).is_crossed()
     expect_limbs_on_their_trees(crossing)
-    expect_sound_flight(crossing.forest, crossing.solution.nudged(degrees: 3, percent: -4))
+    wide = crossing.solution.nudged(degrees: 3, percent: -4)
+    expect_cord_follows_weight(fly(crossing.forest, wide), crossing.forest)
     solutions.add(crossing.solution)
   }
 
@@ -47,7 +42,7 @@ test "a cord stays on a limb that it's about to leave, if another catches it fir
   crossing = crossing_at(position)
   bends = crossing.attempt(aim).bends
   expect bends.map(bend => bend.limb.center.x.to_fixed(1)).join(" ") == limbs_across
-  expect_sound_flight(crossing.forest, aim)
+  expect_cord_follows_weight(fly(crossing.forest, aim), crossing.forest)
 }
 
 // Ropes and limbs are outlined, so they're drawn touching when they're 14 cm apart.
@@ -93,7 +88,7 @@ test "in any wild crossing, any run of tugs leaves a sound cord, and a sound bri
 
   // Most drawn aims catch nothing, but one that's harder than the chief's goes too far.
   for thrown in [aim, Aim { ..crossing.solution, power: 100 }] {
-    expect_sound_tugs(crossing.attempt(thrown), edit tried)
+    check_every_run_of_tugs(crossing.attempt(thrown), edit tried)
   }
 }
 
