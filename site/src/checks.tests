@@ -233,36 +233,42 @@ pub fn route_of(attempt: Attempt) -> Text {
     .join(", ")
 }
 
-// Follows every run of tugs, with every weight that could go up. A tug's outcome depends only on
-// the bends and that weight, so each such pair is tried once.
-pub fn check_every_run_of_tugs(attempt: Attempt, edit tried: Set<Text>) {
-  if not attempt.can_be_tugged() { return }
-  for chosen in Weight.all {
-    if not tried.add("{attempt.weight_to_tug(chosen).name} {route_of(attempt)}") { continue }
-    next = attempt.tugged(chosen)
-    expect_tug_carries_on(next)
-    if next.bridge is not none { expect_bridge_hung_and_tried(next) }
-    check_every_run_of_tugs(next, edit tried)
-  }
-}
-
-// Returns how many throws win, and how many different bridges they raise.
-pub fn check_every_throw(crossing: Crossing) -> (Int, Int) {
-  var routes = Set<Text>(), tugged = Set<Text>(), wins = 0
+// Every aim that a player can take.
+pub fn every_aim() -> List<Aim> {
+  var aims = List<Aim>()
   for weight in Weight.all {
-    for angle in lowest_angle..=highest_angle {
-      for power in least_power..=100 {
-        attempt = crossing.attempt(Aim { weight, angle, power })
-        expect_cord_follows_weight(attempt.flight, crossing.forest)
-        if attempt.is_crossed() { wins += 1 }
-        if attempt.bridge is not none and routes.add(route_of(attempt)) {
-          expect_bridge_hung_and_tried(attempt)
-        }
-
-        check_every_run_of_tugs(attempt, edit tugged)
-      }
+    for angle in 30..=85 {
+      for power in 40..=100 { aims.push(Aim { weight, angle, power }) }
     }
   }
 
-  (wins, routes.size)
+  aims
+}
+
+expect (lowest_angle, highest_angle, least_power) == (30, 85, 40) and every_aim().size == 13_664
+
+// What has been checked at one crossing. Throws with the same bends raise the same bridge, and a
+// tug's outcome depends only on the bends and the weight that goes up. So each is checked once.
+pub data Checked { bridges: Set<Text> = Set(), tugs: Set<Text> = Set() }
+
+// Makes the checks above of a throw, of any bridge that it raises, and of every run of tugs.
+pub fn check_throw_and_tugs(thrown: Attempt, edit checked: Checked) {
+  expect_cord_follows_weight(thrown.flight, thrown.forest)
+  if thrown.bridge is not none and checked.bridges.add(route_of(thrown)) {
+    expect_bridge_hung_and_tried(thrown)
+  }
+
+  check_every_run_of_tugs(thrown, edit checked)
+}
+
+// Follows every run of tugs, with every weight that could go up.
+pub fn check_every_run_of_tugs(attempt: Attempt, edit checked: Checked) {
+  if not attempt.can_be_tugged() { return }
+  for chosen in Weight.all {
+    if not checked.tugs.add("{attempt.weight_to_tug(chosen).name} {route_of(attempt)}") { continue }
+    next = attempt.tugged(chosen)
+    expect_tug_carries_on(next)
+    if next.bridge is not none { expect_bridge_hung_and_tried(next) }
+    check_every_run_of_tugs(next, edit checked)
+  }
 }

@@ -1,5 +1,4 @@
-import ./aim { highest_angle, least_power, lowest_angle }
-import ./checks { check_every_throw, expect_cord_follows_weight }
+import ./checks { Checked, check_throw_and_tugs, every_aim, expect_cord_follows_weight }
 import ./flight { fly }
 import ./weight { Weight }
 
@@ -36,12 +35,18 @@ test "the heavier weights can't bridge The Giants" {
   expect not can_win_with(named("The Giants"), :coconut)
 }
 
-// Drawn aims seldom win or bounce back, and there are only 13,664, so this tries them all. Throws
-// with the same bends raise the same bridge, which is walked just once.
+// Drawn aims seldom win or bounce back, and there are only 13,664, so this tries them all.
 test "every throw and tug that can be made on the trail has a sound flight, and a sound bridge or none" {
   set_time_limit(120s)
-  (wins, routes) = check_every_throw(trail[each(0..trail.size)])
-  expect wins >= 5 and routes >= 5
+  crossing = trail[each(0..trail.size)]
+  var checked = Checked {}, wins = 0
+  for aim in every_aim() {
+    thrown = crossing.attempt(aim)
+    check_throw_and_tugs(thrown, edit checked)
+    if thrown.is_crossed() { wins += 1 }
+  }
+
+  expect wins >= 5 and checked.bridges.size >= 5
 }
 
 type TrailIndex = Int where 0 <= it < 9

@@ -1,6 +1,6 @@
 import ./checks {
-  check_every_run_of_tugs, expect_cord_follows_weight, expect_limbs_on_their_trees,
-  expect_no_weak_limb_beneath,
+  Checked, check_every_run_of_tugs, every_aim, expect_cord_follows_weight,
+  expect_limbs_on_their_trees, expect_no_weak_limb_beneath,
 }
 import ./cord { draped }
 import ./limb { Bend, Turn }
@@ -84,11 +84,11 @@ test "in any wild crossing, any run of tugs leaves a sound cord, and a sound bri
 ) {
   set_time_limit(120s)
   crossing = crossing_at(trail.size + Int(beyond))
-  var tried = Set<Text>()
+  var checked = Checked {}
 
   // Most drawn aims catch nothing, but one that's harder than the chief's goes too far.
   for thrown in [aim, Aim { ..crossing.solution, power: 100 }] {
-    check_every_run_of_tugs(crossing.attempt(thrown), edit tried)
+    check_every_run_of_tugs(crossing.attempt(thrown), edit checked)
   }
 }
 
@@ -102,16 +102,12 @@ fn fingerprint(crossing: Crossing, stride: Int) -> Int {
     )
   }
 
-  for weight in Weight.all {
-    for angle in 30..=85 {
-      for power in 40..=100 {
-        if (angle + power) % stride != 0 { continue }
-        attempt = crossing.attempt(Aim { weight, angle, power })
-        facts.add(" {attempt.height} {attempt.slid} {attempt.is_crossed()}")
-        for bend in attempt.bends {
-          facts.add(" {bend.limb.holds} {bend.turn.name} {bend.degrees}")
-        }
-      }
+  for aim in every_aim() {
+    if (aim.angle + aim.power) % stride != 0 { continue }
+    attempt = crossing.attempt(aim)
+    facts.add(" {attempt.height} {attempt.slid} {attempt.is_crossed()}")
+    for bend in attempt.bends {
+      facts.add(" {bend.limb.holds} {bend.turn.name} {bend.degrees}")
     }
   }
 
