@@ -31,8 +31,6 @@ pub fn friction_of(bend: Bend) -> Int {
 
 // The friction of all the bends, once `run` centimeters of cord have slid over them.
 pub fn friction(bends: [Bend], run: Centimeters) -> Int {
-  claim result >= bends.sum(friction_of)
-
   // It grows by a twentieth for each 100 cm, and is rounded down again.
   claim result == bends.sum(friction_of) * (20 * 100 + run) / (20 * 100)
 

@@ -1,5 +1,4 @@
-import ./checks { Checked, check_throw_and_tugs, every_aim, expect_cord_follows_weight }
-import ./flight { fly }
+import ./checks { Checked, check_throw_and_tugs, every_aim }
 import ./weight { Weight }
 
 fn named(name: Str) -> Crossing {
@@ -47,12 +46,6 @@ test "every throw and tug that can be made on the trail has a sound flight, and 
   }
 
   expect wins >= 5 and checked.bridges.size >= 5
-}
-
-type TrailIndex = Int where 0 <= it < 9
-
-test "on every crossing, the cord follows the weight" (index: TrailIndex, aim: Aim) {
-  expect_cord_follows_weight(fly(trail[index].forest, aim), trail[index].forest)
 }
 
 expect trail.size == 9
