@@ -105,7 +105,7 @@ pub fn arc_of(wrap: Wrap) -> List<Point> {
 
   pieces = 1 + (wrap.swept * 5.0).to_int_clamped(0, 500)
   List.filled_by(pieces + 1, piece => {
-    turned = sign_of(wrap.turn) * wrap.swept * F64(piece) / F64(pieces)
+    turned = wrap.turn.sign() * wrap.swept * F64(piece) / F64(pieces)
     pivot_on(wrap.limb, wrap.turn).contact(wrap.arrival - turned)
   })
 }
@@ -138,7 +138,7 @@ fn Cord.has_lifted(self) -> Bool { @wraps.last() is some(last) and last.swept < 
 fn Cord.leave_last_limb(edit self, heading: F64) {
   if @wraps.is_empty() { return }
   edit last = @wraps[@wraps.size - 1]
-  last.swept += short_turn(sign_of(last.turn) * (last.arrival - heading) - last.swept)
+  last.swept += short_turn(last.turn.sign() * (last.arrival - heading) - last.swept)
 }
 
 // If the last stretch of cord cuts into several limbs, it met first the one that deflects it most.
@@ -175,11 +175,7 @@ fn Cord.first_in_the_way(self, limbs: [Limb]) -> Wrap? {
 data Pivot { center: Point, offset: F64 = 0.0 }
 
 fn pivot_on(limb: Limb, turn: Turn) -> Pivot {
-  Pivot { center: limb.center, offset: sign_of(turn) * limb.radius() }
-}
-
-fn sign_of(turn: Turn) -> F64 {
-  if turn == :clockwise { 1.0 } else { -1.0 }
+  Pivot { center: limb.center, offset: turn.sign() * limb.radius() }
 }
 
 fn Cord.last_pivot(self) -> Pivot {

@@ -24,6 +24,11 @@ pub data Crossing {
 
 pub fn Crossing.attempt(self, aim: Aim) -> Attempt { Attempt(@forest, @species, aim) }
 
+// Which side of the road a place is on, if it's this far across the forest.
+pub fn side_at(x: F64) -> Side {
+  if x < road_middle { :near } else { :far }
+}
+
 // How far across the forest each tree stands.
 pub table trunk_x(side: Side) -> F64 {
   :near => 10.0

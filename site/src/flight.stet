@@ -79,7 +79,7 @@ pub fn tug(forest: Forest, weight: Weight, hanging: Cord, place: Point) -> Fligh
 // Where the weight is at each step, until it's level with the limb on the other side.
 fn way_over(wrap: Wrap, place: Point) -> List<Point> {
   orbit = wrap.limb.radius() + bag_radius + clearance
-  hanging_side = if wrap.turn == :clockwise { 1.0 } else { -1.0 }
+  hanging_side = wrap.turn.sign()
 
   // The weight meets the limb this many radians below its middle, and rolls around it from there.
   meeting = (wrap.limb.radius() / orbit).acos()

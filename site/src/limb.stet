@@ -25,5 +25,10 @@ pub spec fn is_among(limb: Limb, limbs: [Limb]) -> Bool {
 // A cord that runs to the right over the top of a limb turns clockwise.
 pub type Turn = clockwise | counterclockwise
 
+// A figure that's worked out for a clockwise bend is mirrored for the other kind by this.
+pub fn Turn.sign(self) -> F64 {
+  if self == :clockwise { 1.0 } else { -1.0 }
+}
+
 // A place where a taut cord bends around a limb. It's more than 360 degrees if it's wound around.
 pub data Bend { limb: Limb, turn: Turn, degrees: u16 }

@@ -43,8 +43,8 @@ pub fn Span.new(take bridge: Bridge) -> Span {
   claim identical(result.bridge, bridge)
 
   last = bridge.bends[bridge.bends.size - 1]
-  side = if last.turn == :clockwise { 1.0 } else { -1.0 }
-  rope = draped(hand, bridge.bends, at(last.limb.center.x + side * last.limb.radius(), 0.0))
+  foot = at(last.limb.center.x + last.turn.sign() * last.limb.radius(), 0.0)
+  rope = draped(hand, bridge.bends, foot)
   line = rope.points()
   Span {
     deck_start: length_of(line[..2]),

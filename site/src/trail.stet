@@ -1,12 +1,12 @@
 // The crossings that were laid out by hand, in the order that they teach the game.
 import ./aim { Aim }
-import ./crossing { Crossing, road_middle }
+import ./crossing { Crossing, side_at }
 import ./forest { Forest, Thicket }
 import ./limb { Bark, Kilograms, Limb }
 import ./point { at }
 
 pub fn limb(x: F64, y: F64, holds: Kilograms, bark: Bark) -> Limb {
-  Limb { center: at(x, y), holds, bark, side: if x < road_middle { :near } else { :far } }
+  Limb { center: at(x, y), holds, bark, side: side_at(x) }
 }
 
 fn leaves(x: F64, y: F64, radius: F64) -> Thicket { Thicket { center: at(x, y), radius } }

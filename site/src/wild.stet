@@ -3,10 +3,10 @@
 import random { Rng }
 import ./aim { Aim, aim_at }
 import ./cord { stretch_between }
-import ./crossing { Crossing, Sky, road_middle, trunk_x }
+import ./crossing { Crossing, Sky, side_at, trunk_x }
 import ./flight { fly }
 import ./forest { Forest, Thicket }
-import ./limb { Bark, Kilograms, Limb, Side, Turn }
+import ./limb { Bark, Kilograms, Limb, Turn }
 import ./monkeys { Species }
 import ./point { Point, at }
 import ./trail { trail }
@@ -97,7 +97,7 @@ fn grow_limbs(edit rng: Rng, edit forest: Forest, arc: [Point], species: Species
 
 // Adds a limb, unless it would be out of a tree's reach or crowd something else.
 fn grow(edit rng: Rng, edit forest: Forest, center: Point, holds: Int) {
-  side: Side = if center.x < road_middle { :near } else { :far }
+  side = side_at(center.x)
   has_room = 2.3 <= (center.x - trunk_x(side)).abs() <= 7.5
     and 9.0 <= center.y <= 21.0
     and forest.limbs.all(other => other.center.distance_to(center) > 3.2)

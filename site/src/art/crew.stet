@@ -1,6 +1,6 @@
 // The conservation crew: a thrower, and a catcher on each side of the road.
 import ../attempt { Attempt }
-import ../crossing { road_middle }
+import ../crossing { side_at }
 import ../forest { hand }
 import ../limb { Side }
 import ../path { curve }
@@ -61,7 +61,7 @@ fn throwing(replay: Replay, seconds: F64) -> Person {
 // Where the catcher on this side has to stand to be beneath the weight, if it hangs on that side.
 fn post_for(side: Side, attempt: Attempt) -> F64? {
   target = attempt.flight.cord().end.x
-  if attempt.bends.is_empty() or (target < road_middle) != (side == :near) { return none }
+  if attempt.bends.is_empty() or side_at(target) != side { return none }
   target - 0.42 * catcher_on(side).facing
 }
 

@@ -55,7 +55,7 @@ data Leaning { distance: F64, lean: F64 }
 fn leanings_of(span: Span) -> List<Leaning> {
   var leanings = List<Leaning>(), points = 1
   for wrap in span.rope.wraps {
-    lean = if wrap.turn == :clockwise { 1.0 } else { -1.0 }
+    lean = wrap.turn.sign()
     leanings.push(Leaning { distance: length_of(span.line[..points + 1]), lean })
     points += arc_of(wrap).size
     leanings.push(Leaning { distance: length_of(span.line[..points]), lean })

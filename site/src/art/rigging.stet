@@ -91,14 +91,12 @@ pub fn draw_guide(brush: Brush, climb: [Point]) {
 
 // An arrow over the limb of this bend, which points the way that a tug would take the weight.
 pub fn draw_tug_mark(brush: Brush, bend: Bend) {
-  facing = if bend.turn == :clockwise { 1.0 } else { -1.0 }
-
   // It stands clear of the bridge, and of the ring around a weak limb.
   radius = bend.limb.radius() + 1.15
   shaft = List.filled_by(14, i => toward(0.1 + 0.18 * F64(i)) * radius)
   (neck, outward) = (shaft[13], shaft[13] / radius)
   head = [neck + outward * 0.36, neck + outward.turned_left() * 0.62, neck - outward * 0.36]
-  brush.placed(bend.limb.center, 1.0, facing: facing, () => {
+  brush.placed(bend.limb.center, 1.0, facing: bend.turn.sign(), () => {
     brush.line(shaft, 0.4, dark_edge)
     brush.line(head + [head[0]], 0.18, dark_edge)
     brush.line(shaft, 0.22, tug_color)

@@ -1,7 +1,7 @@
 // The two great trees, with the limbs and thickets that a throw can meet.
 import math { tau }
 import ../boughs { bough_to, on_trunk, perch_on }
-import ../crossing { Crossing, road_middle }
+import ../crossing { Crossing, side_at }
 import ../forest { Thicket }
 import ../limb { Bark, Limb, Side }
 import ../path { curve }
@@ -198,8 +198,7 @@ fn paint_crack(edit painter: Painter, limb: Limb) {
 }
 
 fn paint_stalk(edit painter: Painter, thicket: Thicket) {
-  side: Side = if thicket.center.x < road_middle { :near } else { :far }
-  root = on_trunk(side, thicket.center.y - 3.0)
+  root = on_trunk(side_at(thicket.center.x), thicket.center.y - 3.0)
   pull = root.mixed_with(thicket.center, 0.5) + at(0.0, -0.8)
   paint_wood(edit painter, curve(root, pull, thicket.center), 0.3, 0.12)
 }
