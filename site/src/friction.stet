@@ -34,8 +34,8 @@ pub fn friction(bends: [Bend], run: Centimeters) -> Int {
   // It grows by a twentieth for each 100 cm, and is rounded down again.
   claim result == bends.sum(friction_of) * (20 * 100 + run) / (20 * 100)
 
-  resting = bends.sum(friction_of)
-  resting + resting * run / doubling_run
+  unworn = bends.sum(friction_of)
+  unworn + unworn * run / doubling_run
 }
 
 // The slide and the report's bar both ask this, so they can't disagree about a tie.

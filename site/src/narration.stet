@@ -54,10 +54,10 @@ fn outcome_of(attempt: Attempt) -> Caption {
   }
 
   weight = attempt.weight
-  advice = if weight == :coconut { "Try" } else { "Try a heavier weight, or" }
+  remedy = if weight == :coconut { "Try" } else { "Try a heavier weight, or" }
   sorry(
     "The {weight.label} dangles {distance(attempt.height - attempt.slid - reach)} out of reach.",
-    "Its {weight.grams} g can't beat {friction(attempt.bends, attempt.slid)} g of friction. {advice} fewer and smoother limbs.",
+    "Its {weight.grams} g can't beat {friction(attempt.bends, attempt.slid)} g of friction. {remedy} fewer and smoother limbs.",
   )
 }
 

@@ -22,7 +22,7 @@ const inner_seats = Seats {
 
 pub type Neighbors {
   pub readonly species: Species,
-  // The bridge that was won, with their own verdict on it, and the trail that follows from that.
+  // The bridge that was won, with their own verdict on it, and the footpath that follows from that.
   pub readonly span: Span,
   pub readonly called_at: F64,
   pub readonly sets_off_at: F64,

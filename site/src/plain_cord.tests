@@ -9,11 +9,11 @@ import ./point { Point }
 pub fn limbs_passed_over(path: [Point], limbs: [Limb]) -> List<(Int, Bool)> {
   var passed = List<(Int, Bool)>()
   for i in 1..path.size {
-    for crossing in crossings(path[i - 1], path[i], limbs) {
-      if passed.last() == some((crossing.0, not crossing.1)) {
+    for pass in passes(path[i - 1], path[i], limbs) {
+      if passed.last() == some((pass.0, not pass.1)) {
         _ = passed.pop()
       } else {
-        passed.push(crossing)
+        passed.push(pass)
       }
     }
   }
@@ -22,7 +22,7 @@ pub fn limbs_passed_over(path: [Point], limbs: [Limb]) -> List<(Int, Bool)> {
 }
 
 // The limbs that one straight step passes over, each with whether it's going to the right.
-fn crossings(from: Point, to: Point, limbs: [Limb]) -> List<(Int, Bool)> {
+fn passes(from: Point, to: Point, limbs: [Limb]) -> List<(Int, Bool)> {
   var found = List<(F64, Int)>()
   for index, limb in limbs {
     // The nudge keeps two limbs, one above the other, from being crossed at the same moment.

@@ -17,7 +17,7 @@ pub type Span {
   pub readonly deck_start: F64,
   pub readonly deck_end: F64,
   // The monkeys' way from the tip of their perch. It only leads on to the bridge if they trust it.
-  pub readonly trail: List<Point>,
+  pub readonly footpath: List<Point>,
 }
   // The line has an arc for each of the bridge's bends, in order, and no other corner.
   claim @bridge.bends.size > 0 and @rope.takes(@bridge.bends)
@@ -28,13 +28,13 @@ pub type Span {
   claim if @bridge.verdict == :crossed {
     spec (first, last) = (@rope.wraps[0], @rope.wraps[@rope.wraps.size - 1])
     spec deck = @line[arc_of(first).size..@line.size - arc_of(last).size]
-    identical(@trail, way_up(first.limb) + deck + way_down(last.limb))
+    identical(@footpath, way_up(first.limb) + deck + way_down(last.limb))
   }
 
-  // If they won't cross, the trail never leaves their perch and the trunk.
+  // If they won't cross, the footpath never leaves their perch and the trunk.
   claim if @bridge.verdict != :crossed {
-    identical(@trail, home_perch())
-      or identical(@trail, home_perch() + walk_to(@bridge.bends[0].limb)[..1])
+    identical(@footpath, home_perch())
+      or identical(@footpath, home_perch() + walk_to(@bridge.bends[0].limb)[..1])
   }
 
 pub fn Span.new(take bridge: Bridge) -> Span {
@@ -49,7 +49,7 @@ pub fn Span.new(take bridge: Bridge) -> Span {
   Span {
     deck_start: length_of(line[..2]),
     deck_end: length_of(line[..line.size - 1]),
-    trail: trail_for(bridge.verdict, rope.wraps, line),
+    footpath: footpath_for(bridge.verdict, rope.wraps, line),
     rope,
     line,
     bridge,
@@ -59,7 +59,7 @@ pub fn Span.new(take bridge: Bridge) -> Span {
 // The way along the monkeys' own perch, from its tip to the trunk.
 pub fn home_perch() -> List<Point> { on_top(perch_on(:near), 0.15).reversed() }
 
-fn trail_for(verdict: Verdict, wraps: [Wrap], line: [Point]) -> List<Point> {
+fn footpath_for(verdict: Verdict, wraps: [Wrap], line: [Point]) -> List<Point> {
   (first, last) = (wraps[0], wraps[wraps.size - 1])
   if verdict != :crossed {
     // One of them climbs the trunk for a closer look, if the bridge begins in their tree.

@@ -38,7 +38,7 @@ pub fn waiting(member: Int) -> Monkey {
 
 // How long it takes until it's plain what they think of the bridge.
 pub fn seconds_to_decide(span: Span) -> F64 {
-  climb = (length_of(span.trail) - seat_of(0)) / running_speed
+  climb = (length_of(span.footpath) - seat_of(0)) / running_speed
   if span.bridge.verdict != :crossed { return climb + 0.3 }
 
   // By then, the last of them is past the middle of the road.
@@ -53,21 +53,21 @@ fn seconds_apart(span: Span) -> F64 {
   bends = span.bridge.bends
   comes_back = bends.any(bend => bends.count(other => other.limb == bend.limb) > 1)
   if not comes_back { return starting_gap }
-  F64((length_of(span.trail) / running_speed).ceil().to_int_clamped(2, 1000))
+  F64((length_of(span.footpath) / running_speed).ceil().to_int_clamped(2, 1000))
 }
 
 // By then, another troop may follow as closely as these follow each other.
 pub fn seconds_to_make_way(span: Span) -> F64 { seconds_apart(span) * F64(troop_size) + extra_gap }
 
 pub fn monkey_at(span: Span, member: Int, seconds: F64, seats: Seats = roomy_seats) -> Monkey {
-  // A monkey that runs is on the trail, as far along it as its pose says.
+  // A monkey that runs is on the footpath, as far along it as its pose says.
   claim if result.pose is :running(_, distance) {
-    identical(result.place, point_along(span.trail, distance))
+    identical(result.place, point_along(span.footpath, distance))
   }
 
   // On a bridge that they trust, one that isn't running is in its seat at one end or the other.
   claim if span.bridge.verdict == :crossed and result.pose is not :running(_, _) {
-    identical(result, waiting(member)) or identical(result, feasting(span.trail, member, seats))
+    identical(result, waiting(member)) or identical(result, feasting(span.footpath, member, seats))
   }
 
   // If they don't trust it, only the leader stirs, and none gets to the figs.
@@ -77,50 +77,51 @@ pub fn monkey_at(span: Span, member: Int, seconds: F64, seats: Seats = roomy_sea
 
   if seconds <= 0.0 { return waiting(member) }
   match span.bridge.verdict {
-    :crossed => crossing(span.trail, member, seconds - seconds_apart(span) * F64(member), seats)
-    :refused(_) if member == 0 => inspecting(span.trail, seconds, :alarmed)
-    :leads_nowhere if member == 0 => inspecting(span.trail, seconds, :puzzled)
+    :crossed =>
+      running_across(span.footpath, member, seconds - seconds_apart(span) * F64(member), seats)
+    :refused(_) if member == 0 => inspecting(span.footpath, seconds, :alarmed)
+    :leads_nowhere if member == 0 => inspecting(span.footpath, seconds, :puzzled)
     else => waiting(member)
   }
 }
 
-fn crossing(trail: [Point], member: Int, seconds: F64, seats: Seats) -> Monkey {
+fn running_across(footpath: [Point], member: Int, seconds: F64, seats: Seats) -> Monkey {
   if seconds <= 0.0 { return waiting(member) }
   distance = distance_run(member, seconds)
-  if distance < new_seat_of(trail, member, seats) { return running(trail, distance, 1.0) }
-  feasting(trail, member, seats)
+  if distance < new_seat_of(footpath, member, seats) { return running(footpath, distance, 1.0) }
+  feasting(footpath, member, seats)
 }
 
-// How far along the trail one is, so many seconds after it left its seat.
+// How far along the footpath one is, so many seconds after it left its seat.
 fn distance_run(member: Int, seconds: F64) -> F64 { seat_of(member) + running_speed * seconds }
 
-fn new_seat_of(trail: [Point], member: Int, seats: Seats) -> F64 {
-  length_of(trail) - seats.first - seats.gap * F64(member)
+fn new_seat_of(footpath: [Point], member: Int, seats: Seats) -> F64 {
+  length_of(footpath) - seats.first - seats.gap * F64(member)
 }
 
-fn feasting(trail: [Point], member: Int, seats: Seats) -> Monkey {
-  Monkey { place: point_along(trail, new_seat_of(trail, member, seats)), pose: :feasting }
+fn feasting(footpath: [Point], member: Int, seats: Seats) -> Monkey {
+  Monkey { place: point_along(footpath, new_seat_of(footpath, member, seats)), pose: :feasting }
 }
 
-// The leader goes to the end of the trail, doesn't like what it sees, and comes back.
-fn inspecting(trail: [Point], seconds: F64, take opinion: Pose) -> Monkey {
-  length = length_of(trail)
+// The leader goes to the end of the footpath, doesn't like what it sees, and comes back.
+fn inspecting(footpath: [Point], seconds: F64, take opinion: Pose) -> Monkey {
+  length = length_of(footpath)
   out = distance_run(0, seconds)
   back = 2.0 * length + running_speed * looking_seconds - out
-  if out < length { return running(trail, out, 1.0) }
+  if out < length { return running(footpath, out, 1.0) }
   if back >= length {
-    return Monkey { place: point_along(trail, length), pose: opinion }
+    return Monkey { place: point_along(footpath, length), pose: opinion }
   }
 
-  if back > seat_of(0) { return running(trail, back, -1.0) }
+  if back > seat_of(0) { return running(footpath, back, -1.0) }
   Monkey { ..waiting(0), pose: opinion }
 }
 
-fn running(trail: [Point], distance: F64, direction: F64) -> Monkey {
-  ahead = point_along(trail, distance + 0.5 * direction)
-  behind = point_along(trail, distance - 0.5 * direction)
+fn running(footpath: [Point], distance: F64, direction: F64) -> Monkey {
+  ahead = point_along(footpath, distance + 0.5 * direction)
+  behind = point_along(footpath, distance - 0.5 * direction)
   Monkey {
-    place: point_along(trail, distance),
+    place: point_along(footpath, distance),
     pose: :running((ahead - behind).heading(), distance),
   }
 }

@@ -1,4 +1,5 @@
-// Everything that stands still. It's painted once for each crossing, on a canvas of its own.
+// Everything that stands still, on a canvas of its own. It's painted when the player comes to
+// another crossing, and again whenever the browser has reset its graphics.
 import random
 import ../crossing { Crossing }
 import ./brush { Brush }
