@@ -27,7 +27,7 @@ test "a weight that never moves doesn't creak, and a refused bridge gets no fanf
 }
 
 test "a tugged cord creaks as it's drawn back, and groans if it comes free" {
-  cues =
-    all_cues(Replay(trail[0].attempt(Aim { weight: :lime, angle: 60, power: 80 }).tugged(:lime)))
+  miss = Replay(trail[0].attempt(Aim { weight: :lime, angle: 60, power: 80 }))
+  cues = all_cues(miss.tugged(:lime, miss.ends_at))
   expect cues.filter(cue => cue != :creak) == [Cue.groan] and cues.size > 5
 }

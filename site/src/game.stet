@@ -30,10 +30,6 @@ pub var aim = first_aim
 pub live replay = @visit.replay
 pub var seconds = 0.0
 
-// How long the bridge that a tug lowers had been up. The monkey that looked at it may not be home
-// yet.
-pub var old_bridge_age = 0.0
-
 // A cord that failed stays in the trees until the player changes the angle or the power, or presses
 // on the picture.
 var is_reeled_in = true
@@ -56,10 +52,7 @@ pub live next_stop = @progress.stop_after(@stop)
 
 pub live neighbors = @visit.neighbors
 pub live offers_call = @is_won and @neighbors is none
-
-pub live have_neighbors_finished = @neighbors is some(neighbors)
-  and @replay is some(replay)
-  and neighbors.have_finished(@seconds - replay.raised_at)
+pub live have_neighbors_finished = @visit.have_neighbors_finished(@seconds)
 
 pub fn go_to(stop: Stop) {
   @visit.go_to(stop)
@@ -114,8 +107,7 @@ pub fn throw() {
 
 pub fn tug() {
   if not @offers_tug or @has_just_ended { return }
-  if @replay is some(miss) { @old_bridge_age = @seconds - miss.raised_at }
-  @visit.tug(@aim.weight)
+  @visit.tug(@aim.weight, @seconds)
   @seconds = 0.0
 }
 

@@ -1,5 +1,5 @@
-// A second troop, which is called to a bridge that has been won. Each moment here is in seconds
-// since that bridge was raised.
+// A second troop, which is called to a bridge that has been won. Each moment here is an age of
+// that bridge, in seconds.
 import ./attempt { Bridge }
 import ./monkeys { Species, spans_road, try_bridge }
 import ./replay { eased }
@@ -49,32 +49,35 @@ pub fn Neighbors.new(species: Species, won: Span, called_at: F64) -> Neighbors {
   Neighbors { species, span, called_at, sets_off_at }
 }
 
-pub fn Neighbors.monkey(self, member: Int, seconds: F64) -> Monkey {
+pub fn Neighbors.monkey(self, member: Int, bridge_age: F64) -> Monkey {
   // If any limb is too weak for them, none gets to the figs, and only the leader stirs.
   claim if any bend in @span.bridge.bends { bend.limb.holds < @species.kilograms } {
     result.pose is not :feasting and (member == 0 or identical(result, waiting(member)))
   }
 
-  monkey_at(@span, member, seconds - @sets_off_at, seats: inner_seats)
+  monkey_at(@span, member, bridge_age - @sets_off_at, seats: inner_seats)
 }
 
 // Whether they're all over, or else it's plain that they won't go.
-pub fn Neighbors.have_finished(self, seconds: F64) -> Bool {
+pub fn Neighbors.have_finished(self, bridge_age: F64) -> Bool {
   claim if @span.bridge.verdict == :crossed {
-    result == every member in 0..troop_size { @monkey(member, seconds).pose == :feasting }
+    result == every member in 0..troop_size { @monkey(member, bridge_age).pose == :feasting }
   }
 
-  if @span.bridge.verdict != :crossed { return seconds - @sets_off_at >= seconds_to_decide(@span) }
+  if @span.bridge.verdict != :crossed {
+    return bridge_age - @sets_off_at >= seconds_to_decide(@span)
+  }
+
   for member in 0..troop_size {
-    if @monkey(member, seconds).pose != :feasting { return false }
+    if @monkey(member, bridge_age).pose != :feasting { return false }
   }
 
   true
 }
 
 // The first troop makes room whatever the neighbors will decide, and so gives nothing away.
-pub fn Neighbors.first_troops_seats(self, seconds: F64) -> Seats {
-  moved = eased(seconds, @called_at, @called_at + settling_seconds)
+pub fn Neighbors.first_troops_seats(self, bridge_age: F64) -> Seats {
+  moved = eased(bridge_age, @called_at, @called_at + settling_seconds)
   Seats {
     first: roomy_seats.first + (outer_seats.first - roomy_seats.first) * moved,
     gap: roomy_seats.gap + (outer_seats.gap - roomy_seats.gap) * moved,
@@ -88,14 +91,14 @@ pub proof fn keep_behind_first_troop(
   won: Span,
   ahead: Int,
   behind: Int,
-  seconds: F64,
+  bridge_age: F64,
 ) {
   require won.bridge.verdict == :crossed and neighbors.span.bridge.verdict == :crossed
   require neighbors.sets_off_at >= seconds_to_make_way(won)
-  require 0 <= ahead < troop_size and 0 <= behind < troop_size and seconds <= 1e6
-  claim if monkey_at(won, ahead, seconds, seats: neighbors.first_troops_seats(seconds)).pose
+  require 0 <= ahead < troop_size and 0 <= behind < troop_size and bridge_age <= 1e6
+  claim if monkey_at(won, ahead, bridge_age, seats: neighbors.first_troops_seats(bridge_age)).pose
         is :running(_, further)
-      and neighbors.monkey(behind, seconds).pose is :running(_, nearer) {
+      and neighbors.monkey(behind, bridge_age).pose is :running(_, nearer) {
     further - nearer > longest_limb
   }
 
@@ -104,9 +107,9 @@ pub proof fn keep_behind_first_troop(
     neighbors.span,
     ahead,
     behind,
-    seconds,
+    bridge_age,
     neighbors.sets_off_at,
-    neighbors.first_troops_seats(seconds),
+    neighbors.first_troops_seats(bridge_age),
     inner_seats,
   )
 }

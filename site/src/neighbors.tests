@@ -17,10 +17,10 @@ fn chiefs_span(position: Size) -> Span {
 }
 
 // The first troop, and then the neighbors.
-fn all_six(won: Span, neighbors: Neighbors, seconds: F64) -> List<Monkey> {
-  seats = neighbors.first_troops_seats(seconds)
-  List.filled_by(3, member => monkey_at(won, member, seconds, seats: seats))
-    + List.filled_by(3, member => neighbors.monkey(member, seconds))
+fn all_six(won: Span, neighbors: Neighbors, bridge_age: F64) -> List<Monkey> {
+  seats = neighbors.first_troops_seats(bridge_age)
+  List.filled_by(3, member => monkey_at(won, member, bridge_age, seats: seats))
+    + List.filled_by(3, member => neighbors.monkey(member, bridge_age))
 }
 
 // Calls them so long after the win is shown, and watches all six until nothing more happens.
@@ -35,8 +35,8 @@ fn expect_neighbors_cross_or_stay(won: Span, species: Species, delay: F64) {
   var six = all_six(won, neighbors, called_at), borne = Set<(Int, Int)>(), has_finished = false
   expect six == List.filled_by(3, i => monkey_at(won, i, called_at)) + List.filled_by(3, waiting)
   for tick in 1..900 {
-    seconds = called_at + F64(tick) / 20.0
-    before = replace(edit six, all_six(won, neighbors, seconds))
+    bridge_age = called_at + F64(tick) / 20.0
+    before = replace(edit six, all_six(won, neighbors, bridge_age))
     for i, monkey in six { expect monkey.place.distance_to(before[i].place) < 0.36 }
     for position, limb in limbs {
       aboard = [0, 1, 2, 3, 4, 5].filter(i => is_on(limb, six[i].place, won))
@@ -44,8 +44,8 @@ fn expect_neighbors_cross_or_stay(won: Span, species: Species, delay: F64) {
       for i in aboard.filter(it => it >= 3) { borne.add((position, i)) }
     }
 
-    expect neighbors.have_finished(seconds) or not has_finished
-    has_finished = neighbors.have_finished(seconds)
+    expect neighbors.have_finished(bridge_age) or not has_finished
+    has_finished = neighbors.have_finished(bridge_age)
     if is_sound {
       expect has_finished == six.all(monkey => monkey.pose == :feasting)
     }

@@ -10,11 +10,7 @@ pub fn limbs_passed_over(path: [Point], limbs: [Limb]) -> List<(Int, Bool)> {
   var passed = List<(Int, Bool)>()
   for i in 1..path.size {
     for pass in passes(path[i - 1], path[i], limbs) {
-      if passed.last() == some((pass.0, not pass.1)) {
-        _ = passed.pop()
-      } else {
-        passed.push(pass)
-      }
+      if passed.last() == some((pass.0, not pass.1)) { _ = passed.pop() } else { passed.push(pass) }
     }
   }
 

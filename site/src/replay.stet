@@ -1,5 +1,9 @@
 // The pace at which an attempt is shown. Nothing here decides anything: it says how much of the
 // attempt has happened after so many seconds.
+//
+// There are three ways to tell the time, and each has its own name. `seconds` run from the start of
+// the throw or the tug. The monkeys go by `bridge_age`, which runs from when their bridge was
+// raised. The painters' `clock` drives only the motion that's there for show.
 import ./attempt { Attempt }
 import ./flight { Frame, frames_a_second }
 import ./friction { Centimeters }
@@ -18,12 +22,15 @@ const lowering_seconds = 1.2
 const tying_seconds = 1.0
 const hauling_seconds = 2.0
 
+// The bridge that a tug begins by lowering, and its age at that moment. The monkey that looked at
+// it may not be home yet.
+pub data OldBridge { span: Span, age_at_tug: F64 }
+
 // Each moment is in seconds since the throw or the tug began. The monkeys play on after the end.
 pub type Replay {
   pub readonly attempt: Attempt,
   pub readonly span: Span?,
-  // The bridge that a tug begins by lowering.
-  pub readonly old_span: Span?,
+  pub readonly old_bridge: OldBridge?,
   pub readonly lowered_at: F64,
   pub readonly moves_at: F64,
   pub readonly hangs_at: F64,
@@ -34,25 +41,47 @@ pub type Replay {
   // The bridge that's shown is the attempt's, and there's none to show if it raised none.
   claim identical(@span?.bridge, @attempt.bridge)
 
+  // So it is with the bridge that's lowered, and the attempt that was tugged.
+  claim identical(@old_bridge?.span.bridge, @attempt.before?.bridge)
+
   // The whole flight is shown before the weight hangs, and the slide begins after that.
   claim 0.0 <= @lowered_at <= @moves_at <= 3.0
   claim @hangs_at == @moves_at + F64(@attempt.flight.frames.size) / F64(frames_a_second)
   claim 0.1 <= @stops_at - (@hangs_at + suspense) <= 60.0
 
-pub fn Replay.new(take attempt: Attempt) -> Replay {
+pub fn Replay.new(take thrown: Attempt) -> Replay {
+  require thrown.before is none
+  claim identical(result.attempt, thrown)
+
+  paced(thrown, none)
+}
+
+// The replay of a tug that's made so many seconds into this one.
+pub fn Replay.tugged(self, chosen: Weight, seconds: F64) -> Replay {
+  require @attempt.can_be_tugged()
+  claim identical(result.attempt, @attempt.tugged(chosen))
+
+  old_bridge = @span.map(span => OldBridge { span, age_at_tug: @bridge_age(seconds) })
+  paced(@attempt.tugged(chosen), old_bridge)
+}
+
+fn paced(take attempt: Attempt, take old_bridge: OldBridge?) -> Replay {
+  proved require identical(old_bridge?.span.bridge, attempt.before?.bridge)
   claim identical(result.attempt, attempt)
 
   span = attempt.bridge.map(bridge => Span(bridge))
-  old_span = attempt.before?.bridge.map(bridge => Span(bridge))
-  lowered_at = if old_span is none { 0.0 } else { lowering_seconds }
+  lowered_at = if old_bridge is none { 0.0 } else { lowering_seconds }
   is_retied = attempt.before is some(before) and before.weight != attempt.weight
   moves_at = lowered_at + (if is_retied { tying_seconds } else { 0.0 })
   hangs_at = moves_at + F64(attempt.flight.frames.size) / F64(frames_a_second)
   stops_at = hangs_at + suspense + 0.5 + F64(attempt.slid) / 550.0
   raised_at = stops_at + (if span is none { 0.0 } else { hauling_seconds })
   ends_at = raised_at + (span.map(it => seconds_to_decide(it)) else 0.0)
-  Replay { attempt, span, old_span, lowered_at, moves_at, hangs_at, stops_at, raised_at, ends_at }
+  Replay { attempt, span, old_bridge, lowered_at, moves_at, hangs_at, stops_at, raised_at, ends_at }
 }
+
+// This is negative until the bridge has been raised.
+pub fn Replay.bridge_age(self, seconds: F64) -> F64 { seconds - @raised_at }
 
 pub fn Replay.stage(self, seconds: F64) -> Stage {
   if seconds >= @stops_at {

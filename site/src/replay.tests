@@ -50,16 +50,18 @@ fn story_of(replay: Replay) -> Text {
   story.join(", ")
 }
 
+fn tugged_at_end(miss: Replay, chosen: Weight) -> Replay { miss.tugged(chosen, miss.ends_at) }
+
 test "a tug lowers a bridge only if there's one, and ties on a weight only if it's another" {
-  thrown = trail[2].attempt(light_and_far)
-  expect story_of(Replay(thrown.tugged(:mango)))
+  thrown = Replay(trail[2].attempt(light_and_far))
+  expect story_of(tugged_at_end(thrown, :mango))
     == "lowering pebble, tying mango, drawing mango, "
       + "flying mango, sliding mango, hauling mango, trying mango, over mango"
 
-  dangling = thrown.tugged(:pebble)
-  expect story_of(Replay(dangling))
+  dangling = tugged_at_end(thrown, :pebble)
+  expect story_of(dangling)
     == "lowering pebble, drawing pebble, flying pebble, sliding pebble, over pebble"
-  expect story_of(Replay(dangling.tugged(:coconut))).starts_with("drawing pebble, flying pebble, ")
+  expect story_of(tugged_at_end(dangling, :coconut)).starts_with("drawing pebble, flying pebble, ")
 }
 
 test "a tug takes the weight from just where it was last shown, and it never jumps" {
@@ -67,7 +69,7 @@ test "a tug takes the weight from just where it was last shown, and it never jum
   var replay = Replay(trail[2].attempt(aim))
   while replay.attempt.can_be_tugged() {
     var place = replay.weight_place(replay.ends_at)
-    replay = Replay(replay.attempt.tugged(:pebble))
+    replay = tugged_at_end(replay, :pebble)
     expect replay.weight_place(0.0) == place and replay.weight_place(replay.moves_at) == place
     for tick in 0..2000 {
       next = replay.weight_place(F64(tick) / 100.0)

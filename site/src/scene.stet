@@ -68,9 +68,7 @@ pub fn cancel_drag() {
 fn draw(brush: Brush, clock: F64) {
   brush.clear()
   if game.stage is not none and game.replay is some(replay) {
-    draw_throw(
-      brush, game.crossing, replay, game.neighbors, game.seconds, game.old_bridge_age, clock,
-    )
+    draw_throw(brush, game.crossing, replay, game.neighbors, game.seconds, clock)
   } else {
     draw_aiming(brush, game.crossing, game.aim, game.replay, clock)
   }

@@ -1,4 +1,4 @@
-// Where each monkey is, and what it's doing, so many seconds after a bridge has been raised.
+// Where each monkey is, and what it's doing, when a bridge has been up for `bridge_age` seconds.
 import ./path { length_of, point_along }
 import ./point { Point }
 import ./span { Span, home_perch }
@@ -59,7 +59,7 @@ fn seconds_apart(span: Span) -> F64 {
 // By then, another troop may follow as closely as these follow each other.
 pub fn seconds_to_make_way(span: Span) -> F64 { seconds_apart(span) * F64(troop_size) + extra_gap }
 
-pub fn monkey_at(span: Span, member: Int, seconds: F64, seats: Seats = roomy_seats) -> Monkey {
+pub fn monkey_at(span: Span, member: Int, bridge_age: F64, seats: Seats = roomy_seats) -> Monkey {
   // A monkey that runs is on the footpath, as far along it as its pose says.
   claim if result.pose is :running(_, distance) {
     identical(result.place, point_along(span.footpath, distance))
@@ -75,25 +75,25 @@ pub fn monkey_at(span: Span, member: Int, seconds: F64, seats: Seats = roomy_sea
     result.pose is not :feasting and (member == 0 or identical(result, waiting(member)))
   }
 
-  if seconds <= 0.0 { return waiting(member) }
+  if bridge_age <= 0.0 { return waiting(member) }
   match span.bridge.verdict {
     :crossed =>
-      running_across(span.footpath, member, seconds - seconds_apart(span) * F64(member), seats)
-    :refused(_) if member == 0 => inspecting(span.footpath, seconds, :alarmed)
-    :leads_nowhere if member == 0 => inspecting(span.footpath, seconds, :puzzled)
+      running_across(span.footpath, member, bridge_age - seconds_apart(span) * F64(member), seats)
+    :refused(_) if member == 0 => inspecting(span.footpath, bridge_age, :alarmed)
+    :leads_nowhere if member == 0 => inspecting(span.footpath, bridge_age, :puzzled)
     else => waiting(member)
   }
 }
 
-fn running_across(footpath: [Point], member: Int, seconds: F64, seats: Seats) -> Monkey {
-  if seconds <= 0.0 { return waiting(member) }
-  distance = distance_run(member, seconds)
+fn running_across(footpath: [Point], member: Int, time_away: F64, seats: Seats) -> Monkey {
+  if time_away <= 0.0 { return waiting(member) }
+  distance = distance_run(member, time_away)
   if distance < new_seat_of(footpath, member, seats) { return running(footpath, distance, 1.0) }
   feasting(footpath, member, seats)
 }
 
-// How far along the footpath one is, so many seconds after it left its seat.
-fn distance_run(member: Int, seconds: F64) -> F64 { seat_of(member) + running_speed * seconds }
+// How far along the footpath one is, once it has been away from its seat for so many seconds.
+fn distance_run(member: Int, time_away: F64) -> F64 { seat_of(member) + running_speed * time_away }
 
 fn new_seat_of(footpath: [Point], member: Int, seats: Seats) -> F64 {
   length_of(footpath) - seats.first - seats.gap * F64(member)
@@ -104,9 +104,9 @@ fn feasting(footpath: [Point], member: Int, seats: Seats) -> Monkey {
 }
 
 // The leader goes to the end of the footpath, doesn't like what it sees, and comes back.
-fn inspecting(footpath: [Point], seconds: F64, take opinion: Pose) -> Monkey {
+fn inspecting(footpath: [Point], time_away: F64, take opinion: Pose) -> Monkey {
   length = length_of(footpath)
-  out = distance_run(0, seconds)
+  out = distance_run(0, time_away)
   back = 2.0 * length + running_speed * looking_seconds - out
   if out < length { return running(footpath, out, 1.0) }
   if back >= length {
@@ -128,25 +128,25 @@ fn running(footpath: [Point], distance: F64, direction: F64) -> Monkey {
 
 // Two that are running at once are more than a limb's length apart, so it need only hold one. A
 // million seconds is over eleven days.
-pub proof fn run_well_apart(span: Span, ahead: Int, behind: Int, seconds: F64, seats: Seats) {
-  require 0 <= ahead < behind < troop_size and seconds <= 1e6
-  claim if monkey_at(span, ahead, seconds, seats: seats).pose is :running(_, further)
-      and monkey_at(span, behind, seconds, seats: seats).pose is :running(_, nearer) {
+pub proof fn run_well_apart(span: Span, ahead: Int, behind: Int, bridge_age: F64, seats: Seats) {
+  require 0 <= ahead < behind < troop_size and bridge_age <= 1e6
+  claim if monkey_at(span, ahead, bridge_age, seats: seats).pose is :running(_, further)
+      and monkey_at(span, behind, bridge_age, seats: seats).pose is :running(_, nearer) {
     further - nearer > longest_limb
   }
 
-  if span.bridge.verdict == :crossed and seconds > 0.0 {
+  if span.bridge.verdict == :crossed and bridge_age > 0.0 {
     gap = seconds_apart(span)
-    lead_is_kept(ahead, behind, gap, seconds)
+    lead_is_kept(ahead, behind, gap, bridge_age)
   }
 }
 
-proof fn lead_is_kept(ahead: Int, behind: Int, gap: F64, seconds: F64) {
+proof fn lead_is_kept(ahead: Int, behind: Int, gap: F64, bridge_age: F64) {
   require 0 <= ahead < behind < troop_size
-    and 0.0 < seconds <= 1e6
+    and 0.0 < bridge_age <= 1e6
     and starting_gap <= gap <= 1000.0
-  claim distance_run(ahead, seconds - gap * F64(ahead))
-      - distance_run(behind, seconds - gap * F64(behind))
+  claim distance_run(ahead, bridge_age - gap * F64(ahead))
+      - distance_run(behind, bridge_age - gap * F64(behind))
     > longest_limb
 }
 
@@ -156,22 +156,29 @@ pub proof fn followers_keep_apart(
   followers_span: Span,
   ahead: Int,
   behind: Int,
-  seconds: F64,
+  bridge_age: F64,
   start: F64,
   seats: Seats,
   followers_seats: Seats,
 ) {
   require span.bridge.verdict == :crossed and followers_span.bridge.verdict == :crossed
   require start >= seconds_to_make_way(span)
-  require 0 <= ahead < troop_size and 0 <= behind < troop_size and seconds <= 1e6
-  claim if monkey_at(span, ahead, seconds, seats: seats).pose is :running(_, further)
-      and monkey_at(followers_span, behind, seconds - start, seats: followers_seats).pose
+  require 0 <= ahead < troop_size and 0 <= behind < troop_size and bridge_age <= 1e6
+  claim if monkey_at(span, ahead, bridge_age, seats: seats).pose is :running(_, further)
+      and monkey_at(followers_span, behind, bridge_age - start, seats: followers_seats).pose
         is :running(_, nearer) {
     further - nearer > longest_limb
   }
 
-  if seconds - start > 0.0 {
-    way_is_made(ahead, behind, seconds_apart(span), seconds_apart(followers_span), seconds, start)
+  if bridge_age - start > 0.0 {
+    way_is_made(
+      ahead,
+      behind,
+      seconds_apart(span),
+      seconds_apart(followers_span),
+      bridge_age,
+      start,
+    )
   }
 }
 
@@ -180,7 +187,7 @@ proof fn way_is_made(
   behind: Int,
   gap: F64,
   followers_gap: F64,
-  seconds: F64,
+  bridge_age: F64,
   start: F64,
 ) {
   require 0 <= ahead < troop_size
@@ -188,14 +195,14 @@ proof fn way_is_made(
     and starting_gap <= gap <= 1000.0
     and starting_gap <= followers_gap <= 1000.0
     and start >= gap * F64(troop_size) + extra_gap
-    and seconds - start > 0.0
-    and seconds <= 1e6
-  claim distance_run(ahead, seconds - gap * F64(ahead))
-      - distance_run(behind, seconds - start - followers_gap * F64(behind))
+    and bridge_age - start > 0.0
+    and bridge_age <= 1e6
+  claim distance_run(ahead, bridge_age - gap * F64(ahead))
+      - distance_run(behind, bridge_age - start - followers_gap * F64(behind))
     > longest_limb
 
   prove 0.0 <= gap * F64(ahead) <= gap * 2.0
   prove followers_gap * F64(behind) >= 0.0
-  prove seconds - start - followers_gap * F64(behind) <= seconds - start
-  prove (seconds - gap * F64(ahead)) - (seconds - start) > 1.94
+  prove bridge_age - start - followers_gap * F64(behind) <= bridge_age - start
+  prove (bridge_age - gap * F64(ahead)) - (bridge_age - start) > 1.94
 }

@@ -63,7 +63,8 @@ pub fn Visit.throw(edit self, aim: Aim) {
   @throws += 1
 }
 
-pub fn Visit.tug(edit self, chosen: Weight) {
+// Tugs back, so many seconds into the replay of a miss.
+pub fn Visit.tug(edit self, chosen: Weight, seconds: F64) {
   require @replay is some(replay) and replay.attempt.can_be_tugged()
   claim @stop == old @stop and @throws == old @throws + 1
   claim @replay is some(replay)
@@ -73,7 +74,7 @@ pub fn Visit.tug(edit self, chosen: Weight) {
     and replay.attempt.weight == miss.attempt.weight_to_tug(chosen)
 
   miss = @replay else panic("there's a throw to tug")
-  @replay = Replay(miss.attempt.tugged(chosen))
+  @replay = miss.tugged(chosen, seconds)
   @throws += 1
 }
 
@@ -87,7 +88,13 @@ pub fn Visit.call_neighbors(edit self, home: Stop, seconds: F64) {
 
   win = @replay else panic("there's a win")
   span = win.span else panic("a win has a bridge")
-  @neighbors = Neighbors(home.crossing().species, span, seconds - win.raised_at)
+  @neighbors = Neighbors(home.crossing().species, span, win.bridge_age(seconds))
+}
+
+pub fn Visit.have_neighbors_finished(self, seconds: F64) -> Bool {
+  @neighbors is some(neighbors)
+    and @replay is some(win)
+    and neighbors.have_finished(win.bridge_age(seconds))
 }
 
 // Whether the monkeys cross in the end, however little of the throw has been shown.

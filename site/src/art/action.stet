@@ -38,7 +38,6 @@ pub fn draw_throw(
   replay: Replay,
   neighbors: Neighbors?,
   seconds: F64,
-  old_bridge_age: F64,
   clock: F64,
 ) {
   is_over = replay.stage(seconds) == :over
@@ -55,20 +54,20 @@ pub fn draw_throw(
   if replay.span is some(span) and seconds > replay.stops_at {
     draw_bridge(brush, span, eased(seconds, replay.stops_at, replay.raised_at))
     if is_over { draw_weak_limb(brush, span.bridge, clock) }
-    age = seconds - replay.raised_at
+    age = replay.bridge_age(seconds)
     if neighbors is some(called) { draw_neighbors(brush, called, age, clock) }
     seats = neighbors.map(called => called.first_troops_seats(age)) else roomy_seats
     draw_troop(brush, crossing.species, clock, member => monkey_at(span, member, age, seats: seats))
-  } else if replay.old_span is some(span) and seconds < replay.hangs_at {
+  } else if replay.old_bridge is some(lowered) and seconds < replay.hangs_at {
     if seconds < replay.lowered_at {
-      draw_bridge(brush, span, 1.0 - eased(seconds, 0.0, replay.lowered_at))
+      draw_bridge(brush, lowered.span, 1.0 - eased(seconds, 0.0, replay.lowered_at))
     }
 
     draw_troop(
       brush,
       crossing.species,
       clock,
-      member => monkey_at(span, member, old_bridge_age + seconds),
+      member => monkey_at(lowered.span, member, lowered.age_at_tug + seconds),
     )
   } else {
     draw_troop(brush, crossing.species, clock, waiting)
@@ -82,13 +81,13 @@ pub fn draw_throw(
   draw_weight(brush, replay.weight(seconds), replay.weight_place(seconds))
 }
 
-fn draw_neighbors(brush: Brush, neighbors: Neighbors, seconds: F64, clock: F64) {
-  if neighbors.have_finished(seconds) { draw_weak_limb(brush, neighbors.span.bridge, clock) }
-  arrived = eased(seconds, neighbors.called_at, neighbors.called_at + drop_seconds)
+fn draw_neighbors(brush: Brush, neighbors: Neighbors, bridge_age: F64, clock: F64) {
+  if neighbors.have_finished(bridge_age) { draw_weak_limb(brush, neighbors.span.bridge, clock) }
+  arrived = eased(bridge_age, neighbors.called_at, neighbors.called_at + drop_seconds)
   brush.see_through(arrived, () => {
     // Their clock runs ahead, so that the two troops don't fidget in step.
     draw_troop(brush, neighbors.species, clock + 5.1, member => {
-      monkey = neighbors.monkey(member, seconds)
+      monkey = neighbors.monkey(member, bridge_age)
       Monkey { ..monkey, place: monkey.place + at(0.0, drop_height * (1.0 - arrived)) }
     })
   })

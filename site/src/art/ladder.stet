@@ -74,10 +74,10 @@ fn lean_at(leanings: [Leaning], distance: F64) -> F64 {
 }
 
 // Ripples around the limb that the monkeys objected to.
-pub fn draw_weak_limb(brush: Brush, bridge: Bridge, seconds: F64) {
+pub fn draw_weak_limb(brush: Brush, bridge: Bridge, clock: F64) {
   :refused(position) = bridge.verdict else return
   limb = bridge.bends[position].limb
-  spread = seconds.floor_mod(1.2) / 1.2
+  spread = clock.floor_mod(1.2) / 1.2
   brush.ring(limb.center, limb.radius() + 0.6, 0.13, rgb(0xff4d3a))
   brush.ring(limb.center, limb.radius() + 0.6 + spread, 0.13, rgb(0xff4d3a).faded(1.0 - spread))
 }
