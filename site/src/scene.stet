@@ -7,6 +7,7 @@ import ./art/scenery { paint_scenery }
 import ./forest { hand }
 import ./game
 import ./point { Point, at }
+import ./tableau { Tableau }
 import ./tags { Tags }
 
 // A press that moves fewer pixels than this only aims, so that a stray tap doesn't spend a throw.
@@ -68,7 +69,7 @@ pub fn cancel_drag() {
 fn draw(brush: Brush, clock: F64) {
   brush.clear()
   if game.stage is not none and game.replay is some(replay) {
-    draw_throw(brush, game.crossing, replay, game.neighbors, game.seconds, clock)
+    draw_throw(brush, game.crossing, Tableau(replay, game.neighbors, game.seconds), clock)
   } else {
     draw_aiming(brush, game.crossing, game.aim, game.replay, clock)
   }

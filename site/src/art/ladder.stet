@@ -1,6 +1,6 @@
 // The rope bridge.
-import ../attempt { Bridge }
 import ../cord { arc_of }
+import ../limb { Limb }
 import ../path { first_part, length_of, point_along }
 import ../point { Point }
 import ../replay { eased }
@@ -74,9 +74,7 @@ fn lean_at(leanings: [Leaning], distance: F64) -> F64 {
 }
 
 // Ripples around the limb that the monkeys objected to.
-pub fn draw_weak_limb(brush: Brush, bridge: Bridge, clock: F64) {
-  :refused(position) = bridge.verdict else return
-  limb = bridge.bends[position].limb
+pub fn draw_weak_limb(brush: Brush, limb: Limb, clock: F64) {
   spread = clock.floor_mod(1.2) / 1.2
   brush.ring(limb.center, limb.radius() + 0.6, 0.13, rgb(0xff4d3a))
   brush.ring(limb.center, limb.radius() + 0.6 + spread, 0.13, rgb(0xff4d3a).faded(1.0 - spread))

@@ -57,12 +57,13 @@ pub fn draw_cord(brush: Brush, replay: Replay, seconds: F64) {
   frames = replay.frames(seconds)
   var taut = frames[frames.size - 1].cord.points()
   taut[taut.size - 1] = replay.weight_place(seconds)
+  if replay.attempt.before is not none { return draw_rope(brush, taut) }
 
   slack_frames = replay.attempt.flight.frames.count(frame => frame.motion == :loose)
   checked_at = F64(slack_frames) / F64(frames_a_second)
   tightness =
     0.25 * eased(seconds, 0.0, checked_at) + 0.75 * eased(seconds, checked_at, checked_at + 0.4)
-  if tightness >= 1.0 or frames.size < 2 or replay.attempt.before is not none {
+  if tightness >= 1.0 or frames.size < 2 {
     draw_rope(brush, taut)
   } else {
     draw_rope(brush, blend(frames.map(frame => frame.cord.end), taut, tightness))
