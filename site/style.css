@@ -78,8 +78,7 @@ main { display: grid; grid-template-columns: minmax(0, 1fr) var(--panel-width); 
 
 .slider { display: grid; grid-template-columns: 3rem 1fr 2.6rem; gap: 0.4rem; align-items: center; }
 .slider input { width: 100%; min-width: 0; accent-color: var(--gold); }
-/* On a phone, a long caption can push a slider under the second half of a double press on Skip. */
-.slider.resting { pointer-events: none; }
+.slider.ignores-pointer { pointer-events: none; }
 .slider b { text-align: right; font-variant-numeric: tabular-nums; }
 .moves { display: flex; gap: 0.5rem; }
 .moves button { flex: 1 1 0; min-height: 2.5rem; font-size: 1rem; font-weight: 700; }
@@ -192,8 +191,8 @@ main { display: grid; grid-template-columns: minmax(0, 1fr) var(--panel-width); 
 .sky-dusk { --zenith: #45417e; --haze: #e07f52; }
 .sky-night { --zenith: #08122b; --haze: #2d527a; }
 
-/* It's wide enough for a finger that comes down again a little way off. */
-.shield { position: fixed; width: 80px; height: 80px; translate: -50% -50%; touch-action: manipulation; }
+/* Its size is in presses.stet. */
+.shield { position: fixed; translate: -50% -50%; touch-action: manipulation; }
 
 /* On a phone that's held upright, only the name and the facts come between the caption and the
    controls, so that Throw stays on the screen. */

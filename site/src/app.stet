@@ -1,15 +1,17 @@
 // A game about throwing a line over a road, so that monkeys can cross it.
 import icons { Icon }
 import widgets/shortcuts
-import ./controls { Controls, nudge, throw_or_skip }
+import ./controls { Controls, nudge }
+import ./drag
 import ./game
 import ./help { Help }
 import ./keys { commands }
 import ./map { Stars, TrailMap }
 import ./narration { advice, aiming, caption_for, caption_for_neighbors, wind_report }
+import ./presses
 import ./progress { Throws, stars_for }
 import ./report { Report }
-import ./scene { Scene, cancel_drag }
+import ./scene { Scene }
 import ./shield { Shield }
 import ./sound
 import ./visit { Visit }
@@ -21,11 +23,14 @@ claim never uses Storage.set except [game.save_win, sound.toggle]
 claim never uses Visit.throw except [game.throw]
 claim never uses Visit.tug except [game.tug]
 
-// No throw leaves a drag behind it.
-claim never uses game.throw except [scene.let_fly]
+// No throw leaves a drag behind it, and no throw, tug or skip gets around the guards against stray
+// presses.
+claim never uses game.throw except [presses.throw]
+claim never uses game.tug except [presses.tug]
+claim never uses game.skip_ahead except [presses.skip_ahead]
 
 // Only a press on the picture reels the cord in without changing the aim.
-claim never uses game.reel_in except [scene.press]
+claim never uses game.reel_in except [presses.press_picture]
 
 type Overlay = map | help
 
@@ -33,7 +38,7 @@ var overlay: Overlay? = none
 var listener = shortcuts.Listener()
 
 fn show(wanted: Overlay) {
-  cancel_drag()
+  drag.call_off()
   @overlay = wanted
 }
 
@@ -41,16 +46,15 @@ fn obey(event: KeyEvent) {
   shield.take_key(event)
   order = @listener.press(event, commands) else return
   match order {
-    // A key that's held down mustn't spend one throw or tug after another.
-    :throw => if not event.repeat { throw_or_skip() }
-    :tug => if not event.repeat { game.tug() }
+    :throw => if not presses.is_held_down(event) { presses.throw_or_skip() }
+    :tug => if not presses.is_held_down(event) { presses.tug() }
     :call_neighbors => game.call_neighbors()
     :raise => nudge(degrees: 1)
     :lower => nudge(degrees: -1)
     :harder => nudge(percent: 1)
     :softer => nudge(percent: -1)
     :choose(weight) => game.choose(weight)
-    :call_off => cancel_drag()
+    :call_off => drag.call_off()
     :show_map => show(:map)
     :show_help => show(:help)
   }
@@ -139,7 +143,7 @@ view Narrator() {
         <button on.click={game.go_to(game.stop)}>"Play again"</button>
         <button
           class="primary"
-          autofocus={not game.has_just_ended}
+          autofocus={presses.next_crossing_takes_focus}
           on.click={game.go_to(game.next_stop)}
         >
           "Next crossing"

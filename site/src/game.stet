@@ -1,4 +1,5 @@
-// The state of the game, and all that a player can do to it.
+// The state of the game, and all that a player can do to it. Stray presses are kept from it by
+// presses.stet.
 import storage
 import ./aim { Aim }
 import ./cues { cues_between }
@@ -8,11 +9,6 @@ import ./sound
 import ./stop { Stop }
 import ./visit { Visit }
 import ./weight { Weight }
-
-// Whatever skips a throw has another job before and after it, so it rests for this long when its
-// job changes. Otherwise a double press would skip the throw that it had just made, or clear away
-// the outcome that it had skipped to.
-const resting_seconds = 0.5
 
 const throws_before_hint = 5
 const first_aim = Aim { weight: :lime, angle: 60, power: 75 }
@@ -94,11 +90,8 @@ pub fn choose(weight: Weight) {
   if @can_aim { @aim.weight = weight }
 }
 
-pub live has_just_ended =
-  @stage == some(:over) and @replay is some(replay) and @seconds < replay.ends_at + resting_seconds
-
 pub fn throw() {
-  if not @can_aim or @has_just_ended { return }
+  if not @can_aim { return }
   @visit.throw(@aim)
   @seconds = 0.0
   @is_reeled_in = false
@@ -106,7 +99,7 @@ pub fn throw() {
 }
 
 pub fn tug() {
-  if not @offers_tug or @has_just_ended { return }
+  if not @offers_tug { return }
   @visit.tug(@aim.weight, @seconds)
   @seconds = 0.0
 }
@@ -118,7 +111,7 @@ pub fn call_neighbors() {
 }
 
 pub fn skip_ahead() {
-  if not @is_watching or @seconds < resting_seconds { return }
+  if not @is_watching { return }
   if @replay is some(replay) { show_until(replay.ends_at) }
 }
 

@@ -1,70 +1,13 @@
 // The picture of the crossing, in which the player aims by dragging.
 import browser
-import ./aim { Aim, aim_at }
 import ./art/action { draw_aiming, draw_throw }
-import ./art/brush { Brush, brush_for, canvas_height, canvas_width, place_in_view }
+import ./art/brush { Brush, brush_for, canvas_height, canvas_width }
 import ./art/scenery { paint_scenery }
-import ./forest { hand }
+import ./drag
 import ./game
-import ./point { Point, at }
+import ./presses
 import ./tableau { Tableau }
 import ./tags { Tags }
-
-// A press that moves fewer pixels than this only aims, so that a stray tap doesn't spend a throw.
-const least_drag = 8.0
-
-data Drag { pointer: Int, start: Point, aim_before: Aim, has_moved: Bool = false }
-
-var drag: Drag? = none
-
-// A drag aims one throw. If it outlasted that, letting go would spend another.
-tested claim @drag is none or game.can_aim
-
-fn place_of(event: PointerEvent) -> Point {
-  place_in_view(event.x / event.width, event.y / event.height)
-}
-
-fn press(event: PointerEvent) {
-  if event.button != 0 or @drag is not none or game.has_just_ended { return }
-  if not game.can_aim {
-    game.skip_ahead()
-    return
-  }
-
-  @drag = Drag { pointer: event.id, start: at(event.x, event.y), aim_before: game.aim }
-  game.reel_in()
-  move(event)
-}
-
-fn move(event: PointerEvent) {
-  if edit @drag is some(drag) and drag.pointer == event.id {
-    if drag.start.distance_to(at(event.x, event.y)) >= least_drag { drag.has_moved = true }
-    game.take_aim(aim_at(place_of(event), game.aim.weight))
-  }
-}
-
-// Letting go down by the ground calls the throw off.
-fn release(event: PointerEvent) {
-  ended = copy @drag else return
-  if ended.pointer != event.id { return }
-  if place_of(event).y < hand.y {
-    cancel_drag()
-    return
-  }
-
-  if ended.has_moved { let_fly() } else { @drag = none }
-}
-
-// A throw ends the drag that aimed it, even if a key or another finger asked for the throw.
-pub fn let_fly() {
-  @drag = none
-  game.throw()
-}
-
-pub fn cancel_drag() {
-  ended = @drag.take() else return
-  game.take_aim(Aim { ..ended.aim_before, weight: game.aim.weight })
-}
 
 fn draw(brush: Brush, clock: F64) {
   brush.clear()
@@ -111,10 +54,10 @@ pub view Scene() {
       role="img"
       aria-label="Two tall trees, with a road between them"
       on.mount={await animate(element)}
-      on.pointerdown={press(event)}
-      on.pointermove={move(event)}
-      on.pointerup={release(event)}
-      on.pointercancel={cancel_drag()}
+      on.pointerdown={presses.press_picture(event)}
+      on.pointermove={drag.move(event)}
+      on.pointerup={presses.release_picture(event)}
+      on.pointercancel={drag.call_off()}
     ></canvas>
     // The tags go in front, so that nothing that's drawn can cover them.
     <Tags/>

@@ -2,8 +2,7 @@
 // otherwise reach whatever lay beneath. Any other press goes to the game as usual.
 import browser
 import ./point { Point, at }
-
-const double_press_time = 500ms
+import ./presses { double_press_time, presses_a_button, shield_reach }
 
 // A place is in pixels, from the window's top left corner.
 type Press = pointer(Point) | keyboard
@@ -33,7 +32,7 @@ fn listen() {
 
 // The focus has gone back to where it was before the dialog, which may be on Throw.
 pub fn take_key(event: KeyEvent) {
-  if @press_on_dialog == some(:keyboard) and event.key is "Enter" | " " { event.prevent_default() }
+  if @press_on_dialog == some(:keyboard) and presses_a_button(event) { event.prevent_default() }
 }
 
 pub view Shield() {
@@ -44,6 +43,8 @@ pub view Shield() {
         class="shield"
         style.left="{place.x}px"
         style.top="{place.y}px"
+        style.width="{2.0 * shield_reach}px"
+        style.height="{2.0 * shield_reach}px"
         on.pointerdown={lower_soon()}
         on.mousedown={event.prevent_default()}
       ></div>
