@@ -2,7 +2,7 @@
 import ./limb { Bend, Limb }
 
 // Their weights are rounded up. They cross well apart, so a limb only has to hold one of them at a
-// time (`run_well_apart`, in troop.stet).
+// time (`run_well_apart`, in spacing.stet).
 pub table Species | label: Str             | kilograms: Int {
   tamarin         | "golden lion tamarins" | 1
   night_monkey    | "night monkeys"        | 2

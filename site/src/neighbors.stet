@@ -5,8 +5,8 @@ import ./monkeys { Species, spans_road, try_bridge }
 import ./replay { eased }
 import ./span { Span }
 import ./troop {
-  Monkey, Seats, monkey_at, roomy_seats, seconds_to_decide, seconds_to_make_way,
-  followers_keep_apart, longest_limb, troop_size, waiting,
+  Monkey, Seats, monkey_at, roomy_seats, seconds_to_decide, seconds_to_make_way, troop_size,
+  waiting,
 }
 
 // They sit on the perch for this long before they set off, while the first troop makes room.
@@ -15,7 +15,7 @@ const settling_seconds = 1.5
 // Six just fit on the fig bough, with the first troop out toward its tip.
 const outer_seats = Seats { first: 0.15, gap: 1.07 }
 
-const inner_seats = Seats {
+pub const inner_seats = Seats {
   ..outer_seats,
   first: outer_seats.first + outer_seats.gap * F64(troop_size),
 }
@@ -82,34 +82,4 @@ pub fn Neighbors.first_troops_seats(self, bridge_age: F64) -> Seats {
     first: roomy_seats.first + (outer_seats.first - roomy_seats.first) * moved,
     gap: roomy_seats.gap + (outer_seats.gap - roomy_seats.gap) * moved,
   }
-}
-
-// However soon they're called, a neighbor runs more than a limb's length behind any of the first
-// troop that's still running.
-pub proof fn keep_behind_first_troop(
-  neighbors: Neighbors,
-  won: Span,
-  ahead: Int,
-  behind: Int,
-  bridge_age: F64,
-) {
-  require won.bridge.verdict == :crossed and neighbors.span.bridge.verdict == :crossed
-  require neighbors.sets_off_at >= seconds_to_make_way(won)
-  require 0 <= ahead < troop_size and 0 <= behind < troop_size and bridge_age <= 1e6
-  claim if monkey_at(won, ahead, bridge_age, seats: neighbors.first_troops_seats(bridge_age)).pose
-        is :running(_, further)
-      and neighbors.monkey(behind, bridge_age).pose is :running(_, nearer) {
-    further - nearer > longest_limb
-  }
-
-  followers_keep_apart(
-    won,
-    neighbors.span,
-    ahead,
-    behind,
-    bridge_age,
-    neighbors.sets_off_at,
-    neighbors.first_troops_seats(bridge_age),
-    inner_seats,
-  )
 }

@@ -3,20 +3,36 @@ import ./path { length_of, point_along }
 import ./point { Point }
 import ./span { Span, home_perch }
 
+part spacing
+
 pub const troop_size = 3
 
 // These are in meters and seconds. The monkeys sit close together, but run well apart.
+// spacing.stet proves that they do, and says how that depends on these figures.
 const running_speed = 7.0
 const sitting_gap = 1.55
 const starting_gap = 1.25
-const looking_seconds = 1.0
 
 // The leader of a second troop sits further forward than the last of the first did, so it waits
 // this much longer.
 const extra_gap = 0.7
 
-// No monkey runs further than this on one limb, from the root of its bough until it's clear.
-pub const longest_limb = 10.0
+// A troop sits this many meters in from the thin tip of its bough.
+const tip_room = 1.2
+
+// A leader that doesn't trust a bridge looks at it for this long. The outcome is told a little way
+// into that, so that its opinion is seen first.
+const looking_seconds = 1.0
+const reacting_seconds = 0.3
+
+// A win isn't kept waiting while the last monkey climbs down. It's told this many seconds sooner,
+// which at any crossing is once that one is past the middle of the road.
+const climbing_down_seconds = 2.2
+
+// A wait for the one before to get across is in whole seconds. The shortest is the first that's
+// over starting_gap. No footpath is near the 7 km of the longest, but the proofs need some bound.
+const shortest_wait = 2
+const longest_wait = 1000
 
 // A running monkey has a heading, and a distance that sets where its legs are.
 pub type Pose = sitting | running(heading: F64, distance: F64) | alarmed | puzzled | feasting
@@ -27,10 +43,10 @@ pub data Monkey { place: Point, pose: Pose }
 // of the others is from the one before.
 pub data Seats { first: F64, gap: F64 }
 
-pub const roomy_seats = Seats { first: 1.2, gap: sitting_gap }
+pub const roomy_seats = Seats { first: tip_room, gap: sitting_gap }
 
 // How far from the tip of the perch each one sits. The leader, who is 0, is nearest the trunk.
-fn seat_of(member: Int) -> F64 { 1.2 + sitting_gap * F64(troop_size - 1 - member) }
+fn seat_of(member: Int) -> F64 { tip_room + sitting_gap * F64(troop_size - 1 - member) }
 
 pub fn waiting(member: Int) -> Monkey {
   Monkey { place: point_along(home_perch(), seat_of(member)), pose: :sitting }
@@ -39,10 +55,8 @@ pub fn waiting(member: Int) -> Monkey {
 // How long it takes until it's plain what they think of the bridge.
 pub fn seconds_to_decide(span: Span) -> F64 {
   climb = (length_of(span.footpath) - seat_of(0)) / running_speed
-  if span.bridge.verdict != :crossed { return climb + 0.3 }
-
-  // By then, the last of them is past the middle of the road.
-  climb + seconds_apart(span) * F64(troop_size - 1) - 2.2
+  if span.bridge.verdict != :crossed { return climb + reacting_seconds }
+  climb + seconds_apart(span) * F64(troop_size - 1) - climbing_down_seconds
 }
 
 // If a bridge comes back to a limb, two could meet there however far apart they ran. So each then
@@ -53,7 +67,8 @@ fn seconds_apart(span: Span) -> F64 {
   bends = span.bridge.bends
   comes_back = bends.any(bend => bends.count(other => other.limb == bend.limb) > 1)
   if not comes_back { return starting_gap }
-  F64((length_of(span.footpath) / running_speed).ceil().to_int_clamped(2, 1000))
+  whole_run = length_of(span.footpath) / running_speed
+  F64(whole_run.ceil().to_int_clamped(shortest_wait, longest_wait))
 }
 
 // By then, another troop may follow as closely as these follow each other.
@@ -124,85 +139,4 @@ fn running(footpath: [Point], distance: F64, direction: F64) -> Monkey {
     place: point_along(footpath, distance),
     pose: :running((ahead - behind).heading(), distance),
   }
-}
-
-// Two that are running at once are more than a limb's length apart, so it need only hold one. A
-// million seconds is over eleven days.
-pub proof fn run_well_apart(span: Span, ahead: Int, behind: Int, bridge_age: F64, seats: Seats) {
-  require 0 <= ahead < behind < troop_size and bridge_age <= 1e6
-  claim if monkey_at(span, ahead, bridge_age, seats: seats).pose is :running(_, further)
-      and monkey_at(span, behind, bridge_age, seats: seats).pose is :running(_, nearer) {
-    further - nearer > longest_limb
-  }
-
-  if span.bridge.verdict == :crossed and bridge_age > 0.0 {
-    gap = seconds_apart(span)
-    lead_is_kept(ahead, behind, gap, bridge_age)
-  }
-}
-
-proof fn lead_is_kept(ahead: Int, behind: Int, gap: F64, bridge_age: F64) {
-  require 0 <= ahead < behind < troop_size
-    and 0.0 < bridge_age <= 1e6
-    and starting_gap <= gap <= 1000.0
-  claim distance_run(ahead, bridge_age - gap * F64(ahead))
-      - distance_run(behind, bridge_age - gap * F64(behind))
-    > longest_limb
-}
-
-// So it is between a troop and another that sets off once the first has made way.
-pub proof fn followers_keep_apart(
-  span: Span,
-  followers_span: Span,
-  ahead: Int,
-  behind: Int,
-  bridge_age: F64,
-  start: F64,
-  seats: Seats,
-  followers_seats: Seats,
-) {
-  require span.bridge.verdict == :crossed and followers_span.bridge.verdict == :crossed
-  require start >= seconds_to_make_way(span)
-  require 0 <= ahead < troop_size and 0 <= behind < troop_size and bridge_age <= 1e6
-  claim if monkey_at(span, ahead, bridge_age, seats: seats).pose is :running(_, further)
-      and monkey_at(followers_span, behind, bridge_age - start, seats: followers_seats).pose
-        is :running(_, nearer) {
-    further - nearer > longest_limb
-  }
-
-  if bridge_age - start > 0.0 {
-    way_is_made(
-      ahead,
-      behind,
-      seconds_apart(span),
-      seconds_apart(followers_span),
-      bridge_age,
-      start,
-    )
-  }
-}
-
-proof fn way_is_made(
-  ahead: Int,
-  behind: Int,
-  gap: F64,
-  followers_gap: F64,
-  bridge_age: F64,
-  start: F64,
-) {
-  require 0 <= ahead < troop_size
-    and 0 <= behind < troop_size
-    and starting_gap <= gap <= 1000.0
-    and starting_gap <= followers_gap <= 1000.0
-    and start >= gap * F64(troop_size) + extra_gap
-    and bridge_age - start > 0.0
-    and bridge_age <= 1e6
-  claim distance_run(ahead, bridge_age - gap * F64(ahead))
-      - distance_run(behind, bridge_age - start - followers_gap * F64(behind))
-    > longest_limb
-
-  prove 0.0 <= gap * F64(ahead) <= gap * 2.0
-  prove followers_gap * F64(behind) >= 0.0
-  prove bridge_age - start - followers_gap * F64(behind) <= bridge_age - start
-  prove (bridge_age - gap * F64(ahead)) - (bridge_age - start) > 1.94
 }

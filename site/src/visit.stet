@@ -32,7 +32,7 @@ pub type Visit {
       and identical(neighbors.span.bridge.bends, replay.attempt.bends)
   }
 
-  // They let the first troop get well ahead (`keep_behind_first_troop`, in neighbors.stet).
+  // They let the first troop get well ahead (`keep_behind_first_troop`, in spacing.stet).
   claim if @neighbors is some(neighbors) and @replay is some(replay) and replay.span is some(won) {
     neighbors.sets_off_at >= seconds_to_make_way(won)
   }
