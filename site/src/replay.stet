@@ -123,6 +123,7 @@ pub fn Replay.slid(self, seconds: F64) -> Centimeters {
   claim if @stage(seconds) is :hauling | :trying | :over { result == @attempt.slid }
 
   if seconds >= @stops_at { return @attempt.slid }
+  prove if seconds <= @hangs_at { time_gone(seconds, @hangs_at + suspense, @stops_at) == 0 }
   eased_part(@attempt.slid, time_gone(seconds, @hangs_at + suspense, @stops_at))
 }
 
